@@ -1,0 +1,39 @@
+# Notes
+
+## Open questions
+1. **Should a newcomer, or someone back from a long absence, have to catch up?** The brief says "dealt the fewest", so counts start at 0 and are never reset. Someone who is 40 behind gets the next 40 files, and anyone who knows that can tell where a file will go. The supervisor is shown this. Starting them level with the others would be a change to the brief.
+2. **May the clerk know who has a file?** We say no. The turn is predictable, so a clerk who could watch it could hold a file back until a friend was next. Officers collect their files by reference.
+3. **Who watches the supervisor?** Marking everyone else away sends the next file, or a waiting one, to whoever is left. The brief gives the supervisor that power, so we only make it visible: it takes a reason, it's recorded for good, and each officer is told.
+4. **What about a mistyped reference?** It can't be corrected or withdrawn, since either would be a way to swap files or try again. The clerk confirms each reference first. If one still slips through, its officer finishes it and it stays in their count.
+
+## Rules that always hold
+Each person has one role, and no role includes another.
+
+| Who | May | May see |
+|-|-|-|
+| Clerk | Register files | Each reference, and whether it's waiting, with an officer or finished |
+| Officer | Finish a file of their own, or step aside from it | Their own files, count, availability and reasons |
+| Supervisor | Mark officers away or available, retire them, and manage accounts | Everything, including why each file went where it did |
+| Anyone else | Nothing. People join by invitation | Nothing |
+
+- Nobody can choose a file's officer. It goes to the available officer who has been dealt the fewest, and a tie goes to whoever is earlier in the fixed order.
+- Nobody's place in the fixed order ever changes.
+- A file never returns to someone who stepped aside from it.
+- Nobody steps aside without a reason, and only they and the supervisors can read it.
+- Stepping aside takes that file off the officer's count. Finishing it leaves the count as it was.
+- Nobody can take a file from an officer who is still with the office.
+- A finished file stays finished.
+- No file is registered twice, and none is lost or renamed.
+- No file waits while someone could take it.
+- Whatever happens to a file or to someone's availability is recorded, and the record is never changed.
+
+## Other rules
+- The fixed order is the order in which people were made officers.
+- A new officer starts as away, and can't be made available until they've accepted their invitation.
+- A file that nobody can take waits. Waiting files are dealt as soon as someone can take them, oldest first. Officers who come back together share them.
+- An officer who is away keeps their open files, and can still finish them or step aside.
+- Disabling an officer's account marks them away.
+- Retiring an officer is for good. Their open files come off their count and are dealt again. An officer has to be retired before they're given another role.
+- A reference has up to 30 characters: letters from A to Z, digits, spaces and `- / . _`, with at least one digit.
+- References that differ only in case, separators or leading zeros are the same file, as `HA-2027/0012` and `ha 2027 12` are.
+- Up to 100 references can be registered together. They're dealt in order of reference, however they were typed, and if one is refused, none is registered.
