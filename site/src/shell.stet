@@ -1,0 +1,46 @@
+// The frame around the screens that need an account, with the links for each role.
+import avatar { Avatar }
+import icons { Icon }
+import router
+import ../../src/account
+import ./layout { Layout }
+
+pub view Shell(children: view()) in Layout {
+  live me = await Server.account.me()
+
+  // Shows what the rest of the office has done meanwhile.
+  task live { await Server.follow_changes() }
+
+  <div class="shell">
+    <header>
+      <a class="brand" href="/"><Icon name={icons.scale}/>"Files Dealt in Turn"</a>
+      <nav>
+        if @me.role is :supervisor {
+          <NavLink to="turn"><Icon name={icons.list_ordered}/>"The turn"</NavLink>
+          <NavLink to="people"><Icon name={icons.users}/>"People"</NavLink>
+        }
+      </nav>
+      <div class="row">
+        <a class="me" href="/account" aria-label="Your account">
+          <Avatar name={@me.name}/>
+          <span class="wide-only">{@me.name}<small class="muted">{@me.role.title}</small></span>
+        </a>
+        <button
+          class="ghost icon"
+          aria-label="Sign out"
+          title="Sign out"
+          on.click={Server.sign_out("/")}
+        >
+          <Icon name={icons.log_out}/>
+        </button>
+      </div>
+    </header>
+    <main class="flow">children()</main>
+  </div>
+}
+
+view NavLink(to: Str, children: view()) {
+  <a href="/{to}" aria-current={if router.segments().first() == to { "page" }}>
+    children()
+  </a>
+}
