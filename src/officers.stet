@@ -1,20 +1,58 @@
-// The supervisor's view of the turn.
-import server/backend { Staff }
-import ./state { State }
+// The supervisor's view of the turn, and their control of who is available.
+import calls
+import server/backend { Staff, Tx, User }
+import ./state { Officer, State }
 
-pub data OfficerLine { key id: Text, name: Text, place: Int, is_available: Bool, count: Int }
+pub type Reason = state.Reason
+
+// `since` is when their availability last changed, and `reason` is why, if they were marked away.
+pub data OfficerLine {
+  key id: Text,
+  name: Text,
+  place: Int,
+  is_available: Bool,
+  since: Moment,
+  reason: Text?,
+  count: Int,
+}
 
 pub data Board { officers: List<OfficerLine> }
 
 export query board(staff: Staff, db: State) -> Board {
   serving = db.all_officers(staff).filter(((_, officer)) => officer.presence != :retired)
-  officers = serving.map(((id, officer)) => OfficerLine {
+  Board { officers: serving.map(((id, officer)) => line_for(staff, db, id, officer)) }
+}
+
+fn line_for(staff: Staff, db: State, id: Str, officer: Officer) -> OfficerLine {
+  (number, entry) = db.last_roster_change(staff, id)
+  OfficerLine {
     id,
     name: db.name_of(id),
     place: officer.place,
     is_available: officer.presence == :available,
+    since: entry.at,
+    reason: db.reason(User.of_staff(staff), number),
     count: officer.count,
-  })
+  }
+}
 
-  Board { officers }
+export mutation mark_away(staff: Staff, edit db: State, edit tx: Tx, id: Text, reason: Reason) {
+  db.mark_away(staff, tx, id, reason)
+}
+
+export mutation make_available(staff: Staff, edit db: State, edit tx: Tx, ids: List<Text>) {
+  if ids.is_empty() { fail calls.invalid("Choose at least one officer.") }
+
+  // Nobody is dealt files that they couldn't sign in to see.
+  for id in ids {
+    account = tx.members.get(id) else fail calls.not_found("There's no such officer.")
+    name = db.name_of(id)
+    if account.invited {
+      fail calls.invalid("{name} hasn't accepted their invitation yet.")
+    }
+
+    if account.disabled { fail calls.invalid("{name}'s account is disabled.") }
+  }
+
+  db.make_available(staff, tx, ids)
 }

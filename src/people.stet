@@ -70,7 +70,9 @@ Invitation is backend.Change {
 // kept, since the record may mention them.
 export mutation withdraw(staff: Staff, edit db: State, edit tx: Tx, id: Text) {
   members.withdraw_invitation(edit tx, id, members.as_staff(staff), database)
-  db.close_place(id)
+  if db.presence_of(staff, id) == :away {
+    db.retire(staff, tx, id, "Their invitation was withdrawn.")
+  }
 }
 
 export mutation set_role(staff: Staff, edit db: State, edit tx: Tx, id: Text, role: Role) {
@@ -79,19 +81,22 @@ export mutation set_role(staff: Staff, edit db: State, edit tx: Tx, id: Text, ro
 
 fn give_role(staff: Staff, edit db: State, edit tx: Tx, id: Str, role: Role) {
   members.set_role(edit tx, id, role.rank, members.as_staff(staff), database)
-  db.follow_role(id, role)
+  db.follow_role(tx, id, role)
 }
 
-// Someone who is disabled is signed out and can't sign in.
+// Someone who is disabled is signed out and can't sign in, so they mustn't be dealt more files.
 export mutation set_disabled(
   staff: Staff,
-  edit _db: State,
+  edit db: State,
   edit tx: Tx,
   id: Text,
   is_disabled: Bool,
 ) {
   if is_disabled {
     members.disable(edit tx, id, members.as_staff(staff), database)
+    if db.presence_of(staff, id) == :available {
+      db.mark_away(staff, tx, id, "Their account was disabled.")
+    }
   } else {
     members.enable(edit tx, id, members.as_staff(staff), database)
   }

@@ -1,11 +1,14 @@
-// Who takes part in the turn.
+// Who takes part in the turn, and who is available.
 part of state
 
 // Keeps the turn in step with the role that an account is being given. A new officer takes the last
 // place in the fixed order.
-pub fn State.follow_role(edit self, id: Str, role: Role) {
+pub fn State.follow_role(edit self, tx: Tx, id: Str, role: Role) {
   match (role, @officers.get(id)?.presence) {
-    (:officer, none) => @officers.insert(id, Officer { place: @officers.size() + 1 })
+    (:officer, none) => {
+      @officers.insert(id, Officer { place: @officers.size() + 1 })
+      _ = @record(tx, :roster(id, :joined))
+    }
     (:officer, some(:retired)) =>
       fail calls.invalid("{@name_of(id)} has been retired, and can't rejoin the turn.")
     (:clerk | :supervisor, some(:available | :away)) =>
@@ -14,7 +17,31 @@ pub fn State.follow_role(edit self, id: Str, role: Role) {
   }
 }
 
-// For an officer whose invitation is withdrawn. Their place isn't given to anyone else.
-pub fn State.close_place(edit self, id: Str) {
-  _ = @officers.update(id, officer => { officer.presence = :retired })
+pub fn State.presence_of(self, _: Staff, id: Str) -> Presence? { @officers.get(id)?.presence }
+
+pub fn State.mark_away(edit self, _: Staff, tx: Tx, id: Str, reason: Reason) {
+  @set_presence(id, :away)
+  @record_with_reason(tx, :roster(id, :marked_away), id, reason)
+}
+
+pub fn State.make_available(edit self, _: Staff, tx: Tx, ids: [Text]) {
+  for id in ids {
+    @set_presence(id, :available)
+    _ = @record(tx, :roster(id, :made_available))
+  }
+}
+
+// Their place isn't given to anyone else.
+pub fn State.retire(edit self, _: Staff, tx: Tx, id: Str, reason: Reason) {
+  @set_presence(id, :retired)
+  @record_with_reason(tx, :roster(id, :retired), id, reason)
+}
+
+fn State.set_presence(edit self, id: Str, presence: Presence) {
+  officer = @officers.get(id) else fail calls.not_found("There's no such officer.")
+  if officer.presence == presence or officer.presence == :retired {
+    fail calls.invalid("{@name_of(id)} is already {officer.presence.name}.")
+  }
+
+  @officers.put(id, Officer { ..officer, presence })
 }

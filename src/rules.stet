@@ -8,7 +8,8 @@ pub State is saved_state.Stored {
   staff_role = Role.supervisor.rank
 
   fn rules(before: State, after: State, edit tx: Tx) {
-    State { names, officers: _ } = after  // A new table won't compile until it's listed here.
+    // A new table won't compile until it's listed here.
+    State { names, officers: _, entries, reasons } = after
 
     only_own_name = names.all_changes(before.names, (id, _, _) => id == tx.user_id)
     tx.guard_rule(
@@ -24,6 +25,15 @@ pub State is saved_state.Stored {
       is_supervisor(tx) or keeps_presence(before, after),
     )
     proved require kept_roster
+
+    kept_record = tx.keeps_rule(
+      "the record is never changed",
+      entries.all_old_rows(before.entries, _ => false)
+        and reasons.all_old_rows(before.reasons, _ => false),
+    )
+    proved require kept_record
+
+    tx.guard_rule("everything is recorded", records_everything(before, after))
   }
 }
 
@@ -42,5 +52,12 @@ fn keeps_order(before: State, after: State) -> Bool {
 fn keeps_presence(before: State, after: State) -> Bool {
   after.officers.all_changes(before.officers, (_, old_officer, new_officer) => {
     old_officer?.presence == new_officer?.presence
+  })
+}
+
+fn records_everything(before: State, after: State) -> Bool {
+  after.officers.all_changes(before.officers, (id, old_officer, new_officer) => {
+    old_officer?.presence == new_officer?.presence
+      or after.entries.count_by(it => it.roster, id) > before.entries.count_by(it => it.roster, id)
   })
 }

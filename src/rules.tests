@@ -8,13 +8,16 @@ fn office() -> State {
   sample.officers.insert("bo", Officer { place: 2, presence: :available })
   sample.officers.insert("cy", Officer { place: 3, presence: :away })
   sample.officers.insert("di", Officer { place: 4, presence: :retired })
+  sample.record_with_reason(tx_of("sara", :supervisor), :roster("cy", :marked_away), "cy", "Ill")
   sample
 }
+
+fn tx_of(user_id: Str, role: Role) -> Tx { saved_state.fake_tx(user_id, Moment.epoch(), role.rank) }
 
 // Returns the name of the first rule that this edit of the office breaks, or "" if there's none.
 fn broken_by(user_id: Str, role: Role, make_edit: fn(edit State)) -> Text {
   before = office()
-  var after = copy before, tx = saved_state.fake_tx(user_id, Moment.epoch(), role.rank)
+  var after = copy before, tx = tx_of(user_id, role)
   make_edit(edit after)
   saved_state.run_rules(before, after, edit tx)
   if tx.broken_rule is some(rule) { "{rule.text()}" } else { "" }
@@ -32,7 +35,11 @@ test "only a supervisor can set someone else's name" {
 
 test "the fixed order never changes" {
   rule = "the fixed order never changes"
-  expect broken_by("sara", :supervisor, db => db.follow_role("ed", :officer)) == ""
+  expect broken_by(
+    "sara",
+    :supervisor,
+    db => db.follow_role(tx_of("sara", :supervisor), "ed", :officer),
+  ) == ""
   expect broken_by("sara", :supervisor, db => db.officers.put("ed", Officer { place: 4 })) == rule
   expect broken_by("sara", :supervisor, db => db.officers.put("cy", Officer { place: 0 })) == rule
   expect broken_by("sara", :supervisor, db => db.officers.remove("cy")) == rule
@@ -42,5 +49,17 @@ test "the fixed order never changes" {
 test "only a supervisor decides who is in the turn" {
   (rule, role) = ("only a supervisor decides who is in the turn", each(Role.officer, Role.clerk))
   expect broken_by("ann", role, db => db.force_presence("ann", :away)) == rule
-  expect broken_by("ed", role, db => db.follow_role("ed", :officer)) == rule
+  expect broken_by("ed", role, db => db.follow_role(tx_of("sara", :supervisor), "ed", :officer))
+    == rule
+}
+
+test "the record is never changed" {
+  rule = "the record is never changed"
+  expect broken_by("sara", :supervisor, db => db.entries.remove(1)) == rule
+  expect broken_by("sara", :supervisor, db => db.reasons.put(1, Private("cy", "Well"))) == rule
+}
+
+test "a change of availability has to be recorded" {
+  expect broken_by("sara", :supervisor, db => db.force_presence("ann", :away))
+    == "everything is recorded"
 }

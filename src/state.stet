@@ -1,12 +1,14 @@
 // What the server saves. The tables are private to this module and its parts, so the rest of the
 // server reads them through access.stet, and changes them through the other parts.
 part access
+part record
 part roster
 part rules
 
 import calls
 import server/backend { Staff, User }
 import server/members
+import server/private_rows { Private }
 import server/saved_state { Tx }
 import server/store
 import ../share/roles { Role }
@@ -22,8 +24,10 @@ pub type Presence = available | away | retired
 pub data Officer { place: Int, presence: Presence = :away, count: Int = 0 }
 
 pub type State {
-  names: store.Table<Text, UserName> = store.Table(),    // by account id
+  names: store.Table<Text, UserName> = store.Table(),  // by account id
   officers: store.Table<Text, Officer> = store.Table(),  // by account id
+  entries: store.Table<Int, Entry, store.InMemory, EntryIndexes> = store.Table(),  // from 1
+  reasons: store.Table<Int, Private<Reason>> = store.Table(),  // by their entry's number
 }
 
 pub State is store.Tables

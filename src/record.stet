@@ -1,0 +1,34 @@
+// The record of everything that has happened. Entries are only ever added to it.
+part of state
+
+pub type Reason = Text
+  where not it.is_blank() and it.char_count() <= 500, "Give a reason, in up to 500 characters."
+
+pub type RosterChange = joined | made_available | marked_away | retired
+
+pub type Event = roster(officer_id: Text, change: RosterChange)
+
+// `by` is the account whose action led to it.
+pub data Entry { at: Moment, by: Text, event: Event }
+
+pub data EntryIndexes { roster: store.Index<Text> }
+
+pub EntryIndexes is store.Indexes<Int, Entry> {
+  fn add_keys(edit self, _number: Int, entry: Entry) {
+    match entry.event {
+      :roster(officer_id, _) => @roster.add(officer_id)
+    }
+  }
+}
+
+// Adds an entry, and returns its number.
+fn State.record(edit self, tx: Tx, take event: Event) -> Int {
+  number = @entries.size() + 1
+  @entries.insert(number, Entry { at: tx.now, by: tx.user_id, event })
+  number
+}
+
+// A reason may mention someone's family or health, so it's private to the officer that it's about.
+fn State.record_with_reason(edit self, tx: Tx, take event: Event, officer_id: Str, reason: Reason) {
+  @reasons.insert(@record(tx, event), Private(officer_id, reason))
+}
