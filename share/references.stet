@@ -1,0 +1,79 @@
+// Reading the reference numbers that a clerk has typed. The page does it to show them back, and the
+// server does it again.
+import unicode
+
+pub const max_length = 30
+pub const max_batch = 100
+
+// `text` is what people see. `key` is the same however the reference is spelled, so that a file
+// can't be dealt afresh by registering it with another separator.
+pub type Reference { pub readonly text: Text, pub readonly key: Text }
+
+pub type Problem = no_references | too_many | unreadable(line: Text) | repeated(text: Text)
+
+pub table Problem.message(self) -> Text {
+  :no_references    => "Enter at least one reference number."
+  :too_many         => "Register up to {max_batch} files at a time."
+  :repeated(text)   => "{text} is in the list twice."
+  :unreadable(line) => "“{line}” isn't a reference number. {format_hint}"
+}
+
+const format_hint = "Use up to 30 digits, letters from A to Z and - / . _, with at least one digit."
+const separators = ascii_set(" -/._")
+
+pub fn parse(typed: Str) -> Reference? {
+  text = unicode.trim(typed).upper_ascii()
+  is_readable = text.bytes.all(c => c is '0'..='9' | 'A'..='Z' or separators.has(c))
+  if not is_readable or text.size > max_length or not text.bytes.any(c => c.is_digit()) {
+    return none
+  }
+
+  Reference { text, key: key_of(text) }
+}
+
+// Reads one reference from each line. They come back in their own order, so the order in which they
+// were typed has no say in who gets which.
+pub fn parse_batch(typed: Str) -> List<Reference> fails Problem {
+  var batch = List<Reference>()
+  for line in typed.lines() {
+    if unicode.trim(line).is_empty() { continue }
+    reference = parse(line) else fail Problem.unreadable(unicode.trim(line).first_bytes(60))
+    if batch.any(it => it.key == reference.key) { fail Problem.repeated(reference.text) }
+    if batch.size == max_batch { fail Problem.too_many }
+    batch.push(reference)
+  }
+
+  if batch.is_empty() { fail Problem.no_references }
+  batch.sort_by(reference => sort_key(reference.key))
+  batch
+}
+
+// Turns "ha 2027/0012" into "HA-2027-12". This also suits part of a reference, as in a search.
+pub fn key_of(text: Str) -> Text {
+  runs(text.upper_ascii()).map(without_leading_zeros).join("-")
+}
+
+// Sorts numbers by their value, so that HA-9 comes before HA-10.
+pub fn sort_key(key: Str) -> Text { runs(key).map(run => run.pad_start(max_length)).join("") }
+
+// Returns each run of digits and each run of capital letters.
+fn runs(text: Str) -> List<Text> {
+  var found = List<Text>(), run = ""
+  for c in text.bytes {
+    is_kept = c is '0'..='9' | 'A'..='Z'
+    if not run.is_empty() and (not is_kept or c.is_digit() != run[0].is_digit()) {
+      found.push(replace(edit run, ""))
+    }
+
+    if is_kept { run.push(c) }
+  }
+
+  if not run.is_empty() { found.push(run) }
+  found
+}
+
+fn without_leading_zeros(run: Text) -> Text {
+  var start = 0
+  while start < run.size - 1 and run[start] == '0' { start += 1 }
+  run[start..]
+}
