@@ -2,6 +2,10 @@
 // themselves. Only a supervisor can be `Staff`.
 part of state
 
+fn check_role(rank: Int, role: Role, refusal: Str) {
+  if rank != role.rank { fail calls.forbidden(refusal) }
+}
+
 // Every officer there has ever been, in the fixed order.
 pub fn State.all_officers(self, _: Staff) -> List<(Text, Officer)> {
   @officers.all().to_list().sorted_by(((_, officer)) => officer.place)

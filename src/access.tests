@@ -4,6 +4,7 @@ import server/two_worlds
 import ./account { signed_in }
 import ./main { play }
 import ./people { invited }
+import ./intake
 
 // This fails if a user can see or change what's another's, or use what's only for another role.
 // It finds each export by itself.
@@ -27,18 +28,26 @@ test "only a supervisor can tell what someone's email address is" with scenarios
   })
 }
 
+const for_everyone = "/_calls/account/* /_calls/reset/* /_calls/session /_calls/sign_out"
+
 // This is called for each of two users, on one server. If the test can't make an export work, it
 // prints a line to add here, and a release waits for that.
 fn set_up_users(name: Str) -> Customer {
   supervisor = signed_in("admin")
   ((officer, _), (signed_out, _)) = (invited(name), invited("old-{name}"))
   expect signed_out.post("/_calls/sign_out", "").status() == 204
+  (clerk, _) = invited("clerk-{name}", :clerk)
+  clerk.send(Server.intake.register("{name}-1"))
   (leaver, leaver_id) = invited("left-{name}", :supervisor)
   Customer {
     people: [officer],
-    staff: [copy supervisor],  // They may see every user's data.
-    staff_only: ["/_calls/people/*", "/_calls/officers/*"],
-    refused: [(signed_out, "/_calls/account/me")],
+    staff: [copy supervisor, copy clerk],  // They may see every reference.
+    staff_only: ["/_calls/people/*", "/_calls/officers/*", "/_calls/intake/*"],
+    refused: [
+      (signed_out, "/_calls/account/me"),
+      (clerk, "/_calls/* except /_calls/intake/* {for_everyone}"),
+      (copy supervisor, "/_calls/intake/*"),
+    ],
     leavers: [(leaver, supervisor.new_call(Server.people.set_disabled(leaver_id, true)))],
   }
 }

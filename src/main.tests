@@ -1,6 +1,9 @@
 // Scenes run the real main on a simulated network, disk and clock.
-import server/scenarios
-import ./account { signed_in }  // so that stet eval has it
+import server/scenarios { TestClient }
+import ./account { signed_in }
+import ./intake
+import ./officers
+import ./people { id_of, invited }
 
 // Starts the server and runs a scene.
 pub fn play(scene: fn()) {
@@ -14,4 +17,49 @@ pub fn play(scene: fn()) {
   ]
 
   scenarios.run(main, settings: settings, scene)
+}
+
+// Sara is the supervisor and Cleo the clerk. The officers' fixed order is Zoe, Ann, Bo, which isn't
+// that of their names.
+pub data Office {
+  sara: TestClient,
+  cleo: TestClient,
+  zoe: TestClient,
+  ann: TestClient,
+  bo: TestClient,
+}
+
+// Returns an office in which every officer is available, and there are no files.
+pub fn open_office() -> Office {
+  office = Office {
+    sara: signed_in("admin"),
+    cleo: invited("Cleo", :clerk).0,
+    zoe: invited("Zoe").0,
+    ann: invited("Ann").0,
+    bo: invited("Bo").0,
+  }
+
+  office.make_available(["Zoe", "Ann", "Bo"])
+  office
+}
+
+pub fn Office.make_available(self, names: [Str]) {
+  @sara.send(Server.officers.make_available(names.map(name => id_of(@sara, name))))
+}
+
+pub fn Office.mark_away(self, names: [Str]) {
+  for name in names {
+    @sara.send(Server.officers.mark_away(id_of(@sara, name), "On leave"))
+  }
+}
+
+// Registers HA-`first` to HA-`last`.
+pub fn Office.register(self, first: Int, last: Int) {
+  lines = List.filled_by(last - first + 1, i => "HA-{first + i}")
+  @cleo.send(Server.intake.register(lines.join("\n")))
+}
+
+// Each officer's count, in the fixed order.
+pub fn Office.counts(self) -> List<Int> {
+  @sara.send(Server.officers.board()).officers.map(officer => officer.count)
 }

@@ -6,17 +6,24 @@ pub type Reason = Text
 
 pub type RosterChange = joined | made_available | marked_away | retired
 
-pub type Event = roster(officer_id: Text, change: RosterChange)
+// `standings` is how every officer stood just before, which is what explains a deal.
+pub type Step =
+  | registered
+  | dealt(officer_id: Text, standings: List<Standing>)
+  | left_waiting(standings: List<Standing>)
+
+pub type Event = roster(officer_id: Text, change: RosterChange) | file(key: Text, step: Step)
 
 // `by` is the account whose action led to it.
 pub data Entry { at: Moment, by: Text, event: Event }
 
-pub data EntryIndexes { roster: store.Index<Text> }
+pub data EntryIndexes { roster: store.Index<Text>, file: store.Index<Text> }
 
 pub EntryIndexes is store.Indexes<Int, Entry> {
   fn add_keys(edit self, _number: Int, entry: Entry) {
     match entry.event {
       :roster(officer_id, _) => @roster.add(officer_id)
+      :file(key, _) => @file.add(key)
     }
   }
 }

@@ -24,11 +24,14 @@ pub fn State.mark_away(edit self, _: Staff, tx: Tx, id: Str, reason: Reason) {
   @record_with_reason(tx, :roster(id, :marked_away), id, reason)
 }
 
+// Everyone comes back before anything is dealt, so that they share the files that are waiting.
 pub fn State.make_available(edit self, _: Staff, tx: Tx, ids: [Text]) {
   for id in ids {
     @set_presence(id, :available)
     _ = @record(tx, :roster(id, :made_available))
   }
+
+  @deal_waiting(tx)
 }
 
 // Their place isn't given to anyone else.

@@ -9,7 +9,7 @@ pub State is saved_state.Stored {
 
   fn rules(before: State, after: State, edit tx: Tx) {
     // A new table won't compile until it's listed here.
-    State { names, officers: _, entries, reasons } = after
+    State { names, officers: _, files, entries, reasons } = after
 
     only_own_name = names.all_changes(before.names, (id, _, _) => id == tx.user_id)
     tx.guard_rule(
@@ -26,6 +26,27 @@ pub State is saved_state.Stored {
     )
     proved require kept_roster
 
+    kept_intake = tx.keeps_rule(
+      "only a clerk registers a file",
+      files.all_changes(
+        before.files,
+        (_, old_file, _) => old_file is not none or tx.role == Role.clerk.rank,
+      ),
+    )
+    proved require kept_intake
+
+    kept_files = tx.keeps_rule("no file is lost or renamed", keeps_files(before, after))
+    proved require kept_files
+
+    kept_availability = tx.keeps_rule(
+      "a file is only dealt to an officer who is available",
+      deals_to_available(before, after),
+    )
+    proved require kept_availability
+
+    tx.guard_rule("a file goes to whoever's turn it is", deals_in_turn(before, after))
+    tx.guard_rule("no file waits while someone could take it", leaves_none_waiting(after))
+
     kept_record = tx.keeps_rule(
       "the record is never changed",
       entries.all_old_rows(before.entries, _ => false)
@@ -34,6 +55,20 @@ pub State is saved_state.Stored {
     proved require kept_record
 
     tx.guard_rule("everything is recorded", records_everything(before, after))
+  }
+
+  fn invariants(before: State, after: State, edit checks: saved_state.Checks) {
+    counts_add_up = after.files.totals_match(
+      before.files,
+      key: file => file.holder() else "",
+      amount: file => if file.holder() is none { 0 } else { 1 },
+      totals: after.officers,
+      totals_before: before.officers,
+      total: officer => officer.count,
+    )
+    kept_counts =
+      checks.keeps_rule("an officer's count is their open and finished files", counts_add_up)
+    proved require kept_counts
   }
 }
 
@@ -55,9 +90,30 @@ fn keeps_presence(before: State, after: State) -> Bool {
   })
 }
 
+fn keeps_files(before: State, after: State) -> Bool {
+  after.files.all_changes(before.files, (_, old_file, new_file) => {
+    file = new_file else return false
+    was = old_file else return true
+    file.reference == was.reference and file.number == was.number
+  })
+}
+
+fn deals_to_available(before: State, after: State) -> Bool {
+  after.files.all_changes(before.files, (_, old_file, new_file) => {
+    id = new_file?.holder() else return true
+    old_file?.holder() == id or after.officers.get(id)?.presence == :available
+  })
+}
+
 fn records_everything(before: State, after: State) -> Bool {
-  after.officers.all_changes(before.officers, (id, old_officer, new_officer) => {
+  has_roster = after.officers.all_changes(before.officers, (id, old_officer, new_officer) => {
     old_officer?.presence == new_officer?.presence
       or after.entries.count_by(it => it.roster, id) > before.entries.count_by(it => it.roster, id)
   })
+
+  has_files = after.files.all_changes(before.files, (key, _, _) => {
+    after.entries.count_by(it => it.file, key) > before.entries.count_by(it => it.file, key)
+  })
+
+  has_roster and has_files
 }

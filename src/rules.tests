@@ -1,7 +1,7 @@
 // These tests break each rule on purpose. The mutations never do, so nothing else would notice if
 // one were weakened.
 
-// Ann and Bo are available, Cy is away, and Di has retired.
+// Ann and Bo are available, Cy is away, and Di has retired. Ann has file 1, so Bo is next.
 fn office() -> State {
   var sample = State {}
   sample.officers.insert("ann", Officer { place: 1, presence: :available })
@@ -9,6 +9,7 @@ fn office() -> State {
   sample.officers.insert("cy", Officer { place: 3, presence: :away })
   sample.officers.insert("di", Officer { place: 4, presence: :retired })
   sample.record_with_reason(tx_of("sara", :supervisor), :roster("cy", :marked_away), "cy", "Ill")
+  sample.force_new("1", :open("ann"))
   sample
 }
 
@@ -25,6 +26,22 @@ fn broken_by(user_id: Str, role: Role, make_edit: fn(edit State)) -> Text {
 
 fn State.force_presence(edit self, id: Str, presence: Presence) {
   _ = @officers.update(id, officer => { officer.presence = presence })
+}
+
+fn State.force_new(edit self, key: Str, stage: Stage) {
+  (number, at) = (@files.size() + 1, Moment.epoch())
+  @files.insert(key, File { reference: key, number, registered_at: at, changed_at: at })
+  @force_stage(key, stage)
+}
+
+// Moves a file with none of the usual checks, but keeps the counts and the record in step.
+fn State.force_stage(edit self, key: Str, stage: Stage) {
+  var file = @files.get(key) else panic("no such file")
+  if file.holder() is some(id) { @add_to_count(id, -1) }
+  file.stage = stage
+  if file.holder() is some(id) { @add_to_count(id, 1) }
+  @files.put(key, file)
+  _ = @record(tx_of("cleo", :clerk), :file(key, :registered))
 }
 
 test "only a supervisor can set someone else's name" {
@@ -59,7 +76,47 @@ test "the record is never changed" {
   expect broken_by("sara", :supervisor, db => db.reasons.put(1, Private("cy", "Well"))) == rule
 }
 
-test "a change of availability has to be recorded" {
+test "only a clerk registers a file" {
+  expect broken_by("cleo", :clerk, db => db.force_new("2", :open("bo"))) == ""
+  expect broken_by("bo", each(:officer, :supervisor), db => db.force_new("2", :open("bo")))
+    == "only a clerk registers a file"
+}
+
+test "no file is lost or renamed" {
+  rule = "no file is lost or renamed"
+  expect broken_by("cleo", :clerk, db => db.files.remove("1")) == rule
+  expect broken_by("cleo", :clerk, db => _ = db.files.update("1", it => { it.reference = "9" }))
+    == rule
+}
+
+test "a file is only dealt to an officer who is available" {
+  expect broken_by("cleo", :clerk, db => db.force_new("2", :open(each("cy", "di"))))
+    == "a file is only dealt to an officer who is available"
+}
+
+test "each file of a batch goes to whoever's turn it is" {
+  holders = [each("ann", "bo"), each("ann", "bo"), each("ann", "bo")]
+  broken = broken_by("cleo", :clerk, db => {
+    for i, id in holders { db.force_new("{i + 2}", :open(id)) }
+  })
+
+  is_in_turn = holders == ["bo", "ann", "bo"]
+  expect broken == if is_in_turn { "" } else { "a file goes to whoever's turn it is" }
+}
+
+test "no file waits while someone could take it" {
+  expect broken_by("cleo", :clerk, db => db.force_new("2", :waiting))
+    == "no file waits while someone could take it"
+}
+
+test "an officer's count is their open and finished files" {
+  expect broken_by("sara", :supervisor, db => db.add_to_count("ann", each(-1, 1)))
+    == "an officer's count is their open and finished files"
+}
+
+test "everything is recorded" {
+  expect broken_by("ann", :officer, db => _ = db.files.update("1", it => { it.changed_at += 1s }))
+    == "everything is recorded"
   expect broken_by("sara", :supervisor, db => db.force_presence("ann", :away))
     == "everything is recorded"
 }

@@ -1,6 +1,9 @@
 // What the server saves. The tables are private to this module and its parts, so the rest of the
 // server reads them through access.stet, and changes them through the other parts.
 part access
+part audit
+part casework
+part dealing
 part record
 part roster
 part rules
@@ -11,7 +14,9 @@ import server/members
 import server/private_rows { Private }
 import server/saved_state { Tx }
 import server/store
+import ../share/references { Reference }
 import ../share/roles { Role }
+import ../share/turn { Standing }
 
 // A form shows the message that follows each `where`.
 pub type UserName = Text
@@ -23,9 +28,41 @@ pub type Presence = available | away | retired
 // open or finished.
 pub data Officer { place: Int, presence: Presence = :away, count: Int = 0 }
 
+pub type Stage = waiting | open(officer_id: Text)
+
+// `number` counts files in the order of their registration, and `changed_at` is when this one
+// reached its stage.
+pub data File {
+  reference: Text,
+  number: Int,
+  registered_at: Moment,
+  changed_at: Moment,
+  stage: Stage = :waiting,
+}
+
+// The officer whose count this file is in.
+pub fn File.holder(self) -> Text? {
+  match @stage {
+    :waiting => none
+    :open(officer_id) => officer_id
+  }
+}
+
+pub data FileIndexes { waiting: store.Index<Int>, open: store.Index<Text> }
+
+pub FileIndexes is store.Indexes<Text, File> {
+  fn add_keys(edit self, _key: Text, file: File) {
+    match file.stage {
+      :waiting => @waiting.add(file.number)
+      :open(officer_id) => @open.add(officer_id)
+    }
+  }
+}
+
 pub type State {
   names: store.Table<Text, UserName> = store.Table(),  // by account id
   officers: store.Table<Text, Officer> = store.Table(),  // by account id
+  files: store.Table<Text, File, store.InMemory, FileIndexes> = store.Table(),  // by Reference.key
   entries: store.Table<Int, Entry, store.InMemory, EntryIndexes> = store.Table(),  // from 1
   reasons: store.Table<Int, Private<Reason>> = store.Table(),  // by their entry's number
 }

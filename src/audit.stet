@@ -1,0 +1,41 @@
+// Checks of a whole change against the rules of the turn, for rules.stet. They share no code with
+// dealing.stet or share/turn.stet on purpose, so that one slip can't be in both.
+part of state
+
+// One change may deal many files, each of which moves the counts. So this takes them back, from the
+// youngest to the oldest, and checks each against the counts that it met.
+fn deals_in_turn(before: State, after: State) -> Bool {
+  var officers = after.officers.all().to_map()
+  for file in newly_dealt(before, after).sorted_by(file => -file.number) {
+    id = file.holder() else return false
+    edit holder = officers.get(id) else return false
+    holder.count -= 1
+    holders_turn = (holder.count, holder.place)
+    if officers.any((_, other) => could_take(other) and (other.count, other.place) < holders_turn) {
+      return false
+    }
+  }
+
+  true
+}
+
+fn newly_dealt(before: State, after: State) -> List<File> {
+  var dealt = List<File>()
+  _ = after.files.all_changes(before.files, (_, old_file, new_file) => {
+    if new_file is some(file) and file.holder() is some(id) and old_file?.holder() != id {
+      dealt.push(file)
+    }
+
+    true
+  })
+
+  dealt
+}
+
+// If a file could be held back, whoever released it could pick their moment, and so its officer.
+fn leaves_none_waiting(after: State) -> Bool {
+  officers = after.officers.all().values()
+  after.files.all_by(it => it.waiting).count() == 0 or not officers.any(could_take)
+}
+
+fn could_take(officer: Officer) -> Bool { officer.presence == :available }
