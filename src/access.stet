@@ -6,17 +6,6 @@ fn check_role(rank: Int, role: Role, refusal: Str) {
   if rank != role.rank { fail calls.forbidden(refusal) }
 }
 
-// Every officer there has ever been, in the fixed order.
-pub fn State.all_officers(self, _: Staff) -> List<(Text, Officer)> {
-  @officers.all().to_list().sorted_by(((_, officer)) => officer.place)
-}
-
-// The entry that made an officer what they are now, with its number.
-pub fn State.last_roster_change(self, _: Staff, id: Str) -> (Int, Entry) {
-  latest = @entries.all_with_key(it => it.roster, id).reversed().limit(1).to_list()
-  latest.first() else panic("joining is recorded")
-}
-
 // The reason that was given with an entry, if there is one and this user may read it.
 pub fn State.reason(self, user: User, number: Int) -> Text? {
   claim if result is not none {
@@ -27,3 +16,46 @@ pub fn State.reason(self, user: User, number: Int) -> Text? {
   reader = if user.role >= Role.supervisor.rank { stored.owner } else { user.id }
   Text(try stored.read(private_rows.read_as(reader)))
 }
+
+// ## An officer sees only what's theirs
+
+// Returns their row, and the number of the entry that last changed their availability.
+pub fn State.own_standing(self, user: User) -> (Officer, Int) {
+  check_is_officer(user)
+  officer = @officers.get(user.id) else panic("every officer is given a place")
+  (officer, @last_roster_entry(user.id).0)
+}
+
+pub fn State.own_open_files(self, user: User) -> List<(Text, File)> {
+  check_is_officer(user)
+  @files.all_with_key(it => it.open, user.id).to_list()
+}
+
+fn check_is_officer(user: User) {
+  check_role(user.role, :officer, "Only officers are dealt files.")
+}
+
+// Someone else's file is refused in the same words as one that doesn't exist.
+fn State.own_open_file(self, user_id: Str, key: Str) -> File {
+  if @files.get(key) is some(file) {
+    if file.stage == :open(user_id) { return file }
+    if file.stage == :finished(user_id) {
+      fail calls.invalid("You've already finished {file.reference}.")
+    }
+  }
+
+  fail calls.not_found("That isn't one of your open files.")
+}
+
+// ## A supervisor sees everything
+
+// Every officer there has ever been, in the fixed order.
+pub fn State.all_officers(self, _: Staff) -> List<(Text, Officer)> {
+  @officers.all().to_list().sorted_by(((_, officer)) => officer.place)
+}
+
+pub fn State.presence_of(self, _: Staff, id: Str) -> Presence? { @officers.get(id)?.presence }
+
+pub fn State.last_roster_change(self, _: Staff, id: Str) -> (Int, Entry) { @last_roster_entry(id) }
+
+pub fn State.open_count(self, _: Staff, id: Str) -> Int { @files.count_by(it => it.open, id) }

@@ -5,6 +5,8 @@ import ./account { signed_in }
 import ./main { play }
 import ./people { invited }
 import ./intake
+import ./officers
+import ./desk
 
 // This fails if a user can see or change what's another's, or use what's only for another role.
 // It finds each export by itself.
@@ -34,10 +36,16 @@ const for_everyone = "/_calls/account/* /_calls/reset/* /_calls/session /_calls/
 // prints a line to add here, and a release waits for that.
 fn set_up_users(name: Str) -> Customer {
   supervisor = signed_in("admin")
-  ((officer, _), (signed_out, _)) = (invited(name), invited("old-{name}"))
+  ((officer, officer_id), (signed_out, _)) = (invited(name), invited("old-{name}"))
   expect signed_out.post("/_calls/sign_out", "").status() == 204
   (clerk, _) = invited("clerk-{name}", :clerk)
-  clerk.send(Server.intake.register("{name}-1"))
+
+  // They're the only one available, so these files are theirs.
+  supervisor.send(Server.officers.make_available([copy officer_id]))
+  clerk.send(Server.intake.register("{name}-1\n{name}-2\n{name}-3"))
+  supervisor.send(Server.officers.mark_away(officer_id, "{name} is on leave"))
+  officer.send(Server.desk.finish(officer.send(Server.desk.mine()).open[0].key))
+
   (leaver, leaver_id) = invited("left-{name}", :supervisor)
   Customer {
     people: [officer],
@@ -46,7 +54,7 @@ fn set_up_users(name: Str) -> Customer {
     refused: [
       (signed_out, "/_calls/account/me"),
       (clerk, "/_calls/* except /_calls/intake/* {for_everyone}"),
-      (copy supervisor, "/_calls/intake/*"),
+      (copy supervisor, "/_calls/intake/* /_calls/desk/*"),
     ],
     leavers: [(leaver, supervisor.new_call(Server.people.set_disabled(leaver_id, true)))],
   }

@@ -18,3 +18,14 @@ pub fn State.register(edit self, tx: Tx, reference: Reference) {
   _ = @record(tx, :file(reference.key, :registered))
   @deal_or_wait(tx, reference.key)
 }
+
+pub fn State.finish(edit self, tx: Tx, key: Str) {
+  // An officer can finish any open file of theirs, and that changes nobody's count.
+  claim succeeds == (old @files.row(key)?.stage == Stage.open(tx.user_id))
+  claim if succeeds { @files.row(key)?.stage == Stage.finished(tx.user_id) }
+  claim identical(@officers, old @officers)
+
+  file = @own_open_file(tx.user_id, key)
+  @files.put(key, File { ..file, stage: :finished(tx.user_id), changed_at: tx.now })
+  _ = @record(tx, :file(key, :finished(tx.user_id)))
+}

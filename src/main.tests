@@ -4,6 +4,7 @@ import ./account { signed_in }
 import ./intake
 import ./officers
 import ./people { id_of, invited }
+import ./desk
 
 // Starts the server and runs a scene.
 pub fn play(scene: fn()) {
@@ -62,4 +63,9 @@ pub fn Office.register(self, first: Int, last: Int) {
 // Each officer's count, in the fixed order.
 pub fn Office.counts(self) -> List<Int> {
   @sara.send(Server.officers.board()).officers.map(officer => officer.count)
+}
+
+// The references of an officer's open files, oldest first.
+pub fn open_files(officer: TestClient) -> List<Text> {
+  officer.send(Server.desk.mine()).open.map(file => file.reference)
 }

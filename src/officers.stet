@@ -14,6 +14,7 @@ pub data OfficerLine {
   since: Moment,
   reason: Text?,
   count: Int,
+  open: Int,
 }
 
 pub data Board { officers: List<OfficerLine> }
@@ -33,6 +34,7 @@ fn line_for(staff: Staff, db: State, id: Str, officer: Officer) -> OfficerLine {
     since: entry.at,
     reason: db.reason(User.of_staff(staff), number),
     count: officer.count,
+    open: db.open_count(staff, id),
   }
 }
 

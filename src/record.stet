@@ -11,6 +11,7 @@ pub type Step =
   | registered
   | dealt(officer_id: Text, standings: List<Standing>)
   | left_waiting(standings: List<Standing>)
+  | finished(officer_id: Text)
 
 pub type Event = roster(officer_id: Text, change: RosterChange) | file(key: Text, step: Step)
 
@@ -38,4 +39,10 @@ fn State.record(edit self, tx: Tx, take event: Event) -> Int {
 // A reason may mention someone's family or health, so it's private to the officer that it's about.
 fn State.record_with_reason(edit self, tx: Tx, take event: Event, officer_id: Str, reason: Reason) {
   @reasons.insert(@record(tx, event), Private(officer_id, reason))
+}
+
+// The entry that made an officer what they are now, with its number.
+fn State.last_roster_entry(self, id: Str) -> (Int, Entry) {
+  latest = @entries.all_with_key(it => it.roster, id).reversed().limit(1).to_list()
+  latest.first() else panic("joining is recorded")
 }

@@ -17,8 +17,6 @@ pub fn State.follow_role(edit self, tx: Tx, id: Str, role: Role) {
   }
 }
 
-pub fn State.presence_of(self, _: Staff, id: Str) -> Presence? { @officers.get(id)?.presence }
-
 pub fn State.mark_away(edit self, _: Staff, tx: Tx, id: Str, reason: Reason) {
   @set_presence(id, :away)
   @record_with_reason(tx, :roster(id, :marked_away), id, reason)

@@ -38,6 +38,12 @@ pub State is saved_state.Stored {
     kept_files = tx.keeps_rule("no file is lost or renamed", keeps_files(before, after))
     proved require kept_files
 
+    kept_holders = tx.keeps_rule(
+      "a file stays with its officer until they finish it",
+      leaves_with_holder(before, after, tx.user_id),
+    )
+    proved require kept_holders
+
     kept_availability = tx.keeps_rule(
       "a file is only dealt to an officer who is available",
       deals_to_available(before, after),
@@ -95,6 +101,17 @@ fn keeps_files(before: State, after: State) -> Bool {
     file = new_file else return false
     was = old_file else return true
     file.reference == was.reference and file.number == was.number
+  })
+}
+
+fn leaves_with_holder(before: State, after: State, user_id: Str) -> Bool {
+  after.files.all_changes(before.files, (_, old_file, new_file) => {
+    file = new_file else return false
+    match old_file?.stage else :waiting {
+      :waiting => file.stage is not :finished(_)
+      :open(id) => file.stage == :open(id) or (id == user_id and file.stage == :finished(id))
+      :finished(id) => file.stage == :finished(id)
+    }
   })
 }
 

@@ -1,7 +1,8 @@
 // These tests break each rule on purpose. The mutations never do, so nothing else would notice if
 // one were weakened.
 
-// Ann and Bo are available, Cy is away, and Di has retired. Ann has file 1, so Bo is next.
+// Ann and Bo are available, Cy is away, and Di has retired. Ann has finished file 0 and has file 1
+// open, and Bo has file 2 open, so Bo is next.
 fn office() -> State {
   var sample = State {}
   sample.officers.insert("ann", Officer { place: 1, presence: :available })
@@ -9,7 +10,9 @@ fn office() -> State {
   sample.officers.insert("cy", Officer { place: 3, presence: :away })
   sample.officers.insert("di", Officer { place: 4, presence: :retired })
   sample.record_with_reason(tx_of("sara", :supervisor), :roster("cy", :marked_away), "cy", "Ill")
+  sample.force_new("0", :finished("ann"))
   sample.force_new("1", :open("ann"))
+  sample.force_new("2", :open("bo"))
   sample
 }
 
@@ -77,8 +80,8 @@ test "the record is never changed" {
 }
 
 test "only a clerk registers a file" {
-  expect broken_by("cleo", :clerk, db => db.force_new("2", :open("bo"))) == ""
-  expect broken_by("bo", each(:officer, :supervisor), db => db.force_new("2", :open("bo")))
+  expect broken_by("cleo", :clerk, db => db.force_new("3", :open("bo"))) == ""
+  expect broken_by("bo", each(:officer, :supervisor), db => db.force_new("3", :open("bo")))
     == "only a clerk registers a file"
 }
 
@@ -89,15 +92,25 @@ test "no file is lost or renamed" {
     == rule
 }
 
+test "a file stays with its officer until they finish it" {
+  rule = "a file stays with its officer until they finish it"
+  expect broken_by("ann", :officer, db => db.force_stage("1", :finished("ann"))) == ""
+  expect broken_by("bo", :officer, db => db.force_stage("1", :finished(each("ann", "bo")))) == rule
+  expect broken_by("ann", :officer, db => db.force_stage("1", :open("bo"))) == rule
+  expect broken_by("sara", :supervisor, db => db.force_stage("1", :open("bo"))) == rule
+  expect broken_by("ann", :officer, db => db.force_stage("0", :open("ann"))) == rule
+  expect broken_by("cleo", :clerk, db => db.force_new("3", :finished("bo"))) == rule
+}
+
 test "a file is only dealt to an officer who is available" {
-  expect broken_by("cleo", :clerk, db => db.force_new("2", :open(each("cy", "di"))))
+  expect broken_by("cleo", :clerk, db => db.force_new("3", :open(each("cy", "di"))))
     == "a file is only dealt to an officer who is available"
 }
 
 test "each file of a batch goes to whoever's turn it is" {
   holders = [each("ann", "bo"), each("ann", "bo"), each("ann", "bo")]
   broken = broken_by("cleo", :clerk, db => {
-    for i, id in holders { db.force_new("{i + 2}", :open(id)) }
+    for i, id in holders { db.force_new("{i + 3}", :open(id)) }
   })
 
   is_in_turn = holders == ["bo", "ann", "bo"]
@@ -105,7 +118,7 @@ test "each file of a batch goes to whoever's turn it is" {
 }
 
 test "no file waits while someone could take it" {
-  expect broken_by("cleo", :clerk, db => db.force_new("2", :waiting))
+  expect broken_by("cleo", :clerk, db => db.force_new("3", :waiting))
     == "no file waits while someone could take it"
 }
 

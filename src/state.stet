@@ -28,7 +28,7 @@ pub type Presence = available | away | retired
 // open or finished.
 pub data Officer { place: Int, presence: Presence = :away, count: Int = 0 }
 
-pub type Stage = waiting | open(officer_id: Text)
+pub type Stage = waiting | open(officer_id: Text) | finished(officer_id: Text)
 
 // `number` counts files in the order of their registration, and `changed_at` is when this one
 // reached its stage.
@@ -44,7 +44,7 @@ pub data File {
 pub fn File.holder(self) -> Text? {
   match @stage {
     :waiting => none
-    :open(officer_id) => officer_id
+    :open(officer_id) | :finished(officer_id) => officer_id
   }
 }
 
@@ -55,6 +55,7 @@ pub FileIndexes is store.Indexes<Text, File> {
     match file.stage {
       :waiting => @waiting.add(file.number)
       :open(officer_id) => @open.add(officer_id)
+      :finished(_) => {}
     }
   }
 }
