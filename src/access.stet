@@ -42,6 +42,10 @@ fn State.own_open_file(self, user_id: Str, key: Str) -> File {
     if file.stage == :finished(user_id) {
       fail calls.invalid("You've already finished {file.reference}.")
     }
+
+    if file.stepped_aside.has(user_id) {
+      fail calls.invalid("You've stepped aside from {file.reference}, so it's no longer yours.")
+    }
   }
 
   fail calls.not_found("That isn't one of your open files.")

@@ -11,8 +11,10 @@ fn deals_in_turn(before: State, after: State) -> Bool {
     edit holder = officers.get(id) else return false
     holder.count -= 1
     holders_turn = (holder.count, holder.place)
-    if officers.any((_, other) => could_take(other) and (other.count, other.place) < holders_turn) {
-      return false
+    for other_id, other in officers {
+      if could_take(file, other_id, other) and (other.count, other.place) < holders_turn {
+        return false
+      }
     }
   }
 
@@ -34,8 +36,11 @@ fn newly_dealt(before: State, after: State) -> List<File> {
 
 // If a file could be held back, whoever released it could pick their moment, and so its officer.
 fn leaves_none_waiting(after: State) -> Bool {
-  officers = after.officers.all().values()
-  after.files.all_by(it => it.waiting).count() == 0 or not officers.any(could_take)
+  officers = after.officers.all().to_map()
+  waiting = after.files.all_by(it => it.waiting).values()
+  not waiting.any(file => officers.any((id, officer) => could_take(file, id, officer)))
 }
 
-fn could_take(officer: Officer) -> Bool { officer.presence == :available }
+fn could_take(file: File, id: Str, officer: Officer) -> Bool {
+  officer.presence == :available and not file.stepped_aside.has(id)
+}

@@ -29,3 +29,22 @@ pub fn State.finish(edit self, tx: Tx, key: Str) {
   @files.put(key, File { ..file, stage: :finished(tx.user_id), changed_at: tx.now })
   _ = @record(tx, :file(key, :finished(tx.user_id)))
 }
+
+pub fn State.step_aside(edit self, tx: Tx, key: Str, reason: Reason) {
+  // An officer can step aside from any open file of theirs, even if nobody else could take it.
+  claim succeeds == (old @files.row(key)?.stage == Stage.open(tx.user_id))
+  claim if succeeds {
+    @files.row(key) is some(after)
+      and after.stepped_aside.has(tx.user_id)
+      and after.holder() != tx.user_id
+  }
+
+  claim if succeeds {
+    (@officers.row(tx.user_id)?.count else 0) == (old @officers.row(tx.user_id)?.count else 0) - 1
+  }
+
+  file = @own_open_file(tx.user_id, key)
+  @release(tx, key, file.stepped_aside + [copy tx.user_id])
+  @record_with_reason(tx, :file(key, :stepped_aside(tx.user_id)), tx.user_id, reason)
+  @deal_or_wait(tx, key)
+}

@@ -1,12 +1,12 @@
-// Giving files to officers. Nothing here takes an officer as an argument, since nobody may choose.
+// Giving files to officers. No caller can say which, since nobody may choose.
 part of state
 
 // Gives a waiting file to whoever's turn it is, and returns whether anyone could take it.
 fn State.deal(edit self, tx: Tx, key: Str) -> Bool {
-  file = @files.get(key) else panic("files are never removed")
+  file = @file(key)
   if file.stage != :waiting { panic("only a waiting file is dealt") }
 
-  standings = @standings()
+  standings = @standings(file.stepped_aside)
   id = turn.next(standings)?.officer_id else return false
   @add_to_count(id, 1)
   @files.put(key, File { ..file, stage: :open(id), changed_at: tx.now })
@@ -17,7 +17,15 @@ fn State.deal(edit self, tx: Tx, key: Str) -> Bool {
 // Deals a file that has just become free, or else records why it has to wait.
 fn State.deal_or_wait(edit self, tx: Tx, key: Str) {
   if @deal(tx, key) { return }
-  _ = @record(tx, :file(key, :left_waiting(@standings())))
+  _ = @record(tx, :file(key, :left_waiting(@standings(@file(key).stepped_aside))))
+}
+
+// Takes an open file off its officer's count, so that it can be dealt again.
+fn State.release(edit self, tx: Tx, key: Str, take stepped_aside: List<Text>) {
+  file = @file(key)
+  id = file.holder() else panic("only an open file is released")
+  @add_to_count(id, -1)
+  @files.put(key, File { ..file, stage: :waiting, stepped_aside, changed_at: tx.now })
 }
 
 // Deals each waiting file that someone can now take, oldest first.
@@ -25,15 +33,23 @@ fn State.deal_waiting(edit self, tx: Tx) {
   for key in @files.all_by(it => it.waiting).keys() { _ = @deal(tx, key) }
 }
 
-fn State.standings(self) -> List<Standing> {
+fn State.standings(self, stepped_aside: [Text]) -> List<Standing> {
   serving = @officers.all().to_list().filter(((_, officer)) => officer.presence != :retired)
   serving.map(((id, officer)) => Standing {
     officer_id: id,
     place: officer.place,
     count: officer.count,
-    eligibility: if officer.presence == :available { :eligible } else { :away },
+    eligibility: eligibility(officer.presence, has_stepped_aside: stepped_aside.has(id)),
   })
 }
+
+table eligibility(presence: Presence, has_stepped_aside: Bool) -> Eligibility {
+  _          | true  => :stepped_aside
+  :available | false => :eligible
+  _          | false => :away
+}
+
+fn State.file(self, key: Str) -> File { @files.get(key) else panic("files are never removed") }
 
 fn State.add_to_count(edit self, id: Str, files: Int) {
   officer = @officers.get(id) else panic("officers are never removed")

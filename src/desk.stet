@@ -24,3 +24,7 @@ export query mine(user: User, db: State) -> Desk {
 }
 
 export mutation finish(_: User, edit db: State, edit tx: Tx, key: Text) { db.finish(tx, key) }
+
+export mutation step_aside(_: User, edit db: State, edit tx: Tx, key: Text, reason: Reason) {
+  db.step_aside(tx, key, reason)
+}

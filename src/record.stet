@@ -11,9 +11,14 @@ pub type Step =
   | registered
   | dealt(officer_id: Text, standings: List<Standing>)
   | left_waiting(standings: List<Standing>)
+  | stepped_aside(officer_id: Text)
   | finished(officer_id: Text)
 
 pub type Event = roster(officer_id: Text, change: RosterChange) | file(key: Text, step: Step)
+
+fn Event.needs_reason(self) -> Bool {
+  self is :file(_, :stepped_aside(_)) | :roster(_, :marked_away | :retired)
+}
 
 // `by` is the account whose action led to it.
 pub data Entry { at: Moment, by: Text, event: Event }

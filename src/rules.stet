@@ -39,10 +39,22 @@ pub State is saved_state.Stored {
     proved require kept_files
 
     kept_holders = tx.keeps_rule(
-      "a file stays with its officer until they finish it",
+      "a file stays with its officer until they finish it or step aside",
       leaves_with_holder(before, after, tx.user_id),
     )
     proved require kept_holders
+
+    kept_distance = tx.keeps_rule(
+      "a file never returns to someone who stepped aside from it",
+      never_returns(before, after),
+    )
+    proved require kept_distance
+
+    kept_own_choice = tx.keeps_rule(
+      "only a file's own officer can step aside from it",
+      steps_aside_in_person(before, after, tx.user_id),
+    )
+    proved require kept_own_choice
 
     kept_availability = tx.keeps_rule(
       "a file is only dealt to an officer who is available",
@@ -109,9 +121,31 @@ fn leaves_with_holder(before: State, after: State, user_id: Str) -> Bool {
     file = new_file else return false
     match old_file?.stage else :waiting {
       :waiting => file.stage is not :finished(_)
-      :open(id) => file.stage == :open(id) or (id == user_id and file.stage == :finished(id))
+      :open(id) => match file.stage {
+        :finished(finisher) => finisher == id and id == user_id
+        else => file.stage == :open(id) or file.stepped_aside.has(id)
+      }
       :finished(id) => file.stage == :finished(id)
     }
+  })
+}
+
+// File's `where` keeps a file from those on its list, so this only has to keep them on that.
+fn never_returns(before: State, after: State) -> Bool {
+  after.files.all_changes(before.files, (_, old_file, new_file) => {
+    was = old_file else return true
+    new_file is some(file) and was.stepped_aside.all(id => file.stepped_aside.has(id))
+  })
+}
+
+// Otherwise someone could steer a file by putting every other officer on its list.
+fn steps_aside_in_person(before: State, after: State, user_id: Str) -> Bool {
+  after.files.all_changes(before.files, (_, old_file, new_file) => {
+    file = new_file else return false
+    was = old_file else return file.stepped_aside.is_empty()
+    file.stepped_aside.all(
+      id => was.stepped_aside.has(id) or (id == user_id and was.stage == :open(id))
+    )
   })
 }
 
@@ -132,5 +166,9 @@ fn records_everything(before: State, after: State) -> Bool {
     after.entries.count_by(it => it.file, key) > before.entries.count_by(it => it.file, key)
   })
 
-  has_roster and has_files
+  has_reasons = after.entries.all_changes(before.entries, (number, _, entry) => {
+    entry?.event.needs_reason() != true or after.reasons.has(number)
+  })
+
+  has_roster and has_files and has_reasons
 }

@@ -1,8 +1,11 @@
 // These tests break each rule on purpose. The mutations never do, so nothing else would notice if
 // one were weakened.
 
+import sim
+import tasks
+
 // Ann and Bo are available, Cy is away, and Di has retired. Ann has finished file 0 and has file 1
-// open, and Bo has file 2 open, so Bo is next.
+// open. Bo has file 2 open, from which Cy stepped aside. So Bo is next.
 fn office() -> State {
   var sample = State {}
   sample.officers.insert("ann", Officer { place: 1, presence: :available })
@@ -13,6 +16,7 @@ fn office() -> State {
   sample.force_new("0", :finished("ann"))
   sample.force_new("1", :open("ann"))
   sample.force_new("2", :open("bo"))
+  sample.force_aside("2", ["cy"])
   sample
 }
 
@@ -45,6 +49,10 @@ fn State.force_stage(edit self, key: Str, stage: Stage) {
   if file.holder() is some(id) { @add_to_count(id, 1) }
   @files.put(key, file)
   _ = @record(tx_of("cleo", :clerk), :file(key, :registered))
+}
+
+fn State.force_aside(edit self, key: Str, ids: List<Text>) {
+  _ = @files.update(key, file => { file.stepped_aside = ids })
 }
 
 test "only a supervisor can set someone else's name" {
@@ -92,14 +100,37 @@ test "no file is lost or renamed" {
     == rule
 }
 
-test "a file stays with its officer until they finish it" {
-  rule = "a file stays with its officer until they finish it"
+test "a file stays with its officer until they finish it or step aside" {
+  rule = "a file stays with its officer until they finish it or step aside"
   expect broken_by("ann", :officer, db => db.force_stage("1", :finished("ann"))) == ""
   expect broken_by("bo", :officer, db => db.force_stage("1", :finished(each("ann", "bo")))) == rule
   expect broken_by("ann", :officer, db => db.force_stage("1", :open("bo"))) == rule
   expect broken_by("sara", :supervisor, db => db.force_stage("1", :open("bo"))) == rule
   expect broken_by("ann", :officer, db => db.force_stage("0", :open("ann"))) == rule
   expect broken_by("cleo", :clerk, db => db.force_new("3", :finished("bo"))) == rule
+}
+
+test "a file never returns to someone who stepped aside from it" {
+  rule = "a file never returns to someone who stepped aside from it"
+  expect broken_by("cy", :officer, it => it.force_aside("2", [])) == rule
+
+  sim.allow_panics(1)
+  stage: Stage = each(:open("cy"), :finished("cy"))
+  expect tasks.isolated(() => {
+    var db = office()
+    db.force_stage("2", stage)
+  }) fails _
+}
+
+test "only a file's own officer can step aside from it" {
+  (user_id, list) = (each("ann", "bo"), each(0, 1))
+  broken = broken_by(user_id, :officer, db => {
+    db.force_stage("1", :open("bo"))
+    db.force_aside("1", if list == 0 { ["ann"] } else { ["ann", "cy"] })
+  })
+
+  is_allowed = user_id == "ann" and list == 0
+  expect broken == if is_allowed { "" } else { "only a file's own officer can step aside from it" }
 }
 
 test "a file is only dealt to an officer who is available" {
@@ -128,6 +159,9 @@ test "an officer's count is their open and finished files" {
 }
 
 test "everything is recorded" {
+  without_reason = Event.file("1", :stepped_aside("ann"))
+  expect broken_by("ann", :officer, db => _ = db.record(tx_of("ann", :officer), without_reason))
+    == "everything is recorded"
   expect broken_by("ann", :officer, db => _ = db.files.update("1", it => { it.changed_at += 1s }))
     == "everything is recorded"
   expect broken_by("sara", :supervisor, db => db.force_presence("ann", :away))

@@ -16,7 +16,7 @@ import server/saved_state { Tx }
 import server/store
 import ../share/references { Reference }
 import ../share/roles { Role }
-import ../share/turn { Standing }
+import ../share/turn { Eligibility, Standing }
 
 // A form shows the message that follows each `where`.
 pub type UserName = Text
@@ -30,23 +30,25 @@ pub data Officer { place: Int, presence: Presence = :away, count: Int = 0 }
 
 pub type Stage = waiting | open(officer_id: Text) | finished(officer_id: Text)
 
+// The officer whose count a file is in.
+table Stage.holder(self) -> Text? {
+  :waiting              => none
+  :open(officer_id)     => officer_id
+  :finished(officer_id) => officer_id
+}
+
 // `number` counts files in the order of their registration, and `changed_at` is when this one
-// reached its stage.
+// reached its stage. A file that's held by someone who stepped aside from it can't even be built.
 pub data File {
   reference: Text,
   number: Int,
   registered_at: Moment,
   changed_at: Moment,
   stage: Stage = :waiting,
-}
+  stepped_aside: List<Text> = [],  // the ids of the officers who have
+} where stage.holder() is not some(id) or not stepped_aside.has(id)
 
-// The officer whose count this file is in.
-pub fn File.holder(self) -> Text? {
-  match @stage {
-    :waiting => none
-    :open(officer_id) | :finished(officer_id) => officer_id
-  }
-}
+pub fn File.holder(self) -> Text? { @stage.holder() }
 
 pub data FileIndexes { waiting: store.Index<Int>, open: store.Index<Text> }
 
