@@ -41,6 +41,12 @@ fn leaves_none_waiting(after: State) -> Bool {
   not waiting.any(file => officers.any((id, officer) => could_take(file, id, officer)))
 }
 
+fn strands_none(before: State, after: State) -> Bool {
+  after.officers.all_changes(before.officers, (id, _, _) => {
+    not after.is_retired(id) or after.files.count_by(it => it.open, id) == 0
+  })
+}
+
 fn could_take(file: File, id: Str, officer: Officer) -> Bool {
   officer.presence == :available and not file.stepped_aside.has(id)
 }

@@ -58,3 +58,7 @@ export mutation make_available(staff: Staff, edit db: State, edit tx: Tx, ids: L
 
   db.make_available(staff, tx, ids)
 }
+
+export mutation retire(staff: Staff, edit db: State, edit tx: Tx, id: Text, reason: Reason) {
+  db.retire(staff, tx, id, reason)
+}

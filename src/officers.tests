@@ -1,6 +1,7 @@
 import server/scenarios { TestClient }
 import ./account { signed_in }
-import ./main { play }
+import ./desk
+import ./main { open_files, open_office, play }
 import ./people { id_of, invited }
 
 fn presences(supervisor: TestClient) -> List<Text> {
@@ -51,6 +52,33 @@ test "only an officer who can sign in is ever available" with scenarios {
   })
 }
 
+test "a retired officer's open files are dealt again, oldest first, and finished ones stay"
+    with scenarios {
+  play(() => {
+    office = open_office()
+    office.register(4, 13)
+    office.zoe.send(Server.desk.finish("HA-4"))
+    office.sara.send(Server.officers.retire(id_of(office.sara, "Zoe"), "Moved to planning"))
+    expect open_files(office.ann) == ["HA-5", "HA-8", "HA-11", "HA-7", "HA-13"]
+    expect open_files(office.bo) == ["HA-6", "HA-9", "HA-12", "HA-10"]
+
+    desk = office.zoe.send(Server.desk.mine())
+    expect desk.count == 1 and desk.open.is_empty() and desk.reason == "Moved to planning"
+  })
+}
+
+test "someone who has retired can take another role, but never rejoins the turn" with scenarios {
+  play(() => {
+    (sara, (_, ann)) = (signed_in("admin"), invited("Ann"))
+    sara.send(Server.officers.retire(ann, "Promoted"))
+    expect sara.send(Server.officers.make_available([copy ann])) fails back
+      and back.message == "Ann is already retired."
+    sara.send(Server.people.set_role(ann, :supervisor))
+    expect sara.send(Server.people.set_role(ann, :officer)) fails e
+      and e.message == "Ann has been retired, and can't rejoin the turn."
+  })
+}
+
 test "neither an officer nor a clerk can change who is available" with scenarios {
   play(() => {
     ((ann, ann_id), (cleo, _)) = (invited("Ann"), invited("Cleo", :clerk))
@@ -58,6 +86,7 @@ test "neither an officer nor a clerk can change who is available" with scenarios
       expect user.send(Server.officers.make_available([copy ann_id])) fails e
         and e.kind is :forbidden
       expect user.send(Server.officers.mark_away(ann_id, "Busy")) fails f and f.kind is :forbidden
+      expect user.send(Server.officers.retire(ann_id, "Busy")) fails g and g.kind is :forbidden
     }
   })
 }

@@ -12,6 +12,7 @@ pub type Step =
   | dealt(officer_id: Text, standings: List<Standing>)
   | left_waiting(standings: List<Standing>)
   | stepped_aside(officer_id: Text)
+  | taken_back(officer_id: Text)  // because they were retired
   | finished(officer_id: Text)
 
 pub type Event = roster(officer_id: Text, change: RosterChange) | file(key: Text, step: Step)

@@ -39,7 +39,7 @@ pub State is saved_state.Stored {
     proved require kept_files
 
     kept_holders = tx.keeps_rule(
-      "a file stays with its officer until they finish it or step aside",
+      "a file stays with its officer until they finish it, step aside or retire",
       leaves_with_holder(before, after, tx.user_id),
     )
     proved require kept_holders
@@ -64,6 +64,7 @@ pub State is saved_state.Stored {
 
     tx.guard_rule("a file goes to whoever's turn it is", deals_in_turn(before, after))
     tx.guard_rule("no file waits while someone could take it", leaves_none_waiting(after))
+    tx.guard_rule("no file is left with someone who has retired", strands_none(before, after))
 
     kept_record = tx.keeps_rule(
       "the record is never changed",
@@ -89,6 +90,8 @@ pub State is saved_state.Stored {
     proved require kept_counts
   }
 }
+
+fn State.is_retired(self, id: Str) -> Bool { @officers.get(id)?.presence == :retired }
 
 fn is_supervisor(tx: Tx) -> Bool { tx.role >= Role.supervisor.rank }
 
@@ -123,7 +126,7 @@ fn leaves_with_holder(before: State, after: State, user_id: Str) -> Bool {
       :waiting => file.stage is not :finished(_)
       :open(id) => match file.stage {
         :finished(finisher) => finisher == id and id == user_id
-        else => file.stage == :open(id) or file.stepped_aside.has(id)
+        else => file.stage == :open(id) or file.stepped_aside.has(id) or after.is_retired(id)
       }
       :finished(id) => file.stage == :finished(id)
     }

@@ -100,8 +100,8 @@ test "no file is lost or renamed" {
     == rule
 }
 
-test "a file stays with its officer until they finish it or step aside" {
-  rule = "a file stays with its officer until they finish it or step aside"
+test "a file stays with its officer until they finish it, step aside or retire" {
+  rule = "a file stays with its officer until they finish it, step aside or retire"
   expect broken_by("ann", :officer, db => db.force_stage("1", :finished("ann"))) == ""
   expect broken_by("bo", :officer, db => db.force_stage("1", :finished(each("ann", "bo")))) == rule
   expect broken_by("ann", :officer, db => db.force_stage("1", :open("bo"))) == rule
@@ -151,6 +151,11 @@ test "each file of a batch goes to whoever's turn it is" {
 test "no file waits while someone could take it" {
   expect broken_by("cleo", :clerk, db => db.force_new("3", :waiting))
     == "no file waits while someone could take it"
+}
+
+test "no file is left with someone who has retired" {
+  expect broken_by("sara", :supervisor, db => db.force_presence("ann", :retired))
+    == "no file is left with someone who has retired"
 }
 
 test "an officer's count is their open and finished files" {
