@@ -3,6 +3,19 @@ part of state
 
 // Gives a waiting file to whoever's turn it is, and returns whether anyone could take it.
 fn State.deal(edit self, tx: Tx, key: Str) -> Bool {
+  // It's dealt whenever anyone could take it, and then to someone who could.
+  claim result == (any id: Text { (old self).could_take(id, key) })
+  claim if result {
+    @files.row(key)?.stage is some(:open(winner)) and (old self).could_take(winner, key)
+  }
+
+  // Nobody else who could take it had fewer files, or as few and an earlier place.
+  claim every id: Text {
+    if (old self).could_take(id, key) {
+      @files.row(key)?.stage is some(:open(winner)) and not (old self).comes_before(id, winner)
+    }
+  }
+
   file = @file(key)
   if file.stage != :waiting { panic("only a waiting file is dealt") }
 
@@ -12,6 +25,19 @@ fn State.deal(edit self, tx: Tx, key: Str) -> Bool {
   @files.put(key, File { ..file, stage: :open(id), changed_at: tx.now })
   _ = @record(tx, :file(key, :dealt(id, standings)))
   true
+}
+
+spec fn State.could_take(self, id: Str, key: Str) -> Bool {
+  @officers.row(id)?.presence == :available
+    and @files.row(key) is some(file)
+    and not file.stepped_aside.has(id)
+}
+
+spec fn State.comes_before(self, id: Str, other_id: Str) -> Bool {
+  @officers.row(id) is some(officer)
+    and @officers.row(other_id) is some(other)
+    and (officer.count < other.count
+      or (officer.count == other.count and officer.place < other.place))
 }
 
 // Deals a file that has just become free, or else records why it has to wait.

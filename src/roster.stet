@@ -34,18 +34,25 @@ pub fn State.make_available(edit self, _: Staff, tx: Tx, ids: [Text]) {
 
 // This is the only way to move files without their officer. It takes all of them and can't be
 // undone, so that it's no use for picking one out.
-pub fn State.retire(edit self, _: Staff, tx: Tx, id: Str, reason: Reason) {
-  @set_presence(id, :retired)
-  @record_with_reason(tx, :roster(id, :retired), id, reason)
+pub fn State.retire(edit self, staff: Staff, tx: Tx, id: Str, reason: Reason) {
+  @close_place(staff, tx, id, reason)
+  open = @files.all_with_key(it => it.open, id).keys().sorted_by(key => @file(key).number)
+  for key in open {
+    invariant @is_retired(id)
 
-  open = @files.all_with_key(it => it.open, id).keys()
-  for key in open.sorted_by(key => @file(key).number) {
     file = @file(key)
     if file.stage != :open(id) { panic("the index has only their open files") }
     @release(tx, key, file.stepped_aside)
     _ = @record(tx, :file(key, :taken_back(id)))
-    @deal_or_wait(tx, key)
   }
+
+  for key in open { @deal_or_wait(tx, key) }
+}
+
+// Takes an officer out of the turn for good. Their place isn't given to anyone else.
+pub fn State.close_place(edit self, _: Staff, tx: Tx, id: Str, reason: Reason) {
+  @set_presence(id, :retired)
+  @record_with_reason(tx, :roster(id, :retired), id, reason)
 }
 
 fn State.set_presence(edit self, id: Str, presence: Presence) {
