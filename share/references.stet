@@ -48,8 +48,19 @@ pub fn parse_batch(typed: Str) -> List<Reference> fails Problem {
   batch
 }
 
-// Turns "ha 2027/0012" into "HA-2027-12". This also suits part of a reference, as in a search.
-pub fn key_of(text: Str) -> Text {
+// Finds a reference by any part of it, as it's shown or however else it might be spelled.
+pub type Search { text: Text, key: Text }
+
+pub fn Search.new(typed: Str) -> Search {
+  Search { text: unicode.trim(typed).upper_ascii(), key: key_of(typed) }
+}
+
+pub fn Search.finds(self, text: Str, key: Str) -> Bool {
+  text.contains(@text) or (not @key.is_empty() and "-{key}-".contains("-{@key}-"))
+}
+
+// Turns "ha 2027/0012" into "HA-2027-12".
+fn key_of(text: Str) -> Text {
   runs(text.upper_ascii()).map(without_leading_zeros).join("-")
 }
 

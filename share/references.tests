@@ -36,3 +36,9 @@ test "a batch has up to 100 references" {
 }
 
 test "a key is its own key" (typed: Text) { expect key_of(key_of(typed)) == key_of(typed) }
+
+test "a search finds part of a reference, or another spelling of it" {
+  expect Search(each("", "001", "ha-20", "2027 12", "ha2027.012"))
+    .finds("HA-2027/0012", "HA-2027-12")
+  expect not Search(each("0002", "2027 1", "é")).finds("HA-2027/0012", "HA-2027-12")
+}

@@ -23,3 +23,8 @@
 .buttons { --gap: 0.375rem }
 .person { flex-wrap: wrap }
 .person p { --gap: 0.5rem }
+
+/* Files */
+.reference { font-family: ui-monospace, "SF Mono", "DejaVu Sans Mono", monospace; font-size: 0.95em; font-weight: 600 }
+textarea.reference { min-height: 8rem; font-weight: 400 }
+.when { color: var(--muted-foreground); font-variant-numeric: tabular-nums; white-space: nowrap }

@@ -17,6 +17,34 @@ pub fn State.reason(self, user: User, number: Int) -> Text? {
   Text(try stored.read(private_rows.read_as(reader)))
 }
 
+// ## A clerk sees every file, but never who has it
+// The turn is predictable, so a clerk who could watch it could time a file for a chosen officer.
+
+pub data Receipt { key: Text, reference: Text, number: Int, registered_at: Moment, status: Status }
+
+pub fn Receipt.new(key: Str, file: File) -> Receipt {
+  File { reference, number, registered_at, stage, .. } = file
+  Receipt { key, reference, number, registered_at, status: stage.status() }
+}
+
+pub fn State.receipts(self, user: User) -> List<Receipt> {
+  check_is_clerk(user.role)
+  @files.all().map(row => Receipt(row.key(), row.value()))
+}
+
+pub fn State.clerks_totals(self, user: User) -> Totals {
+  check_is_clerk(user.role)
+  @totals()
+}
+
+fn check_is_clerk(rank: Int) { check_role(rank, :clerk, "Only a clerk can register files.") }
+
+fn State.totals(self) -> Totals {
+  waiting = @files.all_by(it => it.waiting).count()
+  open = @files.all_by(it => it.open).count()
+  Totals { waiting, open, finished: @files.size() - waiting - open }
+}
+
 // ## An officer sees only what's theirs
 
 // Returns their row, and the number of the entry that last changed their availability.

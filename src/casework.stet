@@ -2,7 +2,7 @@
 part of state
 
 pub fn State.register(edit self, tx: Tx, reference: Reference) {
-  check_role(tx.role, :clerk, "Only a clerk can register files.")
+  check_is_clerk(tx.role)
   if @files.get(reference.key) is some(earlier) {
     fail calls.invalid("{earlier.reference} is already registered.", field: "typed")
   }

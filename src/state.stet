@@ -16,6 +16,7 @@ import server/saved_state { Tx }
 import server/store
 import ../share/references { Reference }
 import ../share/roles { Role }
+import ../share/status { Status, Totals }
 import ../share/turn { Eligibility, Standing }
 
 // A form shows the message that follows each `where`.
@@ -35,6 +36,12 @@ table Stage.holder(self) -> Text? {
   :waiting              => none
   :open(officer_id)     => officer_id
   :finished(officer_id) => officer_id
+}
+
+pub table Stage.status(self) -> Status {
+  :waiting     => :waiting
+  :open(_)     => :open
+  :finished(_) => :finished
 }
 
 // `number` counts files in the order of their registration, and `changed_at` is when this one

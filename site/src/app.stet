@@ -5,6 +5,7 @@ import site
 import ./layout { Lobby }
 import ./account_screen
 import ./people_screen
+import ./register_screen
 import ./reset_screens
 import ./shell { Shell }
 import ./sign_in { SignInForm }
@@ -20,7 +21,8 @@ view Home() at "/" in Shell {
   task live {
     match @me.role {
       :supervisor => router.replace("/turn")
-      :officer | :clerk => router.replace("/account")
+      :clerk => router.replace("/register")
+      :officer => router.replace("/account")
     }
   }
 }
