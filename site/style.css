@@ -28,3 +28,19 @@
 .reference { font-family: ui-monospace, "SF Mono", "DejaVu Sans Mono", monospace; font-size: 0.95em; font-weight: 600 }
 textarea.reference { min-height: 8rem; font-weight: 400 }
 .when { color: var(--muted-foreground); font-variant-numeric: tabular-nums; white-space: nowrap }
+.reason { overflow-wrap: anywhere }
+
+/* An officer's open files are drawn as manila folders. */
+.folders { display: grid; grid-template-columns: repeat(auto-fill, minmax(min(16rem, 100%), 1fr)); gap: 1.75rem 1rem; padding: 0.75rem 0 0; list-style: none; outline: 0 }
+.folder {
+  --paper: color-mix(in srgb, #e0b040 16%, var(--card));
+  --edge: color-mix(in srgb, #c99a30 42%, var(--card));
+  position: relative; display: grid; gap: 0.25rem; margin: 0; padding: 1rem;
+  background: var(--paper); border: 1px solid var(--edge); border-radius: 0 var(--radius) var(--radius);
+}
+.folder::before {
+  content: ""; position: absolute; inset: auto auto 100% -1px; width: 5.5rem; height: 0.7rem;
+  background: var(--paper); border: 1px solid var(--edge); border-bottom: 0; border-radius: 0.4rem 0.7rem 0 0;
+}
+.folder h2 { font-size: 1.15rem; overflow-wrap: anywhere }
+.folder .buttons { margin-top: 0.75rem }

@@ -1,5 +1,6 @@
 import tasks
-import server/scenarios
+import test_tabs { BrowserTab, css }
+import server/scenarios { becomes_true, wait }
 import ./main { open_files, open_office, play }
 import ./people { invited }
 import ./intake
@@ -103,5 +104,72 @@ test "if an officer finishes and steps aside at once, just one of them happens" 
       expect worked[0] != worked[1]
       expect office.counts() == if worked[0] { [1, 0, 0] } else { [0, 1, 0] }
     })
+  })
+}
+
+// ## Through the page
+
+fn folders(tab: BrowserTab) -> List<Text> { tab.texts(css(".folder h2")) }
+fn figures(tab: BrowserTab) -> List<Text> { tab.texts(css(".stats dd")) }
+
+test "an officer sees files arrive, finishes one and steps aside from another"
+    with scenarios, test_tabs {
+  play(() => {
+    office = open_office()
+    tab = office.ann.open_tab("/")
+    expect tab.is_visible("You have no open files.") and tab.is_visible("Available for new files")
+    office.register(1, 12)
+    expect becomes_true(15s, () => folders(tab) == ["HA-2", "HA-5", "HA-8", "HA-11"])
+
+    tab.click("Finish HA-5")
+    tab.click("Mark finished")
+    expect folders(tab) == ["HA-2", "HA-8", "HA-11"] and figures(tab) == ["3", "1", "4"]
+
+    tab.click("Step aside from HA-8")
+    tab.click("Step aside")
+    expect tab.is_visible("Give a reason, in up to 500 characters.")
+    tab.type("Reason", "My cousin")
+    tab.click("Step aside")
+    expect folders(tab) == ["HA-2", "HA-11"] and figures(tab) == ["2", "1", "3"]
+    expect tab.is_visible("You've stepped aside from HA-8.") and tab.count(css("dialog")) == 0
+  })
+}
+
+test "an officer is told that they're away, and why" with scenarios, test_tabs {
+  play(() => {
+    office = open_office()
+    office.mark_away(["Ann"])
+    tab = office.ann.open_tab("/desk")
+    expect tab.has_text(css(".alert"), "You're marked away") and tab.texts(css("q")) == ["On leave"]
+    expect not tab.is_visible("Available for new files")
+    expect invited("Di").0.open_tab("/desk").has_text(css(".alert"), "once a supervisor makes you")
+  })
+}
+
+test "stepping aside is refused if the file was finished on another device meanwhile"
+    with scenarios, test_tabs {
+  play(() => {
+    office = open_office()
+    office.register(1, 1)
+    tab = office.zoe.open_tab("/desk")
+    tab.click("Step aside from HA-1")
+    tab.type("Reason", "My cousin")
+    office.zoe.send(Server.desk.finish("HA-1"))
+    tab.click("Step aside")
+    expect tab.is_visible("You've already finished HA-1.") and office.counts() == [1, 0, 0]
+  })
+}
+
+test "stepping aside counts once, whatever the network does" with scenarios, test_tabs {
+  play(() => {
+    office = open_office()
+    office.register(1, 4)
+    tab = office.zoe.open_tab("/desk")
+    tab.click("Step aside from HA-1")
+    tab.type("Reason", "My cousin")
+    tab.set_network(each(:lost_request(1), :lost_reply(1), :repeat(5s)))
+    tab.click("Step aside")
+    wait(45s)
+    expect office.counts() == [1, 2, 1] and tab.count(css("dialog")) == 0
   })
 }

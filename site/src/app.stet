@@ -4,6 +4,7 @@ import router
 import site
 import ./layout { Lobby }
 import ./account_screen
+import ./desk_screen
 import ./people_screen
 import ./register_screen
 import ./reset_screens
@@ -22,7 +23,7 @@ view Home() at "/" in Shell {
     match @me.role {
       :supervisor => router.replace("/turn")
       :clerk => router.replace("/register")
-      :officer => router.replace("/account")
+      :officer => router.replace("/desk")
     }
   }
 }

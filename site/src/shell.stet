@@ -15,6 +15,9 @@ pub view Shell(children: view()) in Layout {
     <header>
       <a class="brand" href="/"><Icon name={icons.scale}/>"Files Dealt in Turn"</a>
       <nav>
+        if @me.role is :officer {
+          <NavLink to="desk"><Icon name={icons.folder_open}/>"Open files"</NavLink>
+        }
         if @me.role is :clerk {
           <NavLink to="register"><Icon name={icons.stamp}/>"Register files"</NavLink>
         }
