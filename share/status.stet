@@ -1,4 +1,4 @@
-// How far a file has got, without saying who has it.
+// What the screens say of a file, without saying who has it.
 
 pub table Status | label: Str        | tone: Literal {
   waiting        | "Waiting"         | "warning"
@@ -9,3 +9,10 @@ pub table Status | label: Str        | tone: Literal {
 pub data Totals { waiting: Int, open: Int, finished: Int }
 
 pub fn Totals.all(self) -> Int { @waiting + @open + @finished }
+
+// How a file left an officer's desk.
+pub table Outcome | label: Str      | tone: Literal {
+  finished        | "Finished"      | "success"
+  stepped_aside   | "Stepped aside" | "warning"
+  taken_back      | "Taken back"    | "hue-1"
+}

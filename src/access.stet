@@ -59,6 +59,12 @@ pub fn State.own_open_files(self, user: User) -> List<(Text, File)> {
   @files.all_with_key(it => it.open, user.id).to_list()
 }
 
+// The entries at which a file left their desk, oldest first.
+pub fn State.own_past(self, user: User) -> List<(Int, Entry)> {
+  check_is_officer(user)
+  @entries.all_with_key(it => it.past, user.id).to_list()
+}
+
 fn check_is_officer(user: User) {
   check_role(user.role, :officer, "Only officers are dealt files.")
 }

@@ -1,5 +1,9 @@
 // An officer's own files. Nothing that's sent from here says where anyone else stands.
+import fields
+import extra/data_table { Query, ServerPage }
 import server/backend { Tx, User }
+import ../share/references
+import ../share/status { Outcome }
 import ./state { State }
 
 pub type Presence = state.Presence
@@ -21,6 +25,26 @@ export query mine(user: User, db: State) -> Desk {
       OpenFile { key, reference: file.reference, dealt_at: file.changed_at }
     }),
   }
+}
+
+pub data PastFile { reference: Text, outcome: Outcome, at: Moment, reason: Text? }
+
+pub PastFile is fields.Fields
+
+export query past(user: User, db: State, query: Query) -> ServerPage<PastFile> {
+  (search, outcomes) = (references.Search(query.search), query.filter_values("outcome"))
+  var found = List<PastFile>()
+  for (number, entry) in db.own_past(user) {
+    :file(key, step) = entry.event else continue
+    (_, outcome) = step.outcome() else continue
+    reference = db.reference_of(key)
+    if search.finds(reference, key) and (outcomes.is_empty() or outcomes.has(outcome.name)) {
+      found.push(PastFile { reference, outcome, at: entry.at, reason: db.reason(user, number) })
+    }
+  }
+
+  if query.order("-at").is_descending { found.reverse() }
+  query.page_of(found)
 }
 
 export mutation finish(_: User, edit db: State, edit tx: Tx, key: Text) { db.finish(tx, key) }

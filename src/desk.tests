@@ -2,8 +2,9 @@ import tasks
 import test_tabs { BrowserTab, css }
 import server/scenarios { becomes_true, wait }
 import ./main { open_files, open_office, play }
-import ./people { invited }
+import ./people { id_of, invited }
 import ./intake
+import ./officers
 
 test "each officer sees their own files, dealt in order of reference" with scenarios {
   play(() => {
@@ -171,5 +172,26 @@ test "stepping aside counts once, whatever the network does" with scenarios, tes
     tab.click("Step aside")
     wait(45s)
     expect office.counts() == [1, 2, 1] and tab.count(css("dialog")) == 0
+  })
+}
+
+test "an officer's past files are just theirs, newest first, with their own reasons"
+    with scenarios, test_tabs {
+  play(() => {
+    office = open_office()
+    tab = office.zoe.open_tab("/past")
+    expect tab.is_visible("No file has left your desk yet.")
+    office.register(1, 7)
+    office.zoe.send(Server.desk.finish("HA-4"))
+    office.zoe.send(Server.desk.step_aside("HA-1", "My cousin"))
+    office.ann.send(Server.desk.step_aside("HA-1", "My tenant"))
+    office.sara.send(Server.officers.retire(id_of(office.sara, "Zoe"), "Moved to planning"))
+    tab.reload()
+    expect tab.texts(css("td.reference")) == ["HA-7", "HA-1", "HA-4"]
+    expect tab.texts(css("td .badge")) == ["Taken back", "Stepped aside", "Finished"]
+    expect tab.texts(css("td.wrap")) == ["", "My cousin", ""]
+
+    tab.visit(each("/past?filter=outcome:finished", "/past?search=4"))
+    expect tab.texts(css("td.reference")) == ["HA-4"]
   })
 }

@@ -15,6 +15,14 @@ pub type Step =
   | taken_back(officer_id: Text)  // because they were retired
   | finished(officer_id: Text)
 
+// Whose desk a file left at this step, and how.
+pub table Step.outcome(self) -> (Text, Outcome)? {
+  :finished(officer_id)      => (officer_id, :finished)
+  :stepped_aside(officer_id) => (officer_id, :stepped_aside)
+  :taken_back(officer_id)    => (officer_id, :taken_back)
+  else                       => none
+}
+
 pub type Event = roster(officer_id: Text, change: RosterChange) | file(key: Text, step: Step)
 
 fn Event.needs_reason(self) -> Bool {
@@ -24,13 +32,20 @@ fn Event.needs_reason(self) -> Bool {
 // `by` is the account whose action led to it.
 pub data Entry { at: Moment, by: Text, event: Event }
 
-pub data EntryIndexes { roster: store.Index<Text>, file: store.Index<Text> }
+pub data EntryIndexes {
+  roster: store.Index<Text>,
+  file: store.Index<Text>,
+  past: store.Index<Text>,
+}
 
 pub EntryIndexes is store.Indexes<Int, Entry> {
   fn add_keys(edit self, _number: Int, entry: Entry) {
     match entry.event {
       :roster(officer_id, _) => @roster.add(officer_id)
-      :file(key, _) => @file.add(key)
+      :file(key, step) => {
+        @file.add(key)
+        if step.outcome() is some((officer_id, _)) { @past.add(officer_id) }
+      }
     }
   }
 }

@@ -16,7 +16,7 @@ import server/saved_state { Tx }
 import server/store
 import ../share/references { Reference }
 import ../share/roles { Role }
-import ../share/status { Status, Totals }
+import ../share/status { Outcome, Status, Totals }
 import ../share/turn { Eligibility, Standing }
 
 // A form shows the message that follows each `where`.
@@ -91,4 +91,5 @@ pub const store_options: saved_state.Options = saved_state.Options {
 }
 
 pub fn State.name_of(self, id: Str) -> Text { @names.get(id) else "" }
+pub fn State.reference_of(self, key: Str) -> Text { @file(key).reference }
 pub fn State.set_name(edit self, id: Str, name: UserName) { @names.put(id, name) }

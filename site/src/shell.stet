@@ -17,6 +17,7 @@ pub view Shell(children: view()) in Layout {
       <nav>
         if @me.role is :officer {
           <NavLink to="desk"><Icon name={icons.folder_open}/>"Open files"</NavLink>
+          <NavLink to="past"><Icon name={icons.archive}/>"Past files"</NavLink>
         }
         if @me.role is :clerk {
           <NavLink to="register"><Icon name={icons.stamp}/>"Register files"</NavLink>

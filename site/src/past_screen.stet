@@ -1,0 +1,72 @@
+// The files that have left an officer's desk.
+import extra/data_table { FilterOption, Query }
+import ../../share/status { Outcome }
+import ../../src/desk
+import ./parts { When }
+import ./shell { Shell }
+
+view PastScreen(
+  edit search: Text = "",
+  edit filter: Text = "",
+  edit sort: Text = "",
+  edit page: Int = 1,
+  edit page_size: Int = 25,
+) at "/past" in Shell {
+  live found = await Server.desk.past(Query {
+    search: @search,
+    filter: @filter,
+    sort: @sort,
+    page: @page,
+    page_size: @page_size,
+  })
+
+  live query = Query {
+    search: @search,
+    filter: @filter,
+    sort: @sort,
+    page: @page,
+    page_size: @page_size,
+  }
+
+  live outcomes = Outcome.all.map(it => FilterOption { value: it.name, label: it.label })
+  live columns = [
+    data_table.column("reference", "Reference", sortable: false, cell_class: "reference"),
+    data_table.column(
+      "outcome",
+      "Outcome",
+      sortable: false,
+      options: @outcomes,
+      cell_class: "card-top",
+    ),
+    data_table.column("at", "When"),
+    data_table.column("reason", "Your reason", sortable: false, cell_class: "wrap"),
+  ]
+  live table = data_table.table(
+    @found.rows,
+    row => row.reference,
+    @columns,
+    @query,
+    default_sort: "-at",
+    server_total: @found.total,
+    is_loading: @found.query != @query,
+    on.query: (@search, @filter, @sort, @page, @page_size) = value.parts(),
+  )
+
+  <title>"Your past files"</title>
+  <header>
+    <hgroup>
+      <h1>"Your past files"</h1>
+      <p>"Those that you finished stay in your count. The others don't."</p>
+    </hgroup>
+  </header>
+  <data_table.DataTable table={@table} label="Past files" empty="No file has left your desk yet.">
+    view cell(row, field) {
+      match field {
+        "outcome" => <span class="badge {row.outcome.tone}">{row.outcome.label}</span>
+        "at" => <When at={row.at}/>
+        "reason" => <span class="reason">{row.reason else ""}</span>
+        else => "{row.reference}"
+      }
+    }
+  </data_table.DataTable>
+}
