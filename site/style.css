@@ -44,3 +44,23 @@ textarea.reference { min-height: 8rem; font-weight: 400 }
 }
 .folder h2 { font-size: 1.15rem; overflow-wrap: anywhere }
 .folder .buttons { margin-top: 0.75rem }
+
+/* The turn */
+.waiting > div { display: grid; gap: 0.25rem }
+.upcoming { display: flex; gap: 0.5rem; padding: 0; list-style: none; overflow-x: auto }
+.upcoming li {
+  flex: 1 0 6.5rem; display: grid; justify-items: center; align-content: start; gap: 0.375rem; margin: 0; padding: 0.625rem 0.375rem;
+  border: 1px solid var(--border); border-radius: var(--radius); font-size: 0.875rem; line-height: 1.2; text-align: center;
+}
+.upcoming small { color: var(--muted-foreground) }
+.upcoming li:first-child { background: var(--primary); border-color: var(--primary); color: var(--primary-foreground); font-weight: 600 }
+.upcoming li:first-child small { color: inherit }
+.upcoming .name { overflow-wrap: anywhere }
+.who { display: inline-flex; align-items: center; gap: 0.625rem }
+.availability { display: grid; justify-items: start }
+.tally { display: inline-grid; grid-template-columns: 3ch minmax(5rem, 12rem) 5.5rem; align-items: center; gap: 0.625rem; width: 100% }
+.tally strong { text-align: end; font-variant-numeric: tabular-nums }
+.bar { display: flex; height: 0.625rem; border-radius: 1rem; background: var(--muted); overflow: hidden }
+.bar .done { background: var(--primary) }
+.bar .open { background: var(--primary); opacity: 0.4 }
+.roster .buttons { flex-wrap: nowrap; justify-content: end }

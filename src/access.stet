@@ -97,3 +97,11 @@ pub fn State.presence_of(self, _: Staff, id: Str) -> Presence? { @officers.get(i
 pub fn State.last_roster_change(self, _: Staff, id: Str) -> (Int, Entry) { @last_roster_entry(id) }
 
 pub fn State.open_count(self, _: Staff, id: Str) -> Int { @files.count_by(it => it.open, id) }
+
+pub fn State.standings_now(self, _: Staff) -> List<Standing> { @standings(stepped_aside: []) }
+
+pub fn State.all_totals(self, _: Staff) -> Totals { @totals() }
+
+pub fn State.oldest_waiting(self, _: Staff, limit: Int) -> List<Text> {
+  @files.all_by(it => it.waiting).limit(limit).keys()
+}

@@ -1,6 +1,9 @@
 // The supervisor's view of the turn, and their control of who is available.
 import calls
+import fields
 import server/backend { Staff, Tx, User }
+import ../share/status { Totals }
+import ./turn
 import ./state { Officer, State }
 
 pub type Reason = state.Reason
@@ -17,11 +20,29 @@ pub data OfficerLine {
   open: Int,
 }
 
-pub data Board { officers: List<OfficerLine> }
+pub OfficerLine is fields.Fields
+
+pub data WaitingFile { key key: Text, reference: Text }
+
+// `upcoming` has the names of those who'd get the next few files.
+pub data Board {
+  officers: List<OfficerLine>,
+  upcoming: List<Text>,
+  totals: Totals,
+  oldest_waiting: List<WaitingFile>,
+}
+
+const files_shown = 8
 
 export query board(staff: Staff, db: State) -> Board {
   serving = db.all_officers(staff).filter(((_, officer)) => officer.presence != :retired)
-  Board { officers: serving.map(((id, officer)) => line_for(staff, db, id, officer)) }
+  waiting = db.oldest_waiting(staff, files_shown)
+  Board {
+    officers: serving.map(((id, officer)) => line_for(staff, db, id, officer)),
+    upcoming: turn.upcoming(db.standings_now(staff), files_shown).map(id => db.name_of(id)),
+    totals: db.all_totals(staff),
+    oldest_waiting: waiting.map(key => WaitingFile { key, reference: db.reference_of(key) }),
+  }
 }
 
 fn line_for(staff: Staff, db: State, id: Str, officer: Officer) -> OfficerLine {

@@ -1,3 +1,4 @@
+import test_tabs { BrowserTab, css }
 import server/scenarios { TestClient }
 import ./account { signed_in }
 import ./desk
@@ -88,5 +89,80 @@ test "neither an officer nor a clerk can change who is available" with scenarios
       expect user.send(Server.officers.mark_away(ann_id, "Busy")) fails f and f.kind is :forbidden
       expect user.send(Server.officers.retire(ann_id, "Busy")) fails g and g.kind is :forbidden
     }
+  })
+}
+
+// ## Through the page
+
+fn upcoming(tab: BrowserTab) -> Text { tab.texts(css(".upcoming .name")).join(" ") }
+
+test "the turn shows each count, who is behind and who comes next" with scenarios, test_tabs {
+  play(() => {
+    office = open_office()
+    office.register(1, 6)
+    office.mark_away(["Bo"])
+    office.register(7, 10)
+    office.zoe.send(Server.desk.finish("HA-1"))
+    office.ann.send(Server.desk.step_aside("HA-2", "My aunt"))
+
+    tab = office.sara.open_tab("/")
+    expect tab.texts(css(".stats dd")) == ["10", "9", "1", "0"]
+    expect tab.texts(css(".who strong")) == ["Zoe", "Ann", "Bo"]
+    expect tab.texts(css(".tally strong")) == ["5", "3", "2"]
+    expect tab.texts(css(".still-open")) == ["4", "3", "2"]
+    expect tab.texts(css(".tally small")) == ["", "2 behind", "3 behind"]
+    expect tab.attribute(css("tr:has([aria-label='Retire Zoe']) .bar .done"), "style")
+      == "width: 20%;"
+    expect tab.attribute(css("tr:has([aria-label='Retire Ann']) .bar .open"), "style")
+      == "width: 60%;"
+    expect tab.texts(css(".roster .status")) == ["Available", "Available", "Away since Mar 1, 2027"]
+    expect upcoming(tab) == "Ann Ann Zoe Ann Zoe Ann Zoe Ann"
+
+    tab.click("Make Bo available")
+    expect upcoming(tab) == "Bo Ann Bo Ann Bo Zoe Ann Bo"
+  })
+}
+
+test "a supervisor marks one officer away and retires another, with reasons"
+    with scenarios, test_tabs {
+  play(() => {
+    office = open_office()
+    office.register(1, 3)
+    tab = office.sara.open_tab("/turn")
+    tab.click("Mark Ann away")
+    tab.type("Reason", "Training")
+    tab.click("Mark away")
+    tab.click("Retire Zoe")
+    tab.type("Reason", "Left the office")
+    tab.click("Retire")
+    expect tab.texts(css(".who strong")) == ["Ann", "Bo"] and tab.is_visible("Training")
+    expect tab.texts(css(".tally strong")) == ["1", "2"]
+  })
+}
+
+test "a supervisor sees the waiting files, and brings back two officers to share them"
+    with scenarios, test_tabs {
+  play(() => {
+    office = open_office()
+    office.mark_away(["Zoe", "Ann", "Bo"])
+    office.register(1, 11)
+    tab = office.sara.open_tab("/turn")
+    expect tab.is_visible("11 files are waiting")
+      and tab.has_text(css(".waiting"), "Nobody is available.")
+    expect tab.texts(css(".waiting a")).join(" ")
+      == "HA-1 HA-2 HA-3 HA-4 HA-5 HA-6 HA-7 HA-8 and 3 more"
+
+    tab.click("Make Bo available")
+    tab.click("Zoe")
+    tab.click("Make available")
+    expect tab.texts(css(".tally strong")) == ["6", "0", "5"] and tab.count(css(".waiting")) == 0
+  })
+}
+
+test "a new office's supervisor is shown where to start" with scenarios, test_tabs {
+  play(() => {
+    tab = signed_in("admin").open_tab("/")
+    tab.click("Invite the first")
+    expect tab.address() == "/people"
   })
 }

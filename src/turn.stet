@@ -1,4 +1,4 @@
-// Whose turn it is. The server deals by this, and the page uses it to show who comes next.
+// Whose turn it is.
 
 // If someone is both away and has stepped aside, it's the stepping aside that lasts.
 pub type Eligibility = eligible | away | stepped_aside
