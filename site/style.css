@@ -64,3 +64,19 @@ textarea.reference { min-height: 8rem; font-weight: 400 }
 .bar .done { background: var(--primary) }
 .bar .open { background: var(--primary); opacity: 0.4 }
 .roster .buttons { flex-wrap: nowrap; justify-content: end }
+
+/* The record */
+.timeline { display: grid; max-width: 50rem; padding: 0; list-style: none }
+.happening { position: relative; display: grid; grid-template-columns: 2rem minmax(0, 1fr); gap: 0.875rem; margin: 0; padding-bottom: 1.5rem; break-inside: avoid }
+.happening:not(:last-child)::before { content: ""; position: absolute; inset: 2rem auto 0 calc(1rem - 1px); width: 2px; background: var(--border) }
+.happening > div { display: grid; grid-template-columns: minmax(0, 1fr); gap: 0.375rem; padding-top: 0.25rem }
+.happening .row { --gap: 0 0.75rem; align-items: baseline }
+.happening .when { margin-inline-start: auto; font-size: 0.875rem }
+.happening q { font-style: italic }
+.mark { display: grid; place-items: center; width: 2rem; height: 2rem; border-radius: 50%; background: var(--muted); color: var(--muted-foreground) }
+.dealt > .mark { background: var(--primary); color: var(--primary-foreground) }
+:is(.stepped_aside, .left_waiting, .taken_back) > .mark { background: color-mix(in srgb, var(--warning) 20%, var(--background)); color: var(--foreground) }
+.finished > .mark { background: color-mix(in srgb, var(--success) 20%, var(--background)); color: var(--foreground) }
+.standings tr:has(.chosen) { --row-background: color-mix(in srgb, var(--primary) 10%, var(--background)); font-weight: 600 }
+.absence { display: block }
+@media print { .no-print { display: none } }

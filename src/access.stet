@@ -51,7 +51,7 @@ fn State.totals(self) -> Totals {
 pub fn State.own_standing(self, user: User) -> (Officer, Int) {
   check_is_officer(user)
   officer = @officers.get(user.id) else panic("every officer is given a place")
-  (officer, @last_roster_entry(user.id).0)
+  (officer, @last_roster_entry(user.id, before: none).0)
 }
 
 pub fn State.own_open_files(self, user: User) -> List<(Text, File)> {
@@ -94,7 +94,9 @@ pub fn State.all_officers(self, _: Staff) -> List<(Text, Officer)> {
 
 pub fn State.presence_of(self, _: Staff, id: Str) -> Presence? { @officers.get(id)?.presence }
 
-pub fn State.last_roster_change(self, _: Staff, id: Str) -> (Int, Entry) { @last_roster_entry(id) }
+pub fn State.last_roster_change(self, _: Staff, id: Str, before: Int? = none) -> (Int, Entry) {
+  @last_roster_entry(id, before)
+}
 
 pub fn State.open_count(self, _: Staff, id: Str) -> Int { @files.count_by(it => it.open, id) }
 
@@ -104,4 +106,12 @@ pub fn State.all_totals(self, _: Staff) -> Totals { @totals() }
 
 pub fn State.oldest_waiting(self, _: Staff, limit: Int) -> List<Text> {
   @files.all_by(it => it.waiting).limit(limit).keys()
+}
+
+pub fn State.any_file(self, _: Staff, key: Str) -> File {
+  @files.get(key) else fail calls.not_found("No file has that reference.")
+}
+
+pub fn State.file_entries(self, _: Staff, key: Str) -> List<(Int, Entry)> {
+  @entries.all_with_key(it => it.file, key).to_list()
 }

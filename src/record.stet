@@ -62,8 +62,8 @@ fn State.record_with_reason(edit self, tx: Tx, take event: Event, officer_id: St
   @reasons.insert(@record(tx, event), Private(officer_id, reason))
 }
 
-// The entry that made an officer what they are now, with its number.
-fn State.last_roster_entry(self, id: Str) -> (Int, Entry) {
-  latest = @entries.all_with_key(it => it.roster, id).reversed().limit(1).to_list()
+// The last entry about an officer's availability, or the last before a given one, with its number.
+fn State.last_roster_entry(self, id: Str, before: Int?) -> (Int, Entry) {
+  latest = @entries.all_with_key(it => it.roster, id).before(before).reversed().limit(1).to_list()
   latest.first() else panic("joining is recorded")
 }

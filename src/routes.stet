@@ -4,6 +4,7 @@ import server/http
 import ./account
 import ./account_mail
 import ./desk
+import ./history
 import ./intake
 import ./officers
 import ./people
@@ -21,6 +22,7 @@ pub fn config() -> http.Config {
 pub fn add(edit router: backend.Router) {
   account.add_routes(edit router)
   desk.add_routes(edit router)
+  history.add_routes(edit router)
   intake.add_routes(edit router)
   officers.add_routes(edit router)
   people.add_routes(edit router)

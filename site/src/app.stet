@@ -11,6 +11,7 @@ import ./register_screen
 import ./reset_screens
 import ./shell { Shell }
 import ./sign_in { SignInForm }
+import ./story_screen
 import ./turn_screen
 import ../../src/account
 

@@ -1,0 +1,30 @@
+// One entry of the record, as an item of a timeline.
+import icons { Icon }
+import ../../src/history { Happening, Kind }
+import ./parts { When }
+
+pub view HappeningItem(happening: Happening, children: view()) {
+  <li class="happening {happening.kind.name}">
+    <span class="mark"><KindIcon kind={happening.kind}/></span>
+    <div>
+      <p class="row">
+        <strong class="headline">{happening.headline}</strong><When at={happening.at}/>
+      </p>
+      if happening.why is some(why) { <p class="why">{why}</p> }
+      if happening.reason is some(reason) { <p><q class="reason">{reason}</q></p> }
+      children()
+    </div>
+  </li>
+}
+
+view KindIcon(kind: Kind) {
+  match kind {
+    :registered => <Icon name={icons.stamp}/>
+    :dealt => <Icon name={icons.arrow_right}/>
+    :left_waiting => <Icon name={icons.hourglass}/>
+    :stepped_aside => <Icon name={icons.hand}/>
+    :taken_back => <Icon name={icons.undo_2}/>
+    :finished => <Icon name={icons.check}/>
+    :roster => <Icon name={icons.user}/>
+  }
+}

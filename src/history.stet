@@ -1,0 +1,113 @@
+// The record, in words, for the supervisor.
+import fields
+import server/backend { Staff, User }
+import ../share/status { Status }
+import ./explain { Named, Verdict }
+import ./state { Entry, State }
+import ./turn { Standing }
+
+pub type Kind = registered | dealt | left_waiting | stepped_aside | taken_back | finished | roster
+
+// One entry of the record. `why` explains a deal or a wait, and `reason` is what a person wrote.
+pub data Happening {
+  key number: Int,
+  at: Moment,
+  kind: Kind,
+  headline: Text,
+  why: Text?,
+  reason: Text?,
+}
+
+// `absence` says who marked them away and why, if that's what kept the file from them.
+pub data StandingLine { id: Text, name: Text, count: Int, verdict: Verdict, absence: Text? }
+
+pub StandingLine is fields.Fields
+
+// `standings` is in the fixed order, and is empty unless this is a deal or a wait.
+pub data Chapter { happening: Happening, standings: List<StandingLine> }
+
+pub data Story { reference: Text, status: Status, officer: Text?, chapters: List<Chapter> }
+
+export query story(staff: Staff, db: State, key: Text) -> Story {
+  file = db.any_file(staff, key)
+  Story {
+    reference: file.reference,
+    status: file.stage.status(),
+    officer: file.holder().map(id => db.name_of(id)),
+    chapters: db.file_entries(staff, key).map(((number, entry)) => Chapter {
+      happening: describe(staff, db, number, entry),
+      standings: standing_lines(staff, db, number, entry),
+    }),
+  }
+}
+
+fn describe(staff: Staff, db: State, number: Int, entry: Entry) -> Happening {
+  (kind, headline) = summarize(db, entry)
+  Happening {
+    number,
+    at: entry.at,
+    kind,
+    headline,
+    why: line_up(db, entry).map(it => explain.why(it.officers, it.chosen)),
+    reason: db.reason(User.of_staff(staff), number),
+  }
+}
+
+fn summarize(db: State, entry: Entry) -> (Kind, Text) {
+  by = db.name_of(entry.by)
+  match entry.event {
+    :file(_, :registered) => (:registered, "Registered by {by}")
+    :file(_, :dealt(id, _)) => (:dealt, "Dealt to {db.name_of(id)}")
+    :file(_, :left_waiting(_)) => (:left_waiting, "Left waiting")
+    :file(_, :stepped_aside(id)) => (:stepped_aside, "{db.name_of(id)} stepped aside")
+    :file(_, :taken_back(id)) => (:taken_back, "Taken back when {by} retired {db.name_of(id)}")
+    :file(_, :finished(id)) => (:finished, "Finished by {db.name_of(id)}")
+    :roster(id, :joined) => (:roster, "{by} added {db.name_of(id)} to the fixed order")
+    :roster(id, :made_available) => (:roster, "{by} made {db.name_of(id)} available")
+    :roster(id, :marked_away) => (:roster, "{by} marked {db.name_of(id)} away")
+    :roster(id, :retired) => (:roster, "{by} retired {db.name_of(id)}")
+  }
+}
+
+// The officers as they stood at a deal or a wait, in the fixed order.
+data LineUp { officers: List<Named>, chosen: Named? }
+
+fn line_up(db: State, entry: Entry) -> LineUp? {
+  match entry.event {
+    :file(_, :dealt(id, standings)) => {
+      officers = with_names(db, standings)
+      LineUp { chosen: officers.first_where(it => it.standing.officer_id == id), officers }
+    }
+    :file(_, :left_waiting(standings)) => LineUp {
+      officers: with_names(db, standings),
+      chosen: none,
+    }
+    else => none
+  }
+}
+
+fn with_names(db: State, standings: [Standing]) -> List<Named> {
+  in_order = standings.sorted_by(it => it.place)
+  in_order.map(standing => Named { name: db.name_of(standing.officer_id), standing })
+}
+
+fn standing_lines(staff: Staff, db: State, number: Int, entry: Entry) -> List<StandingLine> {
+  LineUp { officers, chosen } = line_up(db, entry) else return []
+  officers.map(officer => {
+    id = officer.standing.officer_id
+    verdict = explain.verdict(officer.standing, chosen?.standing)
+    StandingLine {
+      id,
+      name: officer.name,
+      count: officer.standing.count,
+      verdict,
+      absence: if verdict is :away { absence(staff, db, id, before: number) } else { none },
+    }
+  })
+}
+
+fn absence(staff: Staff, db: State, id: Str, before: Int) -> Text {
+  (number, entry) = db.last_roster_change(staff, id, before: before)
+  reason = db.reason(User.of_staff(staff), number) else return "Not started yet"
+  "{db.name_of(entry.by)}: “{reason}”"
+}

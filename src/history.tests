@@ -1,0 +1,68 @@
+import test_tabs { css }
+import server/scenarios { wait }
+import ./desk
+import ./main { open_office, play }
+import ./officers
+import ./people { id_of }
+
+test "a file's story explains each deal by how things stood then" with scenarios, test_tabs {
+  play(() => {
+    office = open_office()
+    office.register(1, 2)
+    office.mark_away(["Bo"])
+    office.ann.send(Server.desk.step_aside("HA-2", "My landlord"))
+    wait(2h)
+    office.zoe.send(Server.desk.finish("HA-2"))
+
+    // None of this may change what the story says.
+    office.make_available(["Bo"])
+    office.register(3, 9)
+    office.sara.send(Server.officers.mark_away(id_of(office.sara, "Bo"), "Jury service"))
+
+    tab = office.sara.open_tab("/files/HA-2")
+    expect tab.texts(css(".headline")) == [
+      "Registered by Cleo", "Dealt to Ann", "Ann stepped aside", "Dealt to Zoe", "Finished by Zoe",
+    ]
+    expect tab.texts(css(".why")) == [
+      "Ann tied with Bo for the lowest count, 0, and is earlier in the fixed order.",
+      "Zoe was the only officer who could take it. Bo was away. Ann had stepped aside from it.",
+    ]
+    expect tab.texts(css(".standings td:nth-child(1)")) == ["Zoe", "Ann", "Bo", "Zoe", "Ann", "Bo"]
+    expect tab.texts(css(".standings td:nth-child(2)")) == ["1", "0", "0", "1", "0", "0"]
+    expect tab.texts(css(".verdict")) == [
+      "Higher count", "Dealt the file", "Tied, but later in the order",
+      "Dealt the file", "Had stepped aside", "Away",
+    ]
+    expect tab.texts(css("q")) == ["My landlord"]
+    expect tab.texts(css(".absence")) == ["Sara Lindqvist: “On leave”"]
+    expect tab.has_text(css(".whereabouts"), "In Zoe's count")
+    expect tab.texts(css(".finished .when"))[0].contains("11:00")
+  })
+}
+
+test "a story says why a file was taken back and had to wait" with scenarios, test_tabs {
+  play(() => {
+    office = open_office()
+    office.register(1, 1)
+    office.mark_away(["Ann", "Bo"])
+    office.sara.send(Server.officers.retire(id_of(office.sara, "Zoe"), "Left the office"))
+    tab = office.sara.open_tab("/files/HA-1")
+    expect tab.texts(css(".headline"))[2..]
+      == ["Taken back when Sara Lindqvist retired Zoe", "Left waiting"]
+    expect tab.texts(css(".why"))[1] == "Nobody could take it. Ann and Bo were away."
+    expect tab.has_text(css(".whereabouts"), "In nobody's count")
+  })
+}
+
+test "only a supervisor can read a story, and only of a file that exists"
+    with scenarios, test_tabs {
+  play(() => {
+    office = open_office()
+    office.register(1, 1)
+    for user in [copy office.zoe, copy office.cleo] {
+      expect user.send(Server.history.story("HA-1")) fails e and e.kind is :forbidden
+    }
+
+    expect office.sara.open_tab("/files/HA-2").is_visible("No file has that reference.")
+  })
+}
