@@ -108,6 +108,8 @@ pub fn State.oldest_waiting(self, _: Staff, limit: Int) -> List<Text> {
   @files.all_by(it => it.waiting).limit(limit).keys()
 }
 
+pub fn State.all_files(self, _: Staff) -> List<(Text, File)> { @files.all().to_list() }
+
 pub fn State.any_file(self, _: Staff, key: Str) -> File {
   @files.get(key) else fail calls.not_found("No file has that reference.")
 }

@@ -50,7 +50,10 @@ fn set_up_users(name: Str) -> Customer {
   Customer {
     people: [officer],
     staff: [copy supervisor, copy clerk],  // They may see every reference.
-    staff_only: ["/_calls/people/*", "/_calls/officers/*", "/_calls/history/*", "/_calls/intake/*"],
+    staff_only: [
+      "/_calls/people/*", "/_calls/officers/*", "/_calls/files/*", "/_calls/history/*",
+      "/_calls/intake/*",
+    ],
     refused: [
       (signed_out, "/_calls/account/me"),
       (clerk, "/_calls/* except /_calls/intake/* {for_everyone}"),

@@ -4,6 +4,7 @@ import server/http
 import ./account
 import ./account_mail
 import ./desk
+import ./files
 import ./history
 import ./intake
 import ./officers
@@ -22,6 +23,7 @@ pub fn config() -> http.Config {
 pub fn add(edit router: backend.Router) {
   account.add_routes(edit router)
   desk.add_routes(edit router)
+  files.add_routes(edit router)
   history.add_routes(edit router)
   intake.add_routes(edit router)
   officers.add_routes(edit router)

@@ -5,6 +5,7 @@ import site
 import ./layout { Lobby }
 import ./account_screen
 import ./desk_screen
+import ./files_screen
 import ./past_screen
 import ./people_screen
 import ./register_screen

@@ -1,0 +1,39 @@
+import test_tabs { BrowserTab, css }
+import server/scenarios
+import ./desk
+import ./main { open_office, play }
+import ./people { id_of }
+
+fn listed(tab: BrowserTab) -> List<Text> { tab.texts(css("td.reference")) }
+
+test "the supervisor's table says who has each file, and leads to its story"
+    with scenarios, test_tabs {
+  play(() => {
+    office = open_office()
+    office.register(1, 3)
+    office.zoe.send(Server.desk.step_aside("HA-1", "My cousin"))
+    office.ann.send(Server.desk.step_aside("HA-1", "My tenant"))
+    office.bo.send(Server.desk.finish("HA-3"))
+
+    tab = office.sara.open_tab("/files")
+    expect listed(tab) == ["HA-3", "HA-2", "HA-1"]
+    expect tab.texts(css("td .badge")) == ["Finished", "With an officer", "With an officer"]
+    expect tab.texts(css("td .names")) == ["Bo", "", "Ann", "", "Bo", "Zoe, Ann"]
+
+    tab.visit("/files?filter=officer:{id_of(office.sara, "Bo")}")
+    expect listed(tab) == ["HA-3", "HA-1"]
+    tab.click("HA-1")
+    expect tab.address() == "/files/HA-1"
+  })
+}
+
+test "the second page of files starts where the first one ends" with scenarios, test_tabs {
+  play(() => {
+    office = open_office()
+    office.register(1, 27)
+    tab = office.sara.open_tab("/files")
+    expect listed(tab).size == 25 and listed(tab)[24] == "HA-3"
+    tab.visit("/files?page=2")
+    expect listed(tab) == ["HA-2", "HA-1"]
+  })
+}
