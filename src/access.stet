@@ -117,3 +117,10 @@ pub fn State.any_file(self, _: Staff, key: Str) -> File {
 pub fn State.file_entries(self, _: Staff, key: Str) -> List<(Int, Entry)> {
   @entries.all_with_key(it => it.file, key).to_list()
 }
+
+pub fn State.newest_entries(self, _: Staff) -> store.Iter<Int, Entry> {
+  from self
+  claim not result.has_started
+
+  @entries.all().reversed()
+}

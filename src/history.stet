@@ -3,7 +3,7 @@ import fields
 import server/backend { Staff, User }
 import ../share/status { Status }
 import ./explain { Named, Verdict }
-import ./state { Entry, State }
+import ./state { Entry, Event, State }
 import ./turn { Standing }
 
 pub type Kind = registered | dealt | left_waiting | stepped_aside | taken_back | finished | roster
@@ -39,6 +39,40 @@ export query story(staff: Staff, db: State, key: Text) -> Story {
       standings: standing_lines(staff, db, number, entry),
     }),
   }
+}
+
+pub type Topic = everything | stepping_aside | availability
+
+pub data FileLink { key: Text, reference: Text }
+pub data RecordLine { happening: Happening, file: FileLink? }
+
+// `next` is the cursor of the page after this, if there is one.
+pub data RecordPage { lines: List<RecordLine>, next: Text? }
+
+const page_size = 30
+
+export query recent(staff: Staff, db: State, topic: Topic, cursor: Text) -> RecordPage {
+  page = db.newest_entries(staff).page(cursor, page_size, (number, entry) => {
+    if not is_about(topic, entry.event) { return none }
+    some(RecordLine {
+      happening: describe(staff, db, number, entry),
+      file: link_to(db, entry.event),
+    })
+  })
+
+  RecordPage { lines: page.items, next: page.next }
+}
+
+table is_about(topic: Topic, event: Event) -> Bool {
+  :everything     | _                           => true
+  :stepping_aside | :file(_, :stepped_aside(_)) => true
+  :availability   | :roster(_, _)               => true
+  _               | _                           => false
+}
+
+fn link_to(db: State, event: Event) -> FileLink? {
+  :file(key, _) = event else return none
+  FileLink { key, reference: db.reference_of(key) }
 }
 
 fn describe(staff: Staff, db: State, number: Int, entry: Entry) -> Happening {

@@ -66,3 +66,41 @@ test "only a supervisor can read a story, and only of a file that exists"
     expect office.sara.open_tab("/files/HA-2").is_visible("No file has that reference.")
   })
 }
+
+test "the record lists everything newest first, or just one topic" with scenarios, test_tabs {
+  play(() => {
+    office = open_office()
+    office.register(1, 1)
+    office.zoe.send(Server.desk.step_aside("HA-1", "My landlord"))
+    office.mark_away(["Bo"])
+
+    tab = office.sara.open_tab("/record")
+    expect tab.texts(css(".headline"))[..5] == [
+      "Sara Lindqvist marked Bo away",
+      "Dealt to Ann",
+      "Zoe stepped aside",
+      "Dealt to Zoe",
+      "Registered by Cleo",
+    ]
+
+    tab.click("Availability")
+    expect tab.count(css(".happening")) == 7 and tab.texts(css("q")) == ["On leave"]
+    tab.click("Stepping aside")
+    expect tab.texts(css(".headline")) == ["Zoe stepped aside"]
+      and tab.texts(css("q")) == ["My landlord"]
+    tab.click("HA-1")
+    expect tab.address() == "/files/HA-1"
+  })
+}
+
+test "the record's older page starts where the newest one ends" with scenarios, test_tabs {
+  play(() => {
+    office = open_office()
+    office.register(1, 16)
+    tab = office.sara.open_tab("/record")
+    expect tab.texts(css(".happening a")).size == 30
+      and tab.texts(css(".happening a"))[29] == "HA-2"
+    tab.click("Older")
+    expect tab.texts(css(".happening a")) == ["HA-1", "HA-1"] and not tab.is_visible("Older")
+  })
+}

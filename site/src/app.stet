@@ -8,6 +8,7 @@ import ./desk_screen
 import ./files_screen
 import ./past_screen
 import ./people_screen
+import ./record_screen
 import ./register_screen
 import ./reset_screens
 import ./shell { Shell }

@@ -1,13 +1,16 @@
 // One entry of the record, as an item of a timeline.
 import icons { Icon }
-import ../../src/history { Happening, Kind }
+import ../../src/history { FileLink, Happening, Kind }
 import ./parts { When }
 
-pub view HappeningItem(happening: Happening, children: view()) {
+pub view HappeningItem(happening: Happening, file: FileLink? = none, children: view()) {
   <li class="happening {happening.kind.name}">
     <span class="mark"><KindIcon kind={happening.kind}/></span>
     <div>
       <p class="row">
+        if file is some(link) {
+          <a class="reference" href="/files/{link.key}">{link.reference}</a>
+        }
         <strong class="headline">{happening.headline}</strong><When at={happening.at}/>
       </p>
       if happening.why is some(why) { <p class="why">{why}</p> }

@@ -25,6 +25,7 @@ pub view Shell(children: view()) in Layout {
         if @me.role is :supervisor {
           <NavLink to="turn"><Icon name={icons.list_ordered}/>"The turn"</NavLink>
           <NavLink to="files"><Icon name={icons.folders}/>"Files"</NavLink>
+          <NavLink to="record"><Icon name={icons.scroll_text}/>"Record"</NavLink>
           <NavLink to="people"><Icon name={icons.users}/>"People"</NavLink>
         }
       </nav>
