@@ -3,6 +3,7 @@
 //
 // Nothing here sets a password or an address, since whoever can do that can sign in as anyone.
 // People choose their own passwords, by a link that's mailed to them.
+import calls
 import settings
 import server/backend { After, Staff, Tx }
 import server/members
@@ -26,26 +27,36 @@ pub fn add_first_supervisor() {
   )
 }
 
+// `other_roles` are those that they could be given instead.
 pub data Person {
   key id: Text,
   name: Text,
   email: Text,
   role: Role,
+  other_roles: List<Role>,
+  is_retired: Bool,
   is_invited: Bool,
   is_disabled: Bool,
   may_change: Bool,
 }
 
 export query list(staff: Staff) -> List<Person> {
-  database.members().list().items.map(member => Person {
-    id: member.id,
-    name: database.state().name_of(member.id),
+  database.members().list().items.map(member => describe(staff, database.state(), member))
+}
+
+fn describe(staff: Staff, db: State, member: members.Member) -> Person {
+  (id, role) = (member.id, roles.with_rank(member.role))
+  Person {
+    id,
+    name: db.name_of(id),
     email: member.name,
-    role: roles.with_rank(member.role),
+    role,
+    other_roles: Role.all.filter(it => it != role and db.role_refusal(staff, id, it) is none),
+    is_retired: role is :officer and db.presence_of(staff, id) == :retired,
     is_invited: member.invited,
     is_disabled: member.disabled,
-    may_change: member.id != staff.id,
-  })
+    may_change: id != staff.id,
+  }
 }
 
 // Adds an account, and mails them a link. Until they've used it, inviting them again sends a new
@@ -81,7 +92,8 @@ export mutation set_role(staff: Staff, edit db: State, edit tx: Tx, id: Text, ro
 
 fn give_role(staff: Staff, edit db: State, edit tx: Tx, id: Str, role: Role) {
   members.set_role(edit tx, id, role.rank, members.as_staff(staff), database)
-  db.follow_role(tx, id, role)
+  if db.role_refusal(staff, id, role) is some(refusal) { fail calls.invalid(refusal) }
+  if role is :officer { db.give_place(tx, id) }
 }
 
 // Someone who is disabled is signed out and can't sign in, so they mustn't be dealt more files.

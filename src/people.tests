@@ -69,6 +69,18 @@ test "a second invitation keeps someone's place, and withdrawing it ends it" wit
   })
 }
 
+test "an officer is only offered another role once they've retired" with scenarios, test_tabs {
+  play(() => {
+    (supervisor, (_, ann_id)) = (signed_in("admin"), invited("Ann"))
+    tab = supervisor.open_tab("/people")
+    expect tab.texts(css(".person button")) == ["Disable"]
+    supervisor.send(Server.officers.retire(ann_id, "Promoted"))
+    tab.reload()
+    expect tab.texts(css(".person button")) == ["Make clerk", "Make supervisor", "Disable"]
+    expect tab.is_visible("Retired")
+  })
+}
+
 test "an officer can't be given another role while they're in the turn" with scenarios {
   play(() => {
     (ann, ann_id) = invited("Ann")

@@ -1,20 +1,21 @@
 // Who takes part in the turn, and who is available.
 part of state
 
-// Keeps the turn in step with the role that an account is being given. A new officer takes the last
-// place in the fixed order.
-pub fn State.follow_role(edit self, tx: Tx, id: Str, role: Role) {
+// Returns why this account can't be given this role, or none if it can.
+pub fn State.role_refusal(self, _: Staff, id: Str, role: Role) -> Text? {
   match (role, @officers.get(id)?.presence) {
-    (:officer, none) => {
-      @officers.insert(id, Officer { place: @officers.size() + 1 })
-      _ = @record(tx, :roster(id, :joined))
-    }
-    (:officer, some(:retired)) =>
-      fail calls.invalid("{@name_of(id)} has been retired, and can't rejoin the turn.")
+    (:officer, some(:retired)) => "{@name_of(id)} has been retired, and can't rejoin the turn."
     (:clerk | :supervisor, some(:available | :away)) =>
-      fail calls.invalid("{@name_of(id)} has a place in the turn. Retire them from it first.")
-    else => {}
+      "{@name_of(id)} has a place in the turn. Retire them from it first."
+    else => none
   }
+}
+
+// A new officer takes the last place in the fixed order. One who has a place keeps it.
+pub fn State.give_place(edit self, tx: Tx, id: Str) {
+  if @officers.has(id) { return }
+  @officers.insert(id, Officer { place: @officers.size() + 1 })
+  _ = @record(tx, :roster(id, :joined))
 }
 
 pub fn State.mark_away(edit self, _: Staff, tx: Tx, id: Str, reason: Reason) {

@@ -63,11 +63,7 @@ test "only a supervisor can set someone else's name" {
 
 test "the fixed order never changes" {
   rule = "the fixed order never changes"
-  expect broken_by(
-    "sara",
-    :supervisor,
-    db => db.follow_role(tx_of("sara", :supervisor), "ed", :officer),
-  ) == ""
+  expect broken_by("sara", :supervisor, db => db.give_place(tx_of("sara", :supervisor), "ed")) == ""
   expect broken_by("sara", :supervisor, db => db.officers.put("ed", Officer { place: 4 })) == rule
   expect broken_by("sara", :supervisor, db => db.officers.put("cy", Officer { place: 0 })) == rule
   expect broken_by("sara", :supervisor, db => db.officers.remove("cy")) == rule
@@ -77,8 +73,7 @@ test "the fixed order never changes" {
 test "only a supervisor decides who is in the turn" {
   (rule, role) = ("only a supervisor decides who is in the turn", each(Role.officer, Role.clerk))
   expect broken_by("ann", role, db => db.force_presence("ann", :away)) == rule
-  expect broken_by("ed", role, db => db.follow_role(tx_of("sara", :supervisor), "ed", :officer))
-    == rule
+  expect broken_by("ed", role, db => db.give_place(tx_of("sara", :supervisor), "ed")) == rule
 }
 
 test "the record is never changed" {

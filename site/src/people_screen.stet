@@ -13,7 +13,12 @@ view PeopleScreen() at "/people" in Shell {
 
   <title>"People"</title>
   <header>
-    <hgroup><h1>"People"</h1><p>"Each person has one role, and joins by invitation."</p></hgroup>
+    <hgroup>
+      <h1>"People"</h1>
+      <p>
+        "Each person has one role. An officer keeps theirs until they're retired from the turn."
+      </p>
+    </hgroup>
   </header>
   <div class="columns">
     <ul class="list wide">
@@ -64,6 +69,7 @@ view PersonRow(person: Person) {
       <p class="row">
         <strong>{person.name}</strong>
         <span class="badge">{person.role.title}</span>
+        if person.is_retired { <span class="badge hue-1">"Retired"</span> }
         if person.is_invited { <span class="badge warning">"Invited"</span> }
         if person.is_disabled { <span class="badge danger">"Disabled"</span> }
       </p>
@@ -95,7 +101,7 @@ view AccountButtons(person: Person) {
   }
 
   <span class="row buttons">
-    for role in Role.all if role != person.role {
+    for role in person.other_roles {
       <button
         class="ghost small"
         aria-label="Make {person.name} {role.name}"
