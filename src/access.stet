@@ -100,6 +100,10 @@ pub fn State.last_roster_change(self, _: Staff, id: Str, before: Int? = none) ->
 
 pub fn State.open_count(self, _: Staff, id: Str) -> Int { @files.count_by(it => it.open, id) }
 
+pub fn State.times_stepped_aside(self, _: Staff, id: Str) -> Int {
+  @entries.count_by(it => it.stepped_aside, id)
+}
+
 pub fn State.standings_now(self, _: Staff) -> List<Standing> { @standings(stepped_aside: []) }
 
 pub fn State.all_totals(self, _: Staff) -> Totals { @totals() }

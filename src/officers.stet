@@ -18,6 +18,7 @@ pub data OfficerLine {
   reason: Text?,
   count: Int,
   open: Int,
+  stepped_aside: Int,
 }
 
 pub OfficerLine is fields.Fields
@@ -56,6 +57,7 @@ fn line_for(staff: Staff, db: State, id: Str, officer: Officer) -> OfficerLine {
     reason: db.reason(User.of_staff(staff), number),
     count: officer.count,
     open: db.open_count(staff, id),
+    stepped_aside: db.times_stepped_aside(staff, id),
   }
 }
 

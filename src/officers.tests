@@ -110,6 +110,7 @@ test "the turn shows each count, who is behind and who comes next" with scenario
     expect tab.texts(css(".who strong")) == ["Zoe", "Ann", "Bo"]
     expect tab.texts(css(".tally strong")) == ["5", "3", "2"]
     expect tab.texts(css(".still-open")) == ["4", "3", "2"]
+    expect tab.texts(css(".times-aside")) == ["0", "1", "0"]
     expect tab.texts(css(".tally small")) == ["", "2 behind", "3 behind"]
     expect tab.attribute(css("tr:has([aria-label='Retire Zoe']) .bar .done"), "style")
       == "width: 20%;"

@@ -32,10 +32,12 @@ fn Event.needs_reason(self) -> Bool {
 // `by` is the account whose action led to it.
 pub data Entry { at: Moment, by: Text, event: Event }
 
+// `file` is by a file's key, and the others are by an officer's id.
 pub data EntryIndexes {
   roster: store.Index<Text>,
   file: store.Index<Text>,
   past: store.Index<Text>,
+  stepped_aside: store.Index<Text>,
 }
 
 pub EntryIndexes is store.Indexes<Int, Entry> {
@@ -45,6 +47,7 @@ pub EntryIndexes is store.Indexes<Int, Entry> {
       :file(key, step) => {
         @file.add(key)
         if step.outcome() is some((officer_id, _)) { @past.add(officer_id) }
+        if step is :stepped_aside(officer_id) { @stepped_aside.add(officer_id) }
       }
     }
   }

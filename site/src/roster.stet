@@ -15,7 +15,8 @@ pub view Roster(board: Board) {
     data_table.column("name", "In the fixed order", sortable: false),
     data_table.column("is_available", "Availability", sortable: false, cell_class: "wrap"),
     data_table.column("tally", "Count", has_data: false),
-    data_table.column("open", "Still open", sortable: false),
+    data_table.column("open", "Open", sortable: false),
+    data_table.column("stepped_aside", "Stepped aside", sortable: false),
     data_table.actions_column("Changes", width: 220),
   ]
   live table = data_table.table(board.officers, it => it.id, @columns, is_paged: false)
@@ -37,6 +38,7 @@ pub view Roster(board: Board) {
         "is_available" => <Availability officer={officer}/>
         "tally" => <Tally officer={officer} highest={@highest}/>
         "open" => <span class="still-open">{officer.open}</span>
+        "stepped_aside" => <span class="times-aside">{officer.stepped_aside}</span>
         else => <span class="row buttons">
           if officer.is_available {
             <button
