@@ -6,7 +6,8 @@
 :root { --font-heading: Charter, "Bitstream Charter", "Iowan Old Style", Georgia, serif }
 
 /* Signing in */
-.lobby { padding-top: 10vh }
+.lobby { margin-top: 8vh }
+.refusal { max-width: 30rem; margin: 10vh auto; padding-inline: 1rem }
 .emblem { width: 2.5rem; height: 2.5rem; color: var(--primary-text) }
 .sign-in { width: 100%; max-width: 24rem; margin-inline: auto }
 .signed-out { visibility: hidden }
@@ -19,13 +20,17 @@
 /* The frame */
 .me { display: flex; align-items: center; gap: 0.5rem; color: inherit; text-decoration: none; line-height: 1.2 }
 .me small { display: block }
+main > .stats + * { margin-top: 2rem }
+main > .alert { max-width: none; margin-bottom: 1.5rem }
 .aside { align-self: start }
 .buttons { --gap: 0.375rem }
 .person { flex-wrap: wrap }
+.person > div { flex: 1 1 11rem }
+.person .buttons { margin-inline-start: auto }
 .person p { --gap: 0.5rem }
 
 /* Files */
-.reference { font-family: ui-monospace, "SF Mono", "DejaVu Sans Mono", monospace; font-size: 0.95em; font-weight: 600 }
+.reference { font-family: ui-monospace, "SF Mono", "DejaVu Sans Mono", monospace; font-weight: 600 }
 textarea.reference { min-height: 8rem; font-weight: 400 }
 .when { color: var(--muted-foreground); font-variant-numeric: tabular-nums; white-space: nowrap }
 .reason { overflow-wrap: anywhere }
@@ -43,6 +48,7 @@ textarea.reference { min-height: 8rem; font-weight: 400 }
   background: var(--paper); border: 1px solid var(--edge); border-bottom: 0; border-radius: 0.4rem 0.7rem 0 0;
 }
 .folder h2 { font-size: 1.15rem; overflow-wrap: anywhere }
+.folder button:not(.ghost) { background: var(--card); border: 1px solid var(--edge) }
 .folder .buttons { margin-top: 0.75rem }
 
 /* The turn */
@@ -58,11 +64,18 @@ textarea.reference { min-height: 8rem; font-weight: 400 }
 .upcoming .name { overflow-wrap: anywhere }
 .who { display: inline-flex; align-items: center; gap: 0.625rem }
 .availability { display: grid; justify-items: start }
-.tally { display: inline-grid; grid-template-columns: 3ch minmax(5rem, 12rem) 5.5rem; align-items: center; gap: 0.625rem; width: 100% }
+.tally { display: inline-grid; grid-template-columns: 4ch 8rem auto; align-items: center; gap: 0.5rem }
 .tally strong { text-align: end; font-variant-numeric: tabular-nums }
 .bar { display: flex; height: 0.625rem; border-radius: 1rem; background: var(--muted); overflow: hidden }
 .bar .done { background: var(--primary) }
 .bar .open { background: var(--primary); opacity: 0.4 }
+@media (min-width: 48rem) { .roster td { padding-block: 0.5rem } }
+@media (max-width: 66rem) {
+  .tally { display: inline-flex }
+  .tally strong { min-width: 3ch; text-align: start }
+  .bar { display: none }
+  .roster .status { white-space: normal }
+}
 .roster .buttons { flex-wrap: nowrap; justify-content: end }
 
 /* The record */
@@ -70,13 +83,16 @@ textarea.reference { min-height: 8rem; font-weight: 400 }
 .happening { position: relative; display: grid; grid-template-columns: 2rem minmax(0, 1fr); gap: 0.875rem; margin: 0; padding-bottom: 1.5rem; break-inside: avoid }
 .happening:not(:last-child)::before { content: ""; position: absolute; inset: 2rem auto 0 calc(1rem - 1px); width: 2px; background: var(--border) }
 .happening > div { display: grid; grid-template-columns: minmax(0, 1fr); gap: 0.375rem; padding-top: 0.25rem }
-.happening .row { --gap: 0 0.75rem; align-items: baseline }
-.happening .when { margin-inline-start: auto; font-size: 0.875rem }
+.happening p { max-width: none; margin: 0 }
+.happening .row { gap: 0 0.75rem; align-items: baseline }
+.happening .headline { flex-grow: 1 }
+.happening .when { font-size: 0.875rem }
 .happening q { font-style: italic }
 .mark { display: grid; place-items: center; width: 2rem; height: 2rem; border-radius: 50%; background: var(--muted); color: var(--muted-foreground) }
 .dealt > .mark { background: var(--primary); color: var(--primary-foreground) }
 :is(.stepped_aside, .left_waiting, .taken_back) > .mark { background: color-mix(in srgb, var(--warning) 20%, var(--background)); color: var(--foreground) }
 .finished > .mark { background: color-mix(in srgb, var(--success) 20%, var(--background)); color: var(--foreground) }
 .standings tr:has(.chosen) { --row-background: color-mix(in srgb, var(--primary) 10%, var(--background)); font-weight: 600 }
+@media (max-width: 48rem) { .standings :is(th, td) { min-width: 0; padding-inline: 0.375rem } }
 .absence { display: block }
 @media print { .no-print { display: none } }

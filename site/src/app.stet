@@ -2,7 +2,7 @@
 import calls { CallError }
 import router
 import site
-import ./layout { Lobby }
+import ./layout { Layout }
 import ./account_screen
 import ./desk_screen
 import ./files_screen
@@ -33,13 +33,15 @@ view Home() at "/" in Shell {
 }
 
 // This takes a screen's place if there's no such address, or if a query that the screen awaits is
-// refused.
-view ErrorPage(error: CallError) at else in Lobby {
-  // If a session has just ended, the layout is already offering a sign-in.
-  if error.kind is :signed_out and not Server.session_ended {
-    <SignInForm/>
-  } else {
-    <h1>{error.message}</h1>
-    <a href="/">"Go to your own screen"</a>
-  }
+// refused. It's drawn inside the shell if they're signed in, and by itself if not.
+view ErrorPage(error: CallError) at else in Layout {
+  <div class="stack refusal">
+    // If a session has just ended, the layout is already offering a sign-in.
+    if error.kind is :signed_out and not Server.session_ended {
+      <SignInForm/>
+    } else {
+      <h1>{error.message}</h1>
+      <a href="/">"Go to your own screen"</a>
+    }
+  </div>
 }

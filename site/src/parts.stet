@@ -1,6 +1,6 @@
 // Small things that several screens draw.
 import locale
-import extra/data_table { Column, FilterOption }
+import extra/data_table { Column, FilterOption, Query }
 import ../../share/status { Status, Totals }
 
 pub view StatusBadge(status: Status) { <span class="badge {status.tone}">{status.label}</span> }
@@ -24,3 +24,7 @@ pub fn status_column() -> Column {
   options = Status.all.map(it => FilterOption { value: it.name, label: it.label })
   data_table.column("status", "Status", sortable: false, options: options, cell_class: "card-top")
 }
+
+// For a table of officers, which shows them all. Unlike `is_paged: false`, this sizes each column
+// to what's in it.
+pub const one_page = Query { page_size: data_table.max_server_page_size }

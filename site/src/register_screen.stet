@@ -54,7 +54,7 @@ view RegisterScreen(
   <header>
     <hgroup>
       <h1>"Register files"</h1>
-      <p>"Each is dealt at once. You aren't told to whom, so nobody can ask you to time one."</p>
+      <p>"Each goes to the officer whose turn it is. To keep that fair, you aren't told who."</p>
     </hgroup>
   </header>
   <FileTotals totals={@totals}/>

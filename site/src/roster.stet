@@ -2,9 +2,9 @@
 import avatar { Avatar }
 import locale
 import extra/data_table
-import widgets/dialog
 import ../../src/officers { Board, OfficerLine }
-import ./reason_dialog { ReasonDialog }
+import ./parts
+import ./roster_dialogs { AwayDialog, RetireDialog, ReturnDialog }
 
 type Question = mark_away(OfficerLine) | bring_back(OfficerLine) | retire(OfficerLine)
 
@@ -12,14 +12,14 @@ pub view Roster(board: Board) {
   var question: Question? = none
   live highest = board.officers.map(it => it.count).max() else 0
   live columns = [
-    data_table.column("name", "In the fixed order", sortable: false),
+    data_table.column("name", "In the fixed order", sortable: false, cell_class: "wrap"),
     data_table.column("is_available", "Availability", sortable: false, cell_class: "wrap"),
     data_table.column("tally", "Count", has_data: false),
     data_table.column("open", "Open", sortable: false),
     data_table.column("stepped_aside", "Stepped aside", sortable: false),
-    data_table.actions_column("Changes", width: 220),
+    data_table.actions_column("Changes", width: 200),
   ]
-  live table = data_table.table(board.officers, it => it.id, @columns, is_paged: false)
+  live table = data_table.table(board.officers, it => it.id, @columns, parts.one_page)
 
   fn bring_back(officer: OfficerLine) {
     if board.totals.waiting > 0 {
@@ -39,32 +39,11 @@ pub view Roster(board: Board) {
         "tally" => <Tally officer={officer} highest={@highest}/>
         "open" => <span class="still-open">{officer.open}</span>
         "stepped_aside" => <span class="times-aside">{officer.stepped_aside}</span>
-        else => <span class="row buttons">
-          if officer.is_available {
-            <button
-              class="small"
-              aria-label="Mark {officer.name} away"
-              on.click={@question = :mark_away(officer)}
-            >
-              "Mark away"
-            </button>
-          } else {
-            <button
-              class="small"
-              aria-label="Make {officer.name} available"
-              on.click={await bring_back(officer)}
-            >
-              "Make available"
-            </button>
-          }
-          <button
-            class="ghost small"
-            aria-label="Retire {officer.name}"
-            on.click={@question = :retire(officer)}
-          >
-            "Retire"
-          </button>
-        </span>
+        else => <Controls
+          officer={officer}
+          on.ask={@question = value}
+          on.bring_back={await bring_back(officer)}
+        />
       }
     }
   </data_table.Table>
@@ -80,6 +59,25 @@ pub view Roster(board: Board) {
     some(:retire(officer)) => <RetireDialog officer={officer} on.close={@question = none}/>
     none => {}
   }
+}
+
+view Controls(officer: OfficerLine, on.ask: Question, on.bring_back) {
+  live name = officer.name
+
+  <span class="row buttons">
+    if officer.is_available {
+      <button class="small" aria-label="Mark {@name} away" on.click={on.ask(:mark_away(officer))}>
+        "Mark away"
+      </button>
+    } else {
+      <button class="small" aria-label="Make {@name} available" on.click={await on.bring_back()}>
+        "Make available"
+      </button>
+    }
+    <button class="ghost small" aria-label="Retire {@name}" on.click={on.ask(:retire(officer))}>
+      "Retire"
+    </button>
+  </span>
 }
 
 view Availability(officer: OfficerLine) {
@@ -101,7 +99,11 @@ view Tally(officer: OfficerLine, highest: Int) {
 
   <span class="tally">
     <strong>{officer.count}</strong>
-    <span class="bar" aria-hidden="true">
+    <span
+      class="bar"
+      aria-hidden="true"
+      title="{officer.count - officer.open} finished, {officer.open} open"
+    >
       <span class="done" style.width="{width(officer.count - officer.open)}%"></span>
       <span class="open" style.width="{width(officer.open)}%"></span>
     </span>
@@ -109,71 +111,4 @@ view Tally(officer: OfficerLine, highest: Int) {
       if officer.count < highest { "{highest - officer.count} behind" }
     </small>
   </span>
-}
-
-view AwayDialog(officer: OfficerLine, on.close) {
-  <ReasonDialog
-    title="Mark {officer.name} away?"
-    hint="This goes on the record. Only {officer.name} and the supervisors can read it."
-    accept="Mark away"
-    on.confirm={await Server.officers.mark_away(officer.id, value)}
-    on.close={on.close()}
-  >
-    <p>
-      "They keep their open files. When they're back, new files go to them until they've caught up."
-    </p>
-  </ReasonDialog>
-}
-
-view RetireDialog(officer: OfficerLine, on.close) {
-  <ReasonDialog
-    title="Retire {officer.name} for good?"
-    hint="This goes on the record. Only {officer.name} and the supervisors can read it."
-    accept="Retire"
-    is_destructive={true}
-    on.confirm={await Server.officers.retire(officer.id, value)}
-    on.close={on.close()}
-  >
-    <p>
-      "This is for someone who has left the job. Any files that they have open are dealt again, and they can never rejoin the turn."
-    </p>
-  </ReasonDialog>
-}
-
-// Whoever came back first would get every waiting file, so this offers to bring back several.
-view ReturnDialog(first: OfficerLine, board: Board, on.close) {
-  var chosen: List<Text> = [first.id]
-  live away = board.officers.filter(it => not it.is_available)
-
-  <dialog.AlertDialog aria-label="Who is back?" on.close={on.close()}>
-    <form
-      on.submit={
-        await Server.officers.make_available(@away.map(it => it.id).filter(id => @chosen.has(id)))
-        await on.close()
-      }
-    >
-      <h2>"Who is back?"</h2>
-      <p>"Waiting files are dealt at once, so tick everyone who is back to share them fairly."</p>
-      for officer in @away {
-        <label>
-          <input
-            type="checkbox"
-            checked={@chosen.has(officer.id)}
-            on.change={
-              if checked {
-                @chosen.push(officer.id)
-              } else {
-                @chosen.retain(id => id != officer.id)
-              }
-            }
-          />
-          {officer.name}
-        </label>
-      }
-      <footer>
-        <button type="button" on.click={on.close()}>"Cancel"</button>
-        <button class="primary">"Make available"</button>
-      </footer>
-    </form>
-  </dialog.AlertDialog>
 }

@@ -19,7 +19,9 @@ view StoryScreen(key: Text) at "/files/{key}" in Shell {
         if @story.officer is some(name) { "In {name}'s count" } else { "In nobody's count" }
       </p>
     </hgroup>
-    <button class="no-print" on.click={Window.print()}><Icon name={icons.printer}/>"Print"</button>
+    <button class="no-print wide-only" on.click={Window.print()}>
+      <Icon name={icons.printer}/>"Print"
+    </button>
   </header>
   <ol class="timeline">
     for chapter in @story.chapters key chapter.happening.number {
@@ -32,11 +34,11 @@ view StoryScreen(key: Text) at "/files/{key}" in Shell {
 
 view Standings(lines: List<StandingLine>) {
   live columns = [
-    data_table.column("name", "In the fixed order", sortable: false),
-    data_table.column("count", "Count then", sortable: false),
+    data_table.column("name", "Officer", sortable: false, cell_class: "wrap"),
+    data_table.column("count", "Count", sortable: false),
     data_table.column("verdict", "Result", sortable: false, cell_class: "wrap"),
   ]
-  live table = data_table.table(lines, line => line.id, @columns, is_paged: false)
+  live table = data_table.table(lines, line => line.id, @columns, parts.one_page)
 
   <data_table.Table table={@table} label="How the officers stood" class="standings" cards={false}>
     view cell(line, field) {

@@ -29,7 +29,10 @@ view TurnScreen() at "/turn" in Shell {
   } else {
     <Upcoming names={@board.upcoming}/>
     <section>
-      <h2>"Officers"</h2>
+      <hgroup>
+        <h2>"Officers"</h2>
+        <p>"An officer's count is their finished files and their open ones."</p>
+      </hgroup>
       <Roster board={@board}/>
     </section>
   }
@@ -68,7 +71,7 @@ view Upcoming(names: [Text]) {
       <p>"Who the next new files will go to, if nothing changes."</p>
     </hgroup>
     if names.is_empty() {
-      <p class="empty">"Nobody is available, so new files will wait."</p>
+      <p class="status warning">"Nobody is available, so new files will wait."</p>
     } else {
       <ol class="upcoming">
         for i, name in names key i {

@@ -1,0 +1,71 @@
+// What the supervisor is asked before an officer's availability changes.
+import widgets/dialog
+import ../../src/officers { Board, OfficerLine }
+import ./reason_dialog { ReasonDialog }
+
+pub view AwayDialog(officer: OfficerLine, on.close) {
+  <ReasonDialog
+    title="Mark {officer.name} away?"
+    hint="This goes on the record. Only {officer.name} and the supervisors can read it."
+    accept="Mark away"
+    on.confirm={await Server.officers.mark_away(officer.id, value)}
+    on.close={on.close()}
+  >
+    <p>
+      "They keep their open files. When they're back, new files go to them until they've caught up."
+    </p>
+  </ReasonDialog>
+}
+
+pub view RetireDialog(officer: OfficerLine, on.close) {
+  <ReasonDialog
+    title="Retire {officer.name} for good?"
+    hint="This goes on the record. Only {officer.name} and the supervisors can read it."
+    accept="Retire"
+    is_destructive={true}
+    on.confirm={await Server.officers.retire(officer.id, value)}
+    on.close={on.close()}
+  >
+    <p>
+      "This is for someone who has left the job. Any files that they have open are dealt again, and they can never rejoin the turn."
+    </p>
+  </ReasonDialog>
+}
+
+// Whoever came back first would get every waiting file, so this offers to bring back several.
+pub view ReturnDialog(first: OfficerLine, board: Board, on.close) {
+  var chosen: List<Text> = [first.id]
+  live away = board.officers.filter(it => not it.is_available)
+
+  <dialog.AlertDialog aria-label="Who is back?" on.close={on.close()}>
+    <form
+      on.submit={
+        await Server.officers.make_available(@away.map(it => it.id).filter(id => @chosen.has(id)))
+        await on.close()
+      }
+    >
+      <h2>"Who is back?"</h2>
+      <p>"Waiting files are dealt at once, so tick everyone who is back to share them fairly."</p>
+      for officer in @away {
+        <label>
+          <input
+            type="checkbox"
+            checked={@chosen.has(officer.id)}
+            on.change={
+              if checked {
+                @chosen.push(officer.id)
+              } else {
+                @chosen.retain(id => id != officer.id)
+              }
+            }
+          />
+          {officer.name}
+        </label>
+      }
+      <footer>
+        <button type="button" on.click={on.close()}>"Cancel"</button>
+        <button class="primary">"Make available"</button>
+      </footer>
+    </form>
+  </dialog.AlertDialog>
+}
