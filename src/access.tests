@@ -2,8 +2,8 @@ import server/access_test { Customer }
 import server/scenarios { anonymous }
 import server/two_worlds
 import ./account { signed_in }
-import ./main { play }
-import ./people { invited }
+import ./main { open_office, play }
+import ./people { id_of, invited }
 import ./intake
 import ./officers
 import ./desk
@@ -15,8 +15,8 @@ test "each route keeps users apart" with scenarios {
   access_test.run(play, set_up_users, [:shared("/_calls/reset/*")])
 }
 
-// The test above lets a `:shared` route send anything. This one plays a scene twice, changing only
-// a secret, and fails if any route then sends an outsider something different.
+// Each of the next tests plays a scene twice, changing only a secret, and fails if any route then
+// sends an outsider something different.
 test "only a supervisor can tell what someone's email address is" with scenarios {
   set_time_limit(5m)
   two_worlds.run(play, worlds => {
@@ -27,6 +27,53 @@ test "only a supervisor can tell what someone's email address is" with scenarios
       () => admin.post_call(Server.people.invite("Ann", "ann@example.com", :clerk)),
       () => admin.post_call(Server.people.invite("Ann", "amy@example.com", :clerk)),
     )
+  })
+}
+
+test "the clerk can't tell who is next, or who was dealt a file" with scenarios {
+  set_time_limit(5m)
+  two_worlds.run(play, worlds => {
+    office = open_office()
+    (zoe, ann) = (id_of(office.sara, "Zoe"), id_of(office.sara, "Ann"))
+    _ = worlds.secretly_either(
+      owner: office.sara,
+      outsiders: [office.cleo, anonymous()],
+      () => office.sara.post_call(Server.officers.mark_away(zoe, "On leave")),
+      () => office.sara.post_call(Server.officers.mark_away(ann, "On leave")),
+    )
+
+    office.register(1, 1)
+  })
+}
+
+test "nobody else can tell why an officer stepped aside, even the file's next officer"
+    with scenarios {
+  set_time_limit(5m)
+  two_worlds.run(play, worlds => {
+    office = open_office()
+    office.register(1, 1)
+    _ = worlds.secretly_either(
+      owner: office.zoe,
+      outsiders: [office.ann, office.cleo],
+      () => office.zoe.post_call(Server.desk.step_aside("HA-1", "My sister")),
+      () => office.zoe.post_call(Server.desk.step_aside("HA-1", "I owe him money")),
+    )
+  })
+}
+
+test "nobody else can tell why an officer is away" with scenarios {
+  set_time_limit(5m)
+  two_worlds.run(play, worlds => {
+    office = open_office()
+    zoe = id_of(office.sara, "Zoe")
+    _ = worlds.secretly_either(
+      owner: office.zoe,
+      outsiders: [office.ann, office.cleo],
+      () => office.sara.post_call(Server.officers.mark_away(zoe, "In hospital")),
+      () => office.sara.post_call(Server.officers.mark_away(zoe, "Suspended")),
+    )
+
+    office.register(1, 1)
   })
 }
 
@@ -46,6 +93,8 @@ fn set_up_users(name: Str) -> Customer {
   supervisor.send(Server.officers.mark_away(officer_id, "{name} is on leave"))
   officer.send(Server.desk.finish(officer.send(Server.desk.mine()).open[0].key))
 
+  (_, promoted_id) = invited("promoted-{name}", :clerk)
+  supervisor.send(Server.people.set_role(promoted_id, :supervisor))
   (leaver, leaver_id) = invited("left-{name}", :supervisor)
   Customer {
     people: [officer],

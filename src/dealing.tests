@@ -1,11 +1,13 @@
 // Plays random days at the office against the real server, and compares each officer's files with a
 // plain model that's written from the brief. The model keeps no counts, and shares no code.
 import random
+import tasks
 import server/scenarios { TestClient }
 import ./desk
 import ./main { Office, open_files, open_office, play }
 import ./officers
 import ./people { id_of }
+import ./intake
 
 // Officers are numbered by the fixed order.
 const officer_names: [Str] = ["Zoe", "Ann", "Bo"]
@@ -103,5 +105,29 @@ test "the office deals as the model does" with scenarios {
           == model.open(who).map(i => "HA-{i}").sorted()
       }
     }
+  })
+}
+
+// The rules refuse a wrong deal with a 500, so every reply being 200 shows that there was none.
+test "the whole office acts at once, and every file ends up with one officer" with scenarios {
+  set_time_limit(2m)
+  play(() => {
+    office = open_office()
+    office.register(1, 3)
+    requests = [
+      office.zoe.new_call(Server.desk.step_aside("HA-1", "My aunt")),
+      office.ann.new_call(Server.desk.step_aside("HA-2", "My uncle")),
+      office.bo.new_call(Server.desk.finish("HA-3")),
+      office.cleo.new_call(Server.intake.register("HA-4\nHA-5")),
+      office.sara.new_call(Server.officers.mark_away(id_of(office.sara, "Bo"), "Ill")),
+    ]
+
+    simulate(only: [], () => {
+      expect tasks.map_index(requests.size, i => requests[i].send().status()).all(it => it == 200)
+      (zoes, anns) = (open_files(office.zoe), open_files(office.ann))
+      expect not zoes.has("HA-1") and not anns.has("HA-2")
+      expect (zoes + anns + open_files(office.bo)).sorted() == ["HA-1", "HA-2", "HA-4", "HA-5"]
+      expect office.counts().sum() == 5
+    })
   })
 }
