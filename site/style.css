@@ -36,6 +36,7 @@ textarea.reference { min-height: 8rem; font-weight: 400 }
 .reason { overflow-wrap: anywhere }
 
 /* An officer's open files are drawn as manila folders. */
+.find { max-width: 20rem }
 .folders { display: grid; grid-template-columns: repeat(auto-fill, minmax(min(16rem, 100%), 1fr)); gap: 1.75rem 1rem; padding: 0.75rem 0 0; list-style: none; outline: 0 }
 .folder {
   --paper: color-mix(in srgb, #e0b040 16%, var(--card));

@@ -136,6 +136,18 @@ test "an officer sees files arrive, finishes one and steps aside from another"
   })
 }
 
+test "an officer with many files finds one by its reference" with scenarios, test_tabs {
+  play(() => {
+    office = open_office()
+    office.register(1, 27)
+    tab = office.zoe.open_tab("/desk")
+    tab.type("Find a file", "ha 0025")
+    expect folders(tab) == ["HA-25"] and figures(tab) == ["9", "0", "9"]
+    tab.type("Find a file", "HA-26")
+    expect tab.is_visible("None of your open files has that reference.")
+  })
+}
+
 test "an officer is told that they're away, and why" with scenarios, test_tabs {
   play(() => {
     office = open_office()

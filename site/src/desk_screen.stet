@@ -3,13 +3,19 @@ import icons { Icon }
 import widgets/dialog
 import widgets/relative_time { RelativeTime }
 import widgets/toasts
+import ../../share/references
 import ../../src/desk { Desk, OpenFile, Reason }
 import ./parts { Stat }
 import ./reason_dialog { ReasonDialog }
 import ./shell { Shell }
 
-view DeskScreen() at "/desk" in Shell {
+// Up to this many files fit on the screen, and need no search.
+const screenful = 8
+
+view DeskScreen(edit search: Text = "") at "/desk" in Shell {
   live mine = await Server.desk.mine()
+  live wanted = references.Search(@search)
+  live shown = @mine.open.filter(file => @wanted.finds(file.reference, file.key))
 
   // This is kept here and not in the file's row, which goes as soon as they've stepped aside.
   var giving_up: OpenFile? = none
@@ -43,11 +49,16 @@ view DeskScreen() at "/desk" in Shell {
     <Stat label="Finished" value={@mine.count - @mine.open.size}/>
     <Stat label="Your count" value={@mine.count}/>
   </dl>
+  if @mine.open.size > screenful or not @search.is_empty() {
+    <input class="find" type="search" aria-label="Find a file" placeholder="Find a file" value={edit @search}/>
+  }
   if @mine.open.is_empty() {
     <p class="empty"><Icon name={icons.inbox}/>"You have no open files."</p>
+  } else if @shown.is_empty() {
+    <p class="empty">"None of your open files has that reference."</p>
   }
   <ul class="folders" tabindex="-1" aria-label="Open files">
-    for file in @mine.open {
+    for file in @shown {
       <Folder file={file} on.finish={await finish(file)} on.step_aside={@giving_up = file}/>
     }
   </ul>
