@@ -2,11 +2,7 @@
 part of state
 
 pub fn State.register(edit self, tx: Tx, reference: Reference) {
-  check_is_clerk(tx.role)
-  if @files.get(reference.key) is some(earlier) {
-    fail calls.invalid("{earlier.reference} is already registered.", field: "typed")
-  }
-
+  @check_may_register(tx.role, reference.key)
   file = File {
     reference: reference.text,
     number: @files.size() + 1,
@@ -17,6 +13,16 @@ pub fn State.register(edit self, tx: Tx, reference: Reference) {
   @files.insert(reference.key, file)
   _ = @record(tx, :file(reference.key, :registered))
   @deal_or_wait(tx, reference.key)
+}
+
+fn State.check_may_register(self, rank: Int, key: Str) {
+  // A clerk can register any new file, whoever is available, and no file is registered twice.
+  claim succeeds == (rank == Role.clerk.rank and @files.row(key) is none)
+
+  check_is_clerk(rank)
+  if @files.get(key) is some(earlier) {
+    fail calls.invalid("{earlier.reference} is already registered.", field: "typed")
+  }
 }
 
 pub fn State.finish(edit self, tx: Tx, key: Str) {

@@ -50,7 +50,13 @@ view DeskScreen(edit search: Text = "") at "/desk" in Shell {
     <Stat label="Your count" value={@mine.count}/>
   </dl>
   if @mine.open.size > screenful or not @search.is_empty() {
-    <input class="find" type="search" aria-label="Find a file" placeholder="Find a file" value={edit @search}/>
+    <input
+      class="find"
+      type="search"
+      aria-label="Find a file"
+      placeholder="Find a file"
+      value={edit @search}
+    />
   }
   if @mine.open.is_empty() {
     <p class="empty"><Icon name={icons.inbox}/>"You have no open files."</p>
