@@ -148,6 +148,20 @@ test "an officer with many files finds one by its reference" with scenarios, tes
   })
 }
 
+test "a file's age is counted from when this officer was dealt it" with scenarios, test_tabs {
+  play(() => {
+    office = open_office()
+    office.register(1, 3)
+    wait(5h)
+    office.zoe.send(Server.desk.step_aside("HA-1", "My cousin"))
+    wait(121m)
+    tab = office.ann.open_tab("/desk")
+    expect folders(tab) == ["HA-2", "HA-1"]
+    expect tab.texts(css(".folder time")) == ["7 hours ago", "2 hours ago"]
+    expect office.zoe.open_tab("/past").has_text(css("td .when"), "2:00")
+  })
+}
+
 test "an officer is told that they're away, and why" with scenarios, test_tabs {
   play(() => {
     office = open_office()

@@ -11,6 +11,7 @@ test "the supervisor's table says who has each file, and leads to its story"
   play(() => {
     office = open_office()
     office.register(1, 3)
+    scenarios.wait(24h)
     office.zoe.send(Server.desk.step_aside("HA-1", "My cousin"))
     office.ann.send(Server.desk.step_aside("HA-1", "My tenant"))
     office.bo.send(Server.desk.finish("HA-3"))
@@ -19,6 +20,7 @@ test "the supervisor's table says who has each file, and leads to its story"
     expect listed(tab) == ["HA-3", "HA-2", "HA-1"]
     expect tab.texts(css("td .badge")) == ["Finished", "With an officer", "With an officer"]
     expect tab.texts(css("td .names")) == ["Bo", "", "Ann", "", "Bo", "Zoe, Ann"]
+    expect tab.texts(css("td .when")).count(it => it.starts_with("Mar 1, 2027")) == 3
 
     tab.visit("/files?filter=officer:{id_of(office.sara, "Bo")}")
     expect listed(tab) == ["HA-3", "HA-1"]

@@ -149,6 +149,7 @@ test "the clerk's totals and table follow each file" with scenarios, test_tabs {
   play(() => {
     office = open_office()
     office.register(9, 11)
+    wait(24h)
     office.zoe.send(Server.desk.finish("HA-9"))
     office.mark_away(["Zoe", "Ann", "Bo"])
     office.register(1, 3)
@@ -157,6 +158,9 @@ test "the clerk's totals and table follow each file" with scenarios, test_tabs {
     expect listed(tab) == ["HA-3", "HA-2", "HA-1", "HA-11", "HA-10", "HA-9"]
     expect tab.texts(css("td .badge"))[2..]
       == ["Waiting", "With an officer", "With an officer", "Finished"]
+
+    days = tab.texts(css("td .when")).map(it => Text(it.cut(',').0))
+    expect days == ["Mar 2", "Mar 2", "Mar 2", "Mar 1", "Mar 1", "Mar 1"]
 
     tab.visit("/register?sort=reference")
     expect listed(tab) == ["HA-1", "HA-2", "HA-3", "HA-9", "HA-10", "HA-11"]

@@ -1,5 +1,5 @@
 import test_tabs { BrowserTab, css }
-import server/scenarios { TestClient }
+import server/scenarios { TestClient, wait }
 import ./account { signed_in }
 import ./desk
 import ./main { open_files, open_office, play }
@@ -157,6 +157,21 @@ test "a supervisor sees the waiting files, and brings back two officers to share
     tab.click("Zoe")
     tab.click("Make available")
     expect tab.texts(css(".tally strong")) == ["6", "0", "5"] and tab.count(css(".waiting")) == 0
+  })
+}
+
+test "the turn says since when someone is away, and why a file that was passed on waits"
+    with scenarios, test_tabs {
+  play(() => {
+    office = open_office()
+    office.register(1, 1)
+    wait(48h)
+    office.mark_away(["Ann", "Bo"])
+    office.zoe.send(Server.desk.step_aside("HA-1", "My aunt"))
+    tab = office.sara.open_tab("/turn")
+    expect tab.texts(css(".roster .status"))[1] == "Away since Mar 3, 2027"
+    expect tab.is_visible("1 file is waiting")
+    expect tab.has_text(css(".waiting"), "Everyone who is available has stepped aside.")
   })
 }
 
