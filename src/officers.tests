@@ -119,6 +119,10 @@ test "the turn shows each count, who is behind and who comes next" with scenario
     expect tab.texts(css(".roster .status")) == ["Available", "Available", "Away since Mar 1, 2027"]
     expect upcoming(tab) == "Ann Ann Zoe Ann Zoe Ann Zoe Ann"
 
+    tab.hover(css("tr:has([aria-label='Retire Zoe']) .bar"))
+    wait(1s)
+    expect tab.is_visible("1 finished, 4 open")
+
     tab.click("Make Bo available")
     expect upcoming(tab) == "Bo Ann Bo Ann Bo Zoe Ann Bo"
   })

@@ -102,7 +102,7 @@ view Tally(officer: OfficerLine, highest: Int) {
     <span
       class="bar"
       aria-hidden="true"
-      title="{officer.count - officer.open} finished, {officer.open} open"
+      data-tip="{officer.count - officer.open} finished, {officer.open} open"
     >
       <span class="done" style.width="{width(officer.count - officer.open)}%"></span>
       <span class="open" style.width="{width(officer.open)}%"></span>
