@@ -2,8 +2,8 @@
 
 ## Open questions
 1. **Should a newcomer, or someone back from a long absence, have to catch up?** The brief says "dealt the fewest", so counts start at 0 and are never reset. Someone who is 40 behind gets the next 40 files, and anyone who knows that can tell where a file will go. The supervisor is shown this. Starting them level with the others would be a change to the brief.
-2. **May the clerk know who has a file?** We say no. The turn is predictable, so a clerk who could watch it could hold a file back until a friend was next. Officers collect their files by reference.
-3. **Who watches the supervisor?** Marking everyone else away sends the next file, or a waiting one, to whoever is left. The brief gives the supervisor that power, so we only make it visible: it takes a reason, it's recorded for good, and each officer is told.
+2. **May the clerk know who has a file?** We say no. The turn is predictable, so a clerk who could watch it could hold a file back until a friend was next. Officers collect their files by reference. This only makes it harder: a clerk who knows the fixed order and keeps a tally, or whom an officer tips off, could still guess.
+3. **Who watches the supervisor?** Marking everyone else away sends the next file, or a waiting one, to whoever is left. The brief gives the supervisor that power, so we only make it visible: it takes a reason, it's recorded for good, and the officer sees both while they're away. A supervisor could also invite a second address of their own as a clerk, which other supervisors would see under People. Should an auditor be able to read the record?
 4. **What about a mistyped reference?** It can't be corrected or withdrawn, since either would be a way to swap files or try again. The clerk confirms each reference first. If one still slips through, its officer finishes it and it stays in their count.
 
 ## Rules that always hold
@@ -19,9 +19,9 @@ Each person has one role, and no role includes another.
 - Nobody can choose a file's officer. It goes to the available officer who has been dealt the fewest, and a tie goes to whoever is earlier in the fixed order.
 - Nobody's place in the fixed order ever changes.
 - A file never returns to someone who stepped aside from it.
-- Nobody steps aside without a reason, and only they and the supervisors can read it.
+- Nobody steps aside, is marked away or is retired without a reason, and only they and the supervisors can read it.
 - Stepping aside takes that file off the officer's count. Finishing it leaves the count as it was.
-- Nobody can take a file from an officer who is still with the office.
+- Nobody can take a file from an officer, except by retiring them for good.
 - A finished file stays finished.
 - No file is registered twice, and none is lost or renamed.
 - No file waits while someone could take it.
@@ -32,7 +32,8 @@ Each person has one role, and no role includes another.
 - A new officer starts as away, and can't be made available until they've accepted their invitation.
 - A file that nobody can take waits. Waiting files are dealt as soon as someone can take them, oldest first. Officers who come back together share them.
 - An officer who is away keeps their open files, and can still finish them or step aside.
-- Disabling an officer's account marks them away.
+- Disabling an officer's account marks them away, and enabling it doesn't bring them back. Withdrawing their invitation retires them.
+- Supervisors can demote or disable each other, but nobody can change their own account's role.
 - Retiring an officer is for good. Their open files come off their count and are dealt again. An officer has to be retired before they're given another role.
 - A reference has up to 30 characters: letters from A to Z, digits, spaces and `- / . _`, with at least one digit.
 - References that differ only in case, separators or leading zeros are the same file, as `HA-2027/0012` and `ha 2027 12` are.
