@@ -7,9 +7,9 @@ A housing office's case dealer. The **clerk** registers applications by referenc
 ## Starting it
 It needs Stet, and Node 22.15 or later.
 
-    ADMIN_NAME="Sara Lindqvist" ADMIN_EMAIL=sara@example.com ADMIN_PASSWORD=a-long-password stet run --watch
+    ADMIN_NAME="Sara Lindqvist" ADMIN_EMAIL=sara@example.com ADMIN_PASSWORD=a-long-password stet run
 
-1. Open http://127.0.0.1:8081 and sign in as that supervisor.
+1. Open http://127.0.0.1:8080 and sign in as that supervisor.
 2. Under People, invite a clerk and some officers. `stet run` prints each invitation's link, which you can open in a private window.
 3. Under The turn, make the officers available. The clerk can then register files.
 

@@ -6,7 +6,7 @@
 :root { --font-heading: Charter, "Bitstream Charter", "Iowan Old Style", Georgia, serif }
 
 /* Signing in */
-.lobby { margin-top: 8vh }
+.lobby { max-width: 30rem; margin: 8vh auto; padding-inline: 1rem }
 .refusal { max-width: 30rem; margin: 10vh auto; padding-inline: 1rem }
 .emblem { width: 2.5rem; height: 2.5rem; color: var(--primary-text) }
 .sign-in { width: 100%; max-width: 24rem; margin-inline: auto }
