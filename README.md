@@ -25,7 +25,7 @@ These take the store's own code on trust.
 - Only a file's own officer can step aside from it, and nobody is dropped from the list of those who have.
 - Only a clerk adds a file, and no file is lost or renamed.
 - Only a supervisor changes who is available, and nobody's place in the fixed order changes.
-- No entry or reason in the record is ever changed or removed.
+- No entry or reason in the record is ever changed or removed, and nor is anyone's name.
 
 **Of the functions that do the work:**
 - The dealer gives a file out whenever someone is available who hasn't stepped aside from it. Of those, it picks the one with the lowest count, and then the earliest place (src/dealing.stet).

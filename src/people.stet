@@ -23,7 +23,7 @@ pub fn add_first_supervisor() {
     "ADMIN_PASSWORD",
     database,
     Role.supervisor.rank,
-    (draft, supervisor) => draft.state.set_name(supervisor.id, name),
+    (draft, supervisor) => draft.state.give_name(supervisor.id, name),
   )
 }
 
@@ -72,7 +72,15 @@ data Invitation { name: UserName, email: Text, role: Role }
 Invitation is backend.Change {
   fn save(self, staff: Staff, edit db: State, edit tx: Tx) {
     member = password_reset.invite(edit tx, @email, members.as_staff(staff), database)
-    db.set_name(member.id, @name)
+    db.give_name(member.id, @name)
+    name = db.name_of(member.id)
+    if name != @name {
+      fail calls.invalid(
+        "That address was invited as {name}. To change the name, withdraw that invitation first.",
+        field: "name",
+      )
+    }
+
     give_role(staff, edit db, edit tx, member.id, @role)
   }
 }

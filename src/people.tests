@@ -2,6 +2,7 @@ import test_tabs { css, open_tab }
 import server/scenarios { TestClient, anonymous, checkpoint }
 import ./account { email_of, mailed_code, signed_in }
 import ./main { play }
+import ./history
 import ./officers
 import ./people
 import ./reset
@@ -66,6 +67,25 @@ test "a second invitation keeps someone's place, and withdrawing it ends it" wit
     supervisor.send(Server.people.withdraw(id_of(supervisor, "Ann")))
     _ = invited("Ann")
     expect fixed_order(supervisor) == ["2 Bo", "3 Ann"]
+  })
+}
+
+test "a second invitation can't change whom the record names" with scenarios {
+  play(() => {
+    supervisor = signed_in("admin")
+    supervisor.send(Server.people.invite("Ann", "ann@example.com", :officer))
+    expect supervisor.send(Server.people.invite("Bea", "ann@example.com", :officer)) fails e
+      and e.message
+        == "That address was invited as Ann. To change the name, withdraw that invitation first."
+
+    supervisor.send(Server.people.withdraw(id_of(supervisor, "Ann")))
+    supervisor.send(Server.people.invite("Bea", "ann@example.com", :officer))
+    record = supervisor.send(Server.history.recent(:everything, ""))
+    expect record.lines.map(it => it.happening.headline) == [
+      "Sara Lindqvist added Bea to the fixed order",
+      "Sara Lindqvist retired Ann",
+      "Sara Lindqvist added Ann to the fixed order",
+    ]
   })
 }
 

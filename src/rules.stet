@@ -17,6 +17,10 @@ pub State is saved_state.Stored {
       only_own_name or is_supervisor(tx),
     )
 
+    // The record holds ids, so changing a name would change what it says.
+    kept_names = tx.keeps_rule("a name never changes", names.all_old_rows(before.names, _ => false))
+    proved require kept_names
+
     kept_order = tx.keeps_rule("the fixed order never changes", keeps_order(before, after))
     proved require kept_order
 

@@ -8,6 +8,7 @@ import tasks
 // open. Bo has file 2 open, from which Cy stepped aside. So Bo is next.
 fn office() -> State {
   var sample = State {}
+  sample.names.insert("bo", "Bo")
   sample.officers.insert("ann", Officer { place: 1, presence: :available })
   sample.officers.insert("bo", Officer { place: 2, presence: :available })
   sample.officers.insert("cy", Officer { place: 3, presence: :away })
@@ -56,9 +57,14 @@ fn State.force_aside(edit self, key: Str, ids: List<Text>) {
 }
 
 test "only a supervisor can set someone else's name" {
-  expect broken_by("sara", :supervisor, db => db.set_name("ann", "Ann")) == ""
-  expect broken_by("bo", each(:officer, :clerk), db => db.set_name("ann", "Ann"))
+  expect broken_by("sara", :supervisor, db => db.give_name("ann", "Ann")) == ""
+  expect broken_by("bo", each(:officer, :clerk), db => db.give_name("ann", "Ann"))
     == "only a supervisor can set someone else's name"
+}
+
+test "a name never changes" {
+  expect broken_by("sara", :supervisor, db => db.names.put("bo", "Bea")) == "a name never changes"
+  expect broken_by("bo", :officer, db => db.names.remove("bo")) == "a name never changes"
 }
 
 test "the fixed order never changes" {

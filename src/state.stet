@@ -92,4 +92,8 @@ pub const store_options: saved_state.Options = saved_state.Options {
 
 pub fn State.name_of(self, id: Str) -> Text { @names.get(id) else "" }
 pub fn State.reference_of(self, key: Str) -> Text { @file(key).reference }
-pub fn State.set_name(edit self, id: Str, name: UserName) { @names.put(id, name) }
+
+// The record looks names up each time that it's read, so an account keeps the first one it's given.
+pub fn State.give_name(edit self, id: Str, name: UserName) {
+  if not @names.has(id) { @names.insert(id, name) }
+}
