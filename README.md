@@ -24,7 +24,7 @@ These take the store's own code on trust.
 - A file stays with its officer until they finish it, step aside or are retired. A finished file stays finished.
 - Only a file's own officer can step aside from it, and nobody is dropped from the list of those who have.
 - Only a clerk adds a file, and no file is lost or renamed.
-- Only a supervisor changes who is available, and nobody's place in the fixed order changes.
+- Only a supervisor changes who is available, and nobody's place in the fixed order changes. No two officers share a place.
 - No entry or reason in the record is ever changed or removed, and nor is anyone's name.
 
 **Of the functions that do the work:**

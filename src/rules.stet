@@ -24,6 +24,11 @@ pub State is saved_state.Stored {
     kept_order = tx.keeps_rule("the fixed order never changes", keeps_order(before, after))
     proved require kept_order
 
+    // `invariants` checks this too. Here it's proved that no mutation is ever refused for it.
+    if not tx.skips_proof {
+      proved require if before.is_in_order() { after.is_in_order() }
+    }
+
     kept_roster = tx.keeps_rule(
       "only a supervisor decides who is in the turn",
       is_supervisor(tx) or keeps_presence(before, after),
@@ -92,19 +97,46 @@ pub State is saved_state.Stored {
     kept_counts =
       checks.keeps_rule("an officer's count is their open and finished files", counts_add_up)
     proved require kept_counts
+
+    has_places = has_own_places(after)
+    checks.guard_rule("no two officers share a place", has_places)
+    proved require if before.is_in_order() and checks.have_passed() { after.is_in_order() }
   }
+}
+
+// Every tie rests on this. The places count from 1, so the one after the last is always free.
+spec fn State.is_in_order(self) -> Bool {
+  every id: Text {
+    if @officers.row(id) is some(officer) {
+      1 <= officer.place <= @officers.size()
+        and every other: Text { other == id or @officers.row(other)?.place != officer.place }
+    }
+  }
+}
+
+pub proof fn new_office_is_in_order() { claim State {}.is_in_order() }
+
+fn has_own_places(after: State) -> Bool {
+  claim result == after.is_in_order()
+
+  officers = after.officers.all().to_list()
+  prove every (id, officer) in officers { after.officers.row(id) == officer }
+  officers.all(((id, officer)) => {
+    1 <= officer.place <= officers.size
+      and officers.all(((other_id, other)) => other.place != officer.place or other_id == id)
+  })
 }
 
 fn State.is_retired(self, id: Str) -> Bool { @officers.get(id)?.presence == :retired }
 
 fn is_supervisor(tx: Tx) -> Bool { tx.role >= Role.supervisor.rank }
 
-// Nobody is moved or removed, a newcomer goes after everyone else, and nobody who has retired
-// comes back.
+// Nobody is moved or removed, a newcomer goes straight after everyone else, and nobody who has
+// retired comes back.
 fn keeps_order(before: State, after: State) -> Bool {
   after.officers.all_changes(before.officers, (_, old_officer, new_officer) => {
     officer = new_officer else return false
-    was = old_officer else return officer.place > before.officers.size()
+    was = old_officer else return before.officers.size() < officer.place <= after.officers.size()
     officer.place == was.place and (was.presence != :retired or officer.presence == :retired)
   })
 }

@@ -25,7 +25,10 @@ fn tx_of(user_id: Str, role: Role) -> Tx { saved_state.fake_tx(user_id, Moment.e
 
 // Returns the name of the first rule that this edit of the office breaks, or "" if there's none.
 fn broken_by(user_id: Str, role: Role, make_edit: fn(edit State)) -> Text {
-  before = office()
+  broken_in(office(), user_id, role, make_edit)
+}
+
+fn broken_in(before: State, user_id: Str, role: Role, make_edit: fn(edit State)) -> Text {
   var after = copy before, tx = tx_of(user_id, role)
   make_edit(edit after)
   saved_state.run_rules(before, after, edit tx)
@@ -70,10 +73,23 @@ test "a name never changes" {
 test "the fixed order never changes" {
   rule = "the fixed order never changes"
   expect broken_by("sara", :supervisor, db => db.give_place(tx_of("sara", :supervisor), "ed")) == ""
-  expect broken_by("sara", :supervisor, db => db.officers.put("ed", Officer { place: 4 })) == rule
+  expect broken_by("sara", :supervisor, db => db.officers.put("ed", Officer { place: each(4, 6) }))
+    == rule
   expect broken_by("sara", :supervisor, db => db.officers.put("cy", Officer { place: 0 })) == rule
   expect broken_by("sara", :supervisor, db => db.officers.remove("cy")) == rule
   expect broken_by("sara", :supervisor, db => db.force_presence("di", :away)) == rule
+}
+
+// Di's place is one that Cy has, or that the next newcomer would be given.
+test "no two officers share a place" {
+  var saved = office()
+  saved.officers.put("di", Officer { place: each(3, 5), presence: :retired })
+  expect broken_in(
+    saved,
+    "sara",
+    :supervisor,
+    db => db.give_place(tx_of("sara", :supervisor), "ed"),
+  ) == "no two officers share a place"
 }
 
 test "only a supervisor decides who is in the turn" {
