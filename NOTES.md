@@ -25,7 +25,7 @@ Each person has one role, and no role includes another.
 - A finished file stays finished.
 - No file is registered twice, and none is lost or renamed.
 - No file waits while someone could take it.
-- Whatever happens to a file or to someone's availability is recorded, and the record is never changed. Nor is anyone's name, since the record shows it.
+- Whatever happens to a file or to someone's availability is recorded as it happened, and the record is never changed. Nor is anyone's name, since the record shows it.
 
 ## Other rules
 - The fixed order is the order in which people were made officers.

@@ -39,6 +39,7 @@ These aren't proved of every mutation, but a change that breaks one saves nothin
 - No file is held by someone who stepped aside from it.
 - No file waits while someone could take it, or stays open with someone who has retired.
 - Each change to a file or to someone's availability adds to the record, with a reason where one is needed.
+- The new entries are true, and are all that happened. src/replay.stet plays them over the office as it was.
 
 ## What's only tested
 - That the clerk can't tell who has a file, and that an officer sees only their own. Scenes are played twice with different secrets, and the replies compared.

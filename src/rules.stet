@@ -83,6 +83,7 @@ pub State is saved_state.Stored {
     proved require kept_record
 
     tx.guard_rule("everything is recorded", records_everything(before, after))
+    tx.guard_rule("the record says what happened", records_truly(before, after, tx))
   }
 
   fn invariants(before: State, after: State, edit checks: saved_state.Checks) {

@@ -24,13 +24,22 @@ fn office() -> State {
 fn tx_of(user_id: Str, role: Role) -> Tx { saved_state.fake_tx(user_id, Moment.epoch(), role.rank) }
 
 // Returns the name of the first rule that this edit of the office breaks, or "" if there's none.
-fn broken_by(user_id: Str, role: Role, make_edit: fn(edit State)) -> Text {
+fn broken_by(user_id: Str, role: Role, make_edit: fn(edit State) fails calls.CallError) -> Text {
   broken_in(office(), user_id, role, make_edit)
 }
 
-fn broken_in(before: State, user_id: Str, role: Role, make_edit: fn(edit State)) -> Text {
+fn broken_in(
+  before: State,
+  user_id: Str,
+  role: Role,
+  make_edit: fn(edit State) fails calls.CallError,
+) -> Text {
   var after = copy before, tx = tx_of(user_id, role)
   make_edit(edit after)
+  for number in before.entries.size() + 1..=after.entries.size() {
+    _ = after.entries.update(number, entry => if entry.by == "" { entry.by = user_id })
+  }
+
   saved_state.run_rules(before, after, edit tx)
   if tx.broken_rule is some(rule) { "{rule.text()}" } else { "" }
 }
@@ -42,17 +51,34 @@ fn State.force_presence(edit self, id: Str, presence: Presence) {
 fn State.force_new(edit self, key: Str, stage: Stage) {
   (number, at) = (@files.size() + 1, Moment.epoch())
   @files.insert(key, File { reference: key, number, registered_at: at, changed_at: at })
+  _ = @record(unsigned(), :file(key, :registered))
   @force_stage(key, stage)
 }
+
+// `broken_in` puts the user's id in the entries that are recorded with this.
+fn unsigned() -> Tx { tx_of("", :officer) }
 
 // Moves a file with none of the usual checks, but keeps the counts and the record in step.
 fn State.force_stage(edit self, key: Str, stage: Stage) {
   var file = @files.get(key) else panic("no such file")
-  if file.holder() is some(id) { @add_to_count(id, -1) }
+  var passed_over = copy file.stepped_aside
+  if file.holder() is some(id) {
+    @add_to_count(id, -1)
+    if stage is :open(_) {
+      @record_with_reason(unsigned(), :file(key, :stepped_aside(id)), id, "A friend")
+      passed_over.push(id)
+    }
+  }
+
+  match stage {
+    :waiting => {}
+    :open(id) => _ = @record(unsigned(), :file(key, :dealt(id, @standings(passed_over))))
+    :finished(id) => _ = @record(unsigned(), :file(key, :finished(id)))
+  }
+
   file.stage = stage
   if file.holder() is some(id) { @add_to_count(id, 1) }
   @files.put(key, file)
-  _ = @record(tx_of("cleo", :clerk), :file(key, :registered))
 }
 
 fn State.force_aside(edit self, key: Str, ids: List<Text>) {
@@ -188,4 +214,112 @@ test "everything is recorded" {
     == "everything is recorded"
   expect broken_by("sara", :supervisor, db => db.force_presence("ann", :away))
     == "everything is recorded"
+}
+
+// ## The truth of the record
+// Each test makes a real change, and then falsifies one part of what it saved.
+
+const untrue = "the record says what happened"
+
+// The office's entries all come before those of the change.
+fn State.falsify(edit self, position: Int, make_false: fn(edit Entry)) {
+  expect @entries.update(office().entries.size() + position, entry => make_false(edit entry))
+}
+
+// File 3 is registered, and dealt to Bo.
+fn register_one(edit db: State) {
+  db.register(tx_of("cleo", :clerk), references.parse("3") else panic("it's a reference"))
+}
+
+// Ann steps aside from file 1, which is dealt to Bo.
+fn ann_steps_aside(edit db: State) { db.step_aside(tx_of("ann", :officer), "1", "My aunt") }
+
+test "true entries are accepted" {
+  expect broken_by("cleo", :clerk, register_one) == ""
+  expect broken_by("ann", :officer, ann_steps_aside) == ""
+  expect broken_by("bo", :officer, db => db.step_aside(tx_of("bo", :officer), "2", "Mine")) == ""
+}
+
+test "a deal's entry has to name the officer who got the file" {
+  expect broken_by("cleo", :clerk, db => {
+    register_one(edit db)
+    db.falsify(2, entry => {
+      entry.event = :file("3", :dealt(each("ann", "cy", "nobody"), office().standings([])))
+    })
+  }) == untrue
+}
+
+type Slip = count | place | away | eligible | stepped_aside | left_out | twice | retired
+
+test "a deal's entry has to give everyone's standing as it was" {
+  var standings = office().standings([])
+  expect standings.map(it => it.officer_id) == ["ann", "bo", "cy"]
+  match each(Slip.all) {
+    :count => standings[0].count += 1
+    :place => standings[2].place = 9
+    :away => standings[0].eligibility = :away
+    :eligible => standings[2].eligibility = :eligible
+    :stepped_aside => standings[0].eligibility = :stepped_aside
+    :left_out => _ = standings.remove(0)
+    :twice => standings.push(standings[0])
+    :retired =>
+      standings.push(Standing { officer_id: "di", place: 4, count: 0, eligibility: :away })
+  }
+
+  expect broken_by("cleo", :clerk, db => {
+    register_one(edit db)
+    db.falsify(2, entry => { entry.event = :file("3", :dealt("bo", standings)) })
+  }) == untrue
+}
+
+test "an entry has to say who did it, and when" {
+  expect broken_by("ann", :officer, db => {
+    ann_steps_aside(edit db)
+    db.falsify(each(1, 2), entry => if each(true, false) {
+      entry.by = "bo"
+    } else {
+      entry.at += 1s
+    })
+  }) == untrue
+}
+
+test "nobody is put on a file's list without an entry that says that they stepped aside" {
+  standings = office().standings([])
+  instead: Step = each(:taken_back("ann"), :finished("ann"), :left_waiting(standings), :registered)
+  expect broken_by("ann", :officer, db => {
+    ann_steps_aside(edit db)
+    db.falsify(1, entry => { entry.event = :file("1", instead) })
+    db.reasons.remove(db.entries.size() - 1)
+  }) == untrue
+}
+
+test "an entry can't tell of something that didn't happen" {
+  event: Event = each(
+    :file("1", :finished("ann")),
+    :file("0", :finished("ann")),
+    :file("9", :registered),
+    :file("1", :left_waiting(office().standings([]))),
+    :roster("cy", :made_available),
+    :roster("ann", :made_available),
+    :roster("ann", :joined),
+    :roster("ed", :joined),
+  )
+
+  expect broken_by("ann", :officer, db => _ = db.record(tx_of("ann", :officer), event)) == untrue
+}
+
+test "a file isn't said to have waited while someone could take it" {
+  tx = tx_of("cleo", :clerk)
+  expect broken_by("cleo", :clerk, db => {
+    db.force_new("3", :waiting)
+    _ = db.record(tx, :file("3", :left_waiting(db.standings([]))))
+    expect db.deal(tx, "3")
+  }) == untrue
+}
+
+test "an entry about availability has to say which way it went" {
+  expect broken_by("sara", :supervisor, db => {
+    db.force_presence("bo", :away)
+    db.record_with_reason(tx_of("sara", :supervisor), :roster("bo", :retired), "bo", "Left")
+  }) == untrue
 }

@@ -5,6 +5,7 @@ part audit
 part casework
 part dealing
 part record
+part replay
 part roster
 part rules
 
