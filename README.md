@@ -26,12 +26,13 @@ These take the store's own code on trust.
 - Only a clerk adds a file, and no file is lost or renamed.
 - Only a supervisor changes who is available, and nobody's place in the fixed order changes. No two officers share a place.
 - No entry or reason in the record is ever changed or removed, and nor is anyone's name.
+- A reason's owner is the officer who stepped aside, was marked away or was retired.
 
 **Of the functions that do the work:**
 - The dealer gives a file out whenever someone is available who hasn't stepped aside from it. Of those, it picks the one with the lowest count, and then the earliest place (src/dealing.stet).
 - An officer can finish or step aside from any open file of theirs. Stepping aside lowers their count by one and puts them on that file's list. Finishing changes nobody's count (src/casework.stet).
 - A registration is allowed exactly when a clerk brings a new key. Turning different spellings into the same key is only tested.
-- One function alone can read a saved reason, and it only does so for the reason's owner or a supervisor (src/access.stet). That the right officer is saved as its owner is only tested.
+- One function alone can read a saved reason, and it only does so for the reason's owner or a supervisor (src/access.stet).
 
 ## What's checked on every change
 These aren't proved of every mutation, but a change that breaks one saves nothing.

@@ -25,8 +25,12 @@ pub table Step.outcome(self) -> (Text, Outcome)? {
 
 pub type Event = roster(officer_id: Text, change: RosterChange) | file(key: Text, step: Step)
 
-fn Event.needs_reason(self) -> Bool {
-  self is :file(_, :stepped_aside(_)) | :roster(_, :marked_away | :retired)
+// If this needs a reason, returns the officer that it's about.
+fn Event.reason_owner(self) -> Text? {
+  match self {
+    :file(_, :stepped_aside(id)) | :roster(id, :marked_away | :retired) => id
+    else => none
+  }
 }
 
 // `by` is the account whose action led to it.

@@ -82,6 +82,12 @@ pub State is saved_state.Stored {
     )
     proved require kept_record
 
+    kept_owners = tx.keeps_rule(
+      "a reason belongs to the officer that it's about",
+      gives_reasons_to_owners(before, after),
+    )
+    proved require kept_owners
+
     tx.guard_rule("everything is recorded", records_everything(before, after))
     tx.guard_rule("the record says what happened", records_truly(before, after, tx))
   }
@@ -196,6 +202,13 @@ fn deals_to_available(before: State, after: State) -> Bool {
   })
 }
 
+fn gives_reasons_to_owners(before: State, after: State) -> Bool {
+  after.reasons.all_changes(before.reasons, (number, _, new_reason) => {
+    reason = new_reason else return false
+    after.entries.get(number)?.event.reason_owner() == reason.owner
+  })
+}
+
 fn records_everything(before: State, after: State) -> Bool {
   has_roster = after.officers.all_changes(before.officers, (id, old_officer, new_officer) => {
     old_officer?.presence == new_officer?.presence
@@ -207,7 +220,7 @@ fn records_everything(before: State, after: State) -> Bool {
   })
 
   has_reasons = after.entries.all_changes(before.entries, (number, _, entry) => {
-    entry?.event.needs_reason() != true or after.reasons.has(number)
+    entry?.event.reason_owner() is none or after.reasons.has(number)
   })
 
   has_roster and has_files and has_reasons

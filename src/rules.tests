@@ -206,6 +206,17 @@ test "an officer's count is their open and finished files" {
     == "an officer's count is their open and finished files"
 }
 
+test "a reason belongs to the officer that it's about" {
+  (tx, owner) = (tx_of("sara", :supervisor), each("bo", "ann", "sara"))
+  broken = broken_by("sara", :supervisor, db => {
+    db.force_presence("bo", :away)
+    db.record_with_reason(tx, :roster("bo", :marked_away), owner, "Ill")
+  })
+
+  expect broken
+    == if owner == "bo" { "" } else { "a reason belongs to the officer that it's about" }
+}
+
 test "everything is recorded" {
   without_reason = Event.file("1", :stepped_aside("ann"))
   expect broken_by("ann", :officer, db => _ = db.record(tx_of("ann", :officer), without_reason))
