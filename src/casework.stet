@@ -2,6 +2,8 @@
 part of state
 
 pub fn State.register(edit self, tx: Tx, reference: Reference) {
+  claim if succeeds { @follows(old self, tx) }
+
   @check_may_register(tx.role, reference.key)
   file = File {
     reference: reference.text,
@@ -12,6 +14,7 @@ pub fn State.register(edit self, tx: Tx, reference: Reference) {
 
   @files.insert(reference.key, file)
   _ = @record(tx, :file(reference.key, :registered))
+  prove @is_step_from(old self, tx)
   @deal_or_wait(tx, reference.key)
 }
 
@@ -30,6 +33,7 @@ pub fn State.finish(edit self, tx: Tx, key: Str) {
   claim succeeds == (old @files.row(key)?.stage == Stage.open(tx.user_id))
   claim if succeeds { @files.row(key)?.stage == Stage.finished(tx.user_id) }
   claim identical(@officers, old @officers)
+  claim if succeeds { @is_step_from(old self, tx) }
 
   file = @own_open_file(tx.user_id, key)
   @files.put(key, File { ..file, stage: :finished(tx.user_id), changed_at: tx.now })
@@ -49,8 +53,11 @@ pub fn State.step_aside(edit self, tx: Tx, key: Str, reason: Reason) {
     (@officers.row(tx.user_id)?.count else 0) == (old @officers.row(tx.user_id)?.count else 0) - 1
   }
 
+  claim if succeeds { @follows(old self, tx) }
+
   file = @own_open_file(tx.user_id, key)
   @release(tx, key, file.stepped_aside + [copy tx.user_id])
   @record_with_reason(tx, :file(key, :stepped_aside(tx.user_id)), tx.user_id, reason)
+  prove @is_step_from(old self, tx)
   @deal_or_wait(tx, key)
 }

@@ -16,6 +16,8 @@ fn State.deal(edit self, tx: Tx, key: Str) -> Bool {
     }
   }
 
+  claim if result { @is_step_from(old self, tx) } else { identical(self, old self) }
+
   file = @file(key)
   if file.stage != :waiting { panic("only a waiting file is dealt") }
 
@@ -42,6 +44,8 @@ spec fn State.comes_before(self, id: Str, other_id: Str) -> Bool {
 
 // Deals a file that has just become free, or else records why it has to wait.
 fn State.deal_or_wait(edit self, tx: Tx, key: Str) {
+  claim @is_step_from(old self, tx)
+
   if @deal(tx, key) { return }
   _ = @record(tx, :file(key, :left_waiting(@standings(@file(key).stepped_aside))))
 }
@@ -56,17 +60,43 @@ fn State.release(edit self, tx: Tx, key: Str, take stepped_aside: List<Text>) {
 
 // Deals each waiting file that someone can now take, oldest first.
 fn State.deal_waiting(edit self, tx: Tx) {
-  for key in @files.all_by(it => it.waiting).keys() { _ = @deal(tx, key) }
+  claim @follows(old self, tx)
+
+  for key in @files.all_by(it => it.waiting).keys() {
+    invariant @follows(old self, tx)
+
+    _ = @deal(tx, key)
+  }
 }
 
 fn State.standings(self, stepped_aside: [Text]) -> List<Standing> {
-  serving = @officers.all().to_list().filter(((_, officer)) => officer.presence != :retired)
-  serving.map(((id, officer)) => Standing {
-    officer_id: id,
-    place: officer.place,
-    count: officer.count,
-    eligibility: eligibility(officer.presence, has_stepped_aside: stepped_aside.has(id)),
-  })
+  claim @stands_as(result, stepped_aside)
+
+  officers = @officers.all().to_list()
+  prove every i in 0..officers.size {
+    every j in 0..i { officers[j].0 != officers[i].0 }
+  }
+
+  var found = List<Standing>()
+  for at, (id, officer) in officers {
+    invariant every line in found {
+      every k in at..officers.size { officers[k].0 != line.officer_id }
+    }
+
+    invariant every i, line in found {
+      every j in 0..i { found[j].officer_id != line.officer_id }
+    }
+
+    if officer.presence == :retired { continue }
+    found.push(Standing {
+      officer_id: id,
+      place: officer.place,
+      count: officer.count,
+      eligibility: eligibility(officer.presence, has_stepped_aside: stepped_aside.has(id)),
+    })
+  }
+
+  found
 }
 
 table eligibility(presence: Presence, has_stepped_aside: Bool) -> Eligibility {

@@ -14,7 +14,11 @@ export mutation register(_: User, edit db: State, edit tx: Tx, typed: Text) {
     fail calls.invalid(problem.message(), field: "typed")
   }
 
-  for reference in batch { db.register(tx, reference) }
+  for reference in batch {
+    invariant db.follows(old db, tx)
+
+    db.register(tx, reference)
+  }
 }
 
 pub data RegisteredFile { reference: Text, registered_at: Moment, status: Status }

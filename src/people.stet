@@ -71,6 +71,8 @@ data Invitation { name: UserName, email: Text, role: Role }
 
 Invitation is backend.Change {
   fn save(self, staff: Staff, edit db: State, edit tx: Tx) {
+    claim if succeeds { db.follows(old db, tx) }
+
     member = password_reset.invite(edit tx, @email, members.as_staff(staff), database)
     db.give_name(member.id, @name)
     name = db.name_of(member.id)
@@ -81,6 +83,7 @@ Invitation is backend.Change {
       )
     }
 
+    prove db.follows(old db, tx)
     give_role(staff, edit db, edit tx, member.id, @role)
   }
 }

@@ -13,21 +13,32 @@ pub fn State.role_refusal(self, _: Staff, id: Str, role: Role) -> Text? {
 
 // A new officer takes the last place in the fixed order. One who has a place keeps it.
 pub fn State.give_place(edit self, tx: Tx, id: Str) {
+  claim @follows(old self, tx)
+
   if @officers.has(id) { return }
   @officers.insert(id, Officer { place: @officers.size() + 1 })
   _ = @record(tx, :roster(id, :joined))
+  prove @is_step_from(old self, tx)
 }
 
 pub fn State.mark_away(edit self, _: Staff, tx: Tx, id: Str, reason: Reason) {
+  claim if succeeds { @is_step_from(old self, tx) }
+
   @set_presence(id, :away)
   @record_with_reason(tx, :roster(id, :marked_away), id, reason)
 }
 
 // Everyone comes back before anything is dealt, so that they share the files that are waiting.
 pub fn State.make_available(edit self, _: Staff, tx: Tx, ids: [Text]) {
+  claim if succeeds { @follows(old self, tx) }
+
   for id in ids {
+    invariant @follows(old self, tx)
+
+    spec earlier = self
     @set_presence(id, :available)
     _ = @record(tx, :roster(id, :made_available))
+    prove @is_step_from(earlier, tx)
   }
 
   @deal_waiting(tx)
@@ -36,22 +47,38 @@ pub fn State.make_available(edit self, _: Staff, tx: Tx, ids: [Text]) {
 // This is the only way to move files without their officer. It takes all of them and can't be
 // undone, so that it's no use for picking one out.
 pub fn State.retire(edit self, staff: Staff, tx: Tx, id: Str, reason: Reason) {
+  claim if succeeds { @follows(old self, tx) }
+
   @close_place(staff, tx, id, reason)
   open = @files.all_with_key(it => it.open, id).keys().sorted_by(key => @file(key).number)
   for key in open {
     invariant @is_retired(id)
+    invariant @follows(old self, tx)
 
-    file = @file(key)
-    if file.stage != :open(id) { panic("the index has only their open files") }
-    @release(tx, key, file.stepped_aside)
-    _ = @record(tx, :file(key, :taken_back(id)))
+    @take_back(tx, key, id)
   }
 
-  for key in open { @deal_or_wait(tx, key) }
+  for key in open {
+    invariant @follows(old self, tx)
+
+    @deal_or_wait(tx, key)
+  }
+}
+
+fn State.take_back(edit self, tx: Tx, key: Str, id: Str) {
+  proved require @officers.row(id)?.presence == :retired
+  claim @is_step_from(old self, tx)
+
+  file = @file(key)
+  if file.stage != :open(id) { panic("the index has only their open files") }
+  @release(tx, key, file.stepped_aside)
+  _ = @record(tx, :file(key, :taken_back(id)))
 }
 
 // Takes an officer out of the turn for good. Their place isn't given to anyone else.
 pub fn State.close_place(edit self, _: Staff, tx: Tx, id: Str, reason: Reason) {
+  claim if succeeds { @is_step_from(old self, tx) }
+
   @set_presence(id, :retired)
   @record_with_reason(tx, :roster(id, :retired), id, reason)
 }

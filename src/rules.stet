@@ -90,6 +90,11 @@ pub State is saved_state.Stored {
 
     tx.guard_rule("everything is recorded", records_everything(before, after))
     tx.guard_rule("the record says what happened", records_truly(before, after, tx))
+
+    // Every deal is in turn, every entry is true, and nothing happens without one (steps.stet).
+    if not tx.skips_proof {
+      proved require after.follows(before, tx)
+    }
   }
 
   fn invariants(before: State, after: State, edit checks: saved_state.Checks) {

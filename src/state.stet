@@ -8,6 +8,7 @@ part record
 part replay
 part roster
 part rules
+part steps
 
 import calls
 import server/backend { Staff, User }
