@@ -4,6 +4,7 @@ part access
 part audit
 part casework
 part dealing
+part fairness
 part record
 part replay
 part roster

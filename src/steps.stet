@@ -19,6 +19,7 @@ spec fn has_steps(before: State, after: State, by: Str, at: Moment) -> Bool {
   opaque
 
   decreases after.entries.size()
+  claim if result { before.entries.size() <= after.entries.size() }
 
   identical(after, State { ..before, names: after.names }) or any last: State {
     last.entries.size() < after.entries.size()
@@ -188,6 +189,12 @@ proof fn one_step_is_a_series(before: State, after: State, by: Str, at: Moment) 
   prove has_steps(before, before, by, at)
 }
 
+spec fn is_last_stop(before: State, last: State, after: State, by: Str, at: Moment) -> Bool {
+  last.entries.size() < after.entries.size()
+    and has_steps(before, last, by, at)
+    and is_step(last, after, by, at)
+}
+
 proof fn series_join(a: State, b: State, c: State, by: Str, at: Moment) {
   require has_steps(a, b, by, at), has_steps(b, c, by, at)
 
@@ -198,11 +205,7 @@ proof fn series_join(a: State, b: State, c: State, by: Str, at: Moment) {
   claim has_steps(a, c, by, at)
 
   prove every last: State {
-    if last.entries.size() < c.entries.size()
-        and has_steps(b, last, by, at)
-        and is_step(last, c, by, at) {
-      has_steps(a, last, by, at)
-    }
+    if is_last_stop(b, last, c, by, at) { has_steps(a, last, by, at) }
   } by {
     series_join(a, b, last, by, at)
   }
