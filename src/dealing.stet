@@ -45,6 +45,7 @@ spec fn State.comes_before(self, id: Str, other_id: Str) -> Bool {
 // Deals a file that has just become free, or else records why it has to wait.
 fn State.deal_or_wait(edit self, tx: Tx, key: Str) {
   claim @is_step_from(old self, tx)
+  claim not @is_stuck(key) and @is_stuck_only_at([], old self)
 
   if @deal(tx, key) { return }
   _ = @record(tx, :file(key, :left_waiting(@standings(@file(key).stepped_aside))))
@@ -61,9 +62,21 @@ fn State.release(edit self, tx: Tx, key: Str, take stepped_aside: List<Text>) {
 // Deals each waiting file that someone can now take, oldest first.
 fn State.deal_waiting(edit self, tx: Tx) {
   claim @follows(old self, tx)
+  claim every key: Text {
+    if @is_stuck(key) {
+      (old self).is_stuck(key) and @files.row(key)?.stage != Stage.waiting
+    }
+  }
 
-  for key in @files.all_by(it => it.waiting).keys() {
+  waiting = @files.all_by(it => it.waiting).keys()
+  for done, key in waiting {
     invariant @follows(old self, tx)
+    invariant every other: Text {
+      if @is_stuck(other) {
+        (old self).is_stuck(other)
+          and (@files.row(other)?.stage != Stage.waiting or waiting[done..].has(other))
+      }
+    }
 
     _ = @deal(tx, key)
   }

@@ -93,7 +93,7 @@ Invitation is backend.Change {
 export mutation withdraw(staff: Staff, edit db: State, edit tx: Tx, id: Text) {
   members.withdraw_invitation(edit tx, id, members.as_staff(staff), database)
   if db.presence_of(staff, id) == :away {
-    db.close_place(staff, tx, id, "Their invitation was withdrawn.")
+    db.retire(staff, tx, id, "Their invitation was withdrawn.")
   }
 }
 

@@ -46,20 +46,23 @@ pub fn State.make_available(edit self, _: Staff, tx: Tx, ids: [Text]) {
 
 // This is the only way to move files without their officer. It takes all of them and can't be
 // undone, so that it's no use for picking one out.
-pub fn State.retire(edit self, staff: Staff, tx: Tx, id: Str, reason: Reason) {
+pub fn State.retire(edit self, _: Staff, tx: Tx, id: Str, reason: Reason) {
   claim if succeeds { @follows(old self, tx) }
+  claim if succeeds { @is_stuck_only_at([], old self) }
 
-  @close_place(staff, tx, id, reason)
+  @close_place(tx, id, reason)
   open = @files.all_with_key(it => it.open, id).keys().sorted_by(key => @file(key).number)
   for key in open {
     invariant @is_retired(id)
     invariant @follows(old self, tx)
+    invariant @is_stuck_only_at(open, old self)
 
     @take_back(tx, key, id)
   }
 
-  for key in open {
+  for done, key in open {
     invariant @follows(old self, tx)
+    invariant @is_stuck_only_at(open[done..], old self)
 
     @deal_or_wait(tx, key)
   }
@@ -76,7 +79,7 @@ fn State.take_back(edit self, tx: Tx, key: Str, id: Str) {
 }
 
 // Takes an officer out of the turn for good. Their place isn't given to anyone else.
-pub fn State.close_place(edit self, _: Staff, tx: Tx, id: Str, reason: Reason) {
+fn State.close_place(edit self, tx: Tx, id: Str, reason: Reason) {
   claim if succeeds { @is_step_from(old self, tx) }
 
   @set_presence(id, :retired)

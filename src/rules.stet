@@ -74,6 +74,9 @@ pub State is saved_state.Stored {
     tx.guard_rule("a file goes to whoever's turn it is", deals_in_turn(before, after))
     tx.guard_rule("no file waits while someone could take it", leaves_none_waiting(after))
     tx.guard_rule("no file is left with someone who has retired", strands_none(before, after))
+    if not tx.skips_proof {
+      proved require after.is_stuck_only_at([], before)
+    }
 
     kept_record = tx.keeps_rule(
       "the record is never changed",
@@ -126,7 +129,26 @@ spec fn State.is_in_order(self) -> Bool {
   }
 }
 
-pub proof fn new_office_is_in_order() { claim State {}.is_in_order() }
+// It's waiting though someone could take it, or it's open with someone who has retired.
+spec fn State.is_stuck(self, key: Str) -> Bool {
+  match @files.row(key)?.stage {
+    some(:waiting) => any id: Text { @could_take(id, key) }
+    some(:open(id)) => @officers.row(id)?.presence == :retired
+    else => false
+  }
+}
+
+// Whether the only files to have got stuck since `before` are among these.
+pub spec fn State.is_stuck_only_at(self, keys: [Text], before: State) -> Bool {
+  every key: Text {
+    if @is_stuck(key) { keys.has(key) or before.is_stuck(key) }
+  }
+}
+
+pub proof fn new_office_is_sound() {
+  claim State {}.is_in_order()
+  claim every key: Text { not State {}.is_stuck(key) }
+}
 
 fn has_own_places(after: State) -> Bool {
   claim result == after.is_in_order()
