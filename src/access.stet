@@ -8,9 +8,9 @@ fn check_role(rank: Int, role: Role, refusal: Str) {
 
 // The reason that was given with an entry, if there is one and this user may read it.
 pub fn State.reason(self, user: User, number: Int) -> Text? {
-  claim if result is not none {
-    user.role >= Role.supervisor.rank or @reasons.row(number)?.owner == user.id
-  }
+  claim (result is not none)
+    == (@reasons.row(number) is some(saved)
+      and (user.role >= Role.supervisor.rank or saved.owner == user.id))
 
   stored = try @reasons.get(number)
   reader = if user.role >= Role.supervisor.rank { stored.owner } else { user.id }
@@ -25,6 +25,12 @@ pub data Receipt { key: Text, reference: Text, number: Int, registered_at: Momen
 pub fn Receipt.new(key: Str, file: File) -> Receipt {
   File { reference, number, registered_at, stage, .. } = file
   Receipt { key, reference, number, registered_at, status: stage.status() }
+}
+
+pub proof fn receipt_hides_the_officer(key: Text, file: File, other: File) {
+  require other.reference == file.reference, other.number == file.number
+  require other.registered_at == file.registered_at, other.stage.status() == file.stage.status()
+  claim Receipt(key, other) == Receipt(key, file)
 }
 
 pub fn State.receipts(self, user: User) -> List<Receipt> {
@@ -49,18 +55,43 @@ fn State.totals(self) -> Totals {
 
 // Returns their row, and the number of the entry that last changed their availability.
 pub fn State.own_standing(self, user: User) -> (Officer, Int) {
+  claim if succeeds { @officers.row(user.id) == result.0 }
+
   check_is_officer(user)
   officer = @officers.get(user.id) else panic("every officer is given a place")
   (officer, @last_roster_entry(user.id, before: none).0)
 }
 
 pub fn State.own_open_files(self, user: User) -> List<(Text, File)> {
+  claim succeeds == (user.role == Role.officer.rank)
+  claim if succeeds {
+    every (key, file) in result {
+      @files.row(key) == file and file.stage == Stage.open(user.id)
+    }
+  }
+
+  // None of theirs is left out, where it could be forgotten.
+  claim if succeeds {
+    every key: Text {
+      if @files.row(key)?.stage == Stage.open(user.id) {
+        any (listed, _) in result { listed == key }
+      }
+    }
+  }
+
   check_is_officer(user)
   @files.all_with_key(it => it.open, user.id).to_list()
 }
 
 // The entries at which a file left their desk, oldest first.
 pub fn State.own_past(self, user: User) -> List<(Int, Entry)> {
+  claim if succeeds {
+    every (_, entry) in result {
+      entry.event is :file(_, :finished(id) | :stepped_aside(id) | :taken_back(id))
+        and id == user.id
+    }
+  }
+
   check_is_officer(user)
   @entries.all_with_key(it => it.past, user.id).to_list()
 }
@@ -83,6 +114,38 @@ fn State.own_open_file(self, user_id: Str, key: Str) -> File {
   }
 
   fail calls.not_found("That isn't one of your open files.")
+}
+
+// Nothing calls this. It proves that someone who tries to act on a file that was never theirs is
+// told just what an office with no files would tell them.
+pub fn refusal_hides_others_files(
+  edit db: State,
+  tx: Tx,
+  key: Str,
+  reason: Reason?,
+) -> ProofOnly<Bool> fails nothing {
+  claim result
+
+  if db.files.get(key) is some(file) {
+    if file.holder() == tx.user_id or file.stepped_aside.has(tx.user_id) { return proof_only(true) }
+  }
+
+  var empty = State {}
+  here = refusal_of(edit db, tx, key, reason)
+
+  // allow(lost-edit): only the refusal is wanted
+  in_empty_office = refusal_of(edit empty, tx, key, reason)
+  proof_only(here is not none and identical(here, in_empty_office))
+}
+
+// Steps aside if there's a reason, and otherwise finishes the file.
+fn refusal_of(edit db: State, tx: Tx, key: Str, reason: Reason?) -> calls.CallError? {
+  match reason {
+    some(why) => db.step_aside(tx, key, why) catch refusal { return refusal }
+    none => db.finish(tx, key) catch refusal { return refusal }
+  }
+
+  none
 }
 
 // ## A supervisor sees everything

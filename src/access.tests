@@ -2,7 +2,7 @@ import server/access_test { Customer }
 import server/scenarios { anonymous }
 import server/two_worlds
 import ./account { signed_in }
-import ./main { open_office, play }
+import ./main { Office, open_office, play }
 import ./people { id_of, invited }
 import ./intake
 import ./officers
@@ -77,6 +77,67 @@ test "nobody else can tell why an officer is away" with scenarios {
   })
 }
 
+// Ann has HA-1 and is away, so the files that follow can't change what she's dealt.
+fn office_with_ann_away() -> Office {
+  office = open_office()
+  office.mark_away(["Zoe"])
+  office.register(1, 1)
+  office.mark_away(["Ann"])
+  office.make_available(["Zoe"])
+  office
+}
+
+test "an officer can't tell which files the others are dealt, or their counts" with scenarios {
+  set_time_limit(5m)
+  two_worlds.run(play, worlds => {
+    office = office_with_ann_away()
+    _ = worlds.secretly(
+      owner: office.zoe,
+      outsiders: [office.ann],
+      () => office.cleo.post_call(Server.intake.register("HA-2\nHA-3\nHA-4")),
+    )
+
+    // Someone else's file has to be refused in the same words as one that doesn't exist.
+    expect office.ann.post_call(Server.desk.finish("HA-2")).status() == 404
+    expect office.ann.post_call(Server.desk.step_aside("HA-3", "My aunt")).status() == 404
+  })
+}
+
+test "an officer can't tell whether another finished a file or stepped aside" with scenarios {
+  set_time_limit(5m)
+  two_worlds.run(play, worlds => {
+    office = office_with_ann_away()
+    office.register(2, 2)
+    _ = worlds.secretly_either(
+      owner: office.zoe,
+      outsiders: [office.ann],
+      () => office.zoe.post_call(Server.desk.finish("HA-2")),
+      () => office.zoe.post_call(Server.desk.step_aside("HA-2", "My sister")),
+    )
+
+    expect office.ann.post_call(Server.desk.finish("HA-2")).status() == 404
+  })
+}
+
+test "neither an officer nor the clerk can tell who has a file that the officer passed on"
+    with scenarios {
+  set_time_limit(5m)
+  two_worlds.run(play, worlds => {
+    office = open_office()
+    (ann, bo) = (id_of(office.sara, "Ann"), id_of(office.sara, "Bo"))
+    office.register(1, 1)
+    _ = worlds.secretly_either(
+      owner: office.sara,
+      outsiders: [office.zoe, office.cleo],
+      () => office.sara.post_call(Server.officers.mark_away(ann, "On leave")),
+      () => office.sara.post_call(Server.officers.mark_away(bo, "On leave")),
+    )
+
+    office.zoe.send(Server.desk.step_aside("HA-1", "My sister"))
+    expect office.zoe.post_call(Server.desk.finish("HA-1")).contains("You've stepped aside")
+  })
+}
+
 const for_everyone = "/_calls/account/* /_calls/reset/* /_calls/session /_calls/sign_out"
 
 // This is called for each of two users, on one server. If the test can't make an export work, it
@@ -92,6 +153,12 @@ fn set_up_users(name: Str) -> Customer {
   clerk.send(Server.intake.register("{name}-1\n{name}-2\n{name}-3"))
   supervisor.send(Server.officers.mark_away(officer_id, "{name} is on leave"))
   officer.send(Server.desk.finish(officer.send(Server.desk.mine()).open[0].key))
+
+  pair = [invited("first-{name}").1, invited("second-{name}").1]
+  supervisor.send(Server.officers.make_available(pair))
+  for id in pair {
+    supervisor.send(Server.officers.mark_away(id, "On a course"))
+  }
 
   (_, promoted_id) = invited("promoted-{name}", :clerk)
   supervisor.send(Server.people.set_role(promoted_id, :supervisor))
