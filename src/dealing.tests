@@ -1,24 +1,34 @@
-// Plays random days at the office against the real server, and compares each officer's files with a
-// plain model that's written from the brief. The model keeps no counts, and shares no code.
+// Plays random days at the office against the real server, and compares each officer's files and
+// each file's story with a plain model that's written from the brief. The model keeps no counts,
+// and shares no code.
 import random
 import tasks
 import server/scenarios { TestClient }
+import ./account { signed_in }
 import ./desk
+import ./history
 import ./main { Office, open_files, open_office, play }
 import ./officers
-import ./people { id_of }
+import ./people { id_of, invited }
 import ./intake
 
-// Officers are numbered by the fixed order.
-const officer_names: [Str] = ["Zoe", "Ann", "Bo"]
+// Officers are numbered by the fixed order. The first three are there from the start.
+const officer_names: [Str] = ["Zoe", "Ann", "Bo", "Yann", "Di"]
 
-data ModelFile { officer: Int? = none, is_finished: Bool = false, declined: List<Int> = [] }
+// `absence` is what the supervisor is told while they're away.
+data ModelOfficer { absence: Text? = none, is_retired: Bool = false, is_disabled: Bool = false }
 
-data Model {
-  files: List<ModelFile> = [],
-  available: List<Int> = [0, 1, 2],
-  retired: List<Int> = [],
+// What the supervisor is told of one thing that happened to a file.
+data Told { headline: Text, why: Text? = none, reason: Text? = none, standings: List<Text> = [] }
+
+data ModelFile {
+  officer: Int? = none,
+  is_finished: Bool = false,
+  declined: List<Int> = [],
+  story: List<Told> = [Told { headline: "Registered by Cleo" }],
 }
+
+data Model { files: List<ModelFile> = [], officers: List<ModelOfficer> }
 
 fn Model.count(self, officer: Int) -> Int { @files.count(file => file.officer == officer) }
 
@@ -28,83 +38,227 @@ fn Model.open(self, officer: Int) -> List<Int> {
   positions.filter(i => @files[i].officer == officer and not @files[i].is_finished)
 }
 
+fn Model.serving(self) -> List<Int> {
+  List.filled_by(@officers.size, i => Int(i)).filter(it => not @officers[it].is_retired)
+}
+
 fn Model.deal_what_waits(edit self) {
   for i in 0..@files.size {
     if @files[i].officer is not none { continue }
     var best: Int? = none
-    for officer in 0..officer_names.size {
-      if not @available.has(officer) or @files[i].declined.has(officer) { continue }
+    for officer in @serving() {
+      if @officers[officer].absence is not none or @files[i].declined.has(officer) { continue }
       if best is not some(rival) or @count(officer) < @count(rival) { best = officer }
+    }
+
+    was_waiting = @files[i].story.last()?.headline == "Left waiting"
+    if best is some(winner) {
+      @files[i].story.push(@explain("Dealt to {officer_names[winner]}", @files[i], best))
+    } else if not was_waiting {
+      @files[i].story.push(@explain("Left waiting", @files[i], best))
     }
 
     @files[i].officer = best
   }
 }
 
-fn Office.officer(self, number: Int) -> TestClient { [@zoe, @ann, @bo][number] }
+fn Model.explain(self, headline: Str, file: ModelFile, winner: Int?) -> Told {
+  var standings = List<Text>(), tied = List<Int>(), away = List<Int>(), aside = List<Int>()
+  for officer in @serving() {
+    var verdict: Text = "had_more"
+    if file.declined.has(officer) {
+      verdict = "stepped_aside"
+      aside.push(officer)
+    } else if @officers[officer].absence is some(absence) {
+      verdict = "away {absence}"
+      away.push(officer)
+    } else if winner == officer {
+      verdict = "chosen"
+    } else if winner is some(chosen) and @count(chosen) == @count(officer) {
+      verdict = "later_in_order"
+      tied.push(officer)
+    }
 
-// Does one thing at random, both at the office and in the model.
-fn take_step(office: Office, edit model: Model, edit rng: random.Rng) {
-  who = rng.below(officer_names.size)
-  (name, open) = (officer_names[who], model.open(who))
-  if model.retired.has(who) { return }
-
-  match rng.below(60) {
-    0..=14 => {
-      batch = 1 + rng.below(3)
-      office.register(model.files.size, model.files.size + batch - 1)
-      model.files.grow_by(batch, ModelFile {})
-    }
-    15..=23 if not open.is_empty() => {
-      i = open[rng.below(open.size)]
-      office.officer(who).send(Server.desk.finish("HA-{i}"))
-      model.files[i].is_finished = true
-    }
-    24..=40 if not open.is_empty() => {
-      i = open[rng.below(open.size)]
-      office.officer(who).send(Server.desk.step_aside("HA-{i}", "A friend"))
-      model.files[i].officer = none
-      model.files[i].declined.push(who)
-    }
-    41 => {
-      office.sara.send(Server.officers.retire(id_of(office.sara, name), "Left"))
-      for i in open { model.files[i].officer = none }
-      model.available.retain(it => it != who)
-      model.retired.push(who)
-    }
-    else => change_availability(office, edit model, who, is_alone: rng.below(2) == 0)
+    standings.push("{officer_names[officer]} {@count(officer)} {verdict}")
   }
 
-  model.deal_what_waits()
+  could_take = standings.size - away.size - aside.size
+  var why: Text = match winner {
+    none if standings.is_empty() => "There were no officers."
+    none => "Nobody could take it."
+    some(it) if could_take == 1 => "{officer_names[it]} was the only officer who could take it."
+    some(it) if tied.is_empty() => "{officer_names[it]} had the lowest count, {@count(it)}, of the {could_take} officers who could take it."
+    some(it) => "{officer_names[it]} tied with {listed(tied)} for the lowest count, {@count(it)}, and is earlier in the fixed order."
+  }
+
+  if away.size == 1 { why += " {listed(away)} was away." }
+  if away.size > 1 { why += " {listed(away)} were away." }
+  if aside.size > 0 { why += " {listed(aside)} had stepped aside from it." }
+  Told { headline, why, standings }
 }
 
-fn change_availability(office: Office, edit model: Model, who: Int, is_alone: Bool) {
-  if model.available.has(who) {
-    office.mark_away([officer_names[who]])
-    model.available.retain(it => it != who)
+fn listed(officers: [Int]) -> Text {
+  var text = ""
+  for i, officer in officers {
+    if i > 0 {
+      text += if i == officers.size - 1 { " and " } else { ", " }
+    }
+
+    text += officer_names[officer]
+  }
+
+  text
+}
+
+// The real office and the model, side by side. `desks` has each officer's client.
+data Day { office: Office, desks: List<TestClient>, model: Model }
+
+// Does one thing at random, both at the office and in the model.
+fn Day.take_step(edit self, edit rng: random.Rng) {
+  who = rng.below(@desks.size)
+  ModelOfficer { is_retired, is_disabled, .. } = @model.officers[who]
+  open = if is_disabled { [] } else { @model.open(who) }
+  match rng.below(70) {
+    0..=14 => {
+      batch = 1 + rng.below(3)
+      @office.register(@model.files.size, @model.files.size + batch - 1)
+      @model.files.grow_by(batch, ModelFile {})
+    }
+    15..=23 if not open.is_empty() => @finish(who, open[rng.below(open.size)])
+    24..=40 if not open.is_empty() => @step_aside(who, open[rng.below(open.size)])
+    41 if not is_retired => @retire(who)
+    42..=44 if @desks.size < officer_names.size => @hire()
+    45..=50 => if is_disabled { @enable(who) } else { @disable(who) }
+    else => if not is_retired { @change_availability(who, is_alone: rng.below(2) == 0) }
+  }
+
+  @model.deal_what_waits()
+}
+
+fn Day.id(self, who: Int) -> Text { id_of(@office.sara, officer_names[who]) }
+
+fn Day.finish(edit self, who: Int, i: Int) {
+  @desks[who].send(Server.desk.finish("HA-{i}"))
+  @model.files[i].is_finished = true
+  @model.files[i].story.push(Told { headline: "Finished by {officer_names[who]}" })
+}
+
+fn Day.step_aside(edit self, who: Int, i: Int) {
+  reason: Text = "{officer_names[who]} knows applicant {i}"
+  @desks[who].send(Server.desk.step_aside("HA-{i}", reason))
+  edit file = @model.files[i]
+  file.officer = none
+  file.declined.push(who)
+  file.story.push(Told { headline: "{officer_names[who]} stepped aside", reason })
+}
+
+fn Day.retire(edit self, who: Int) {
+  @office.sara.send(Server.officers.retire(@id(who), "Left"))
+  @model.officers[who].is_retired = true
+  headline: Text = "Taken back when Sara Lindqvist retired {officer_names[who]}"
+  for i in @model.open(who) {
+    @model.files[i].officer = none
+    @model.files[i].story.push(Told { headline })
+  }
+}
+
+fn Day.hire(edit self) {
+  @desks.push(invited(officer_names[@desks.size]).0)
+  @model.officers.push(ModelOfficer { absence: "Not started yet" })
+}
+
+fn Day.disable(edit self, who: Int) {
+  @office.sara.send(Server.people.set_disabled(@id(who), true))
+  edit officer = @model.officers[who]
+  officer.is_disabled = true
+  if officer.absence is none {
+    officer.absence = "Sara Lindqvist: “Their account was disabled.”"
+  }
+}
+
+fn Day.enable(edit self, who: Int) {
+  @office.sara.send(Server.people.set_disabled(@id(who), false))
+  @desks[who] = signed_in(officer_names[who])
+  @model.officers[who].is_disabled = false
+}
+
+fn Day.change_availability(edit self, who: Int, is_alone: Bool) {
+  if @model.officers[who].absence is none {
+    reason: Text = "On leave from file {@model.files.size}"
+    @office.sara.send(Server.officers.mark_away(@id(who), reason))
+    @model.officers[who].absence = "Sara Lindqvist: “{reason}”"
     return
   }
 
-  away = [2, 1, 0].filter(it => not model.available.has(it) and not model.retired.has(it))
-  back = away.filter(it => it == who or not is_alone)
-  office.make_available(back.map(it => officer_names[it]))
-  model.available.extend(back)
+  if @model.officers[who].is_disabled {
+    expect @office.make_available([officer_names[who]]) fails e
+      and e.message == "{officer_names[who]}'s account is disabled."
+    return
+  }
+
+  back = @model.serving().reversed().filter(it => {
+    officer = @model.officers[it]
+    officer.absence is not none and not officer.is_disabled and (it == who or not is_alone)
+  })
+
+  @office.make_available(back.map(it => officer_names[it]))
+  for officer in back { @model.officers[officer].absence = none }
 }
 
-test "the office deals as the model does" with scenarios {
+fn Day.compare_officers(self) {
+  board = @office.sara.send(Server.officers.board())
+  expect board.officers.map(it => (it.place, it.name, it.is_available, it.count, it.open))
+    == @model.serving().map(who => {
+      is_available = @model.officers[who].absence is none
+      (
+        who + 1,
+        Text(officer_names[who]),
+        is_available,
+        @model.count(who),
+        Int(@model.open(who).size),
+      )
+    })
+
+  for who, desk in @desks {
+    if @model.officers[who].is_disabled {
+      expect desk.send(Server.desk.mine()) fails e and e.kind is :signed_out
+    } else {
+      expect desk.send(Server.desk.mine()).count == @model.count(who)
+      expect open_files(desk).sorted() == @model.open(who).map(i => "HA-{i}").sorted()
+    }
+  }
+}
+
+fn Day.compare_stories(self) {
+  for i, file in @model.files {
+    story = @office.sara.send(Server.history.story("HA-{i}"))
+    expect story.officer == file.officer.map(who => Text(officer_names[who]))
+    expect file.story == story.chapters.map(chapter => Told {
+      headline: chapter.happening.headline,
+      why: chapter.happening.why,
+      reason: chapter.happening.reason,
+      standings: chapter.standings.map(line => {
+        Text("{line.name} {line.count} {line.verdict.name} {line.absence else ""}".trim())
+      }),
+    })
+  }
+}
+
+// The stories are read at the end, when everything that they tell of has changed.
+test "the office deals and explains as the model does" with scenarios {
   set_time_limit(3m)
   seed = each(0..12)
   play(() => {
     office = open_office()
-    var model = Model {}, rng = random.new(u64(seed))
-    for _ in 0..60 {
-      take_step(office, edit model, edit rng)
-      for who in 0..officer_names.size {
-        expect office.officer(who).send(Server.desk.mine()).count == model.count(who)
-        expect open_files(office.officer(who)).sorted()
-          == model.open(who).map(i => "HA-{i}").sorted()
-      }
+    desks = [office.zoe, office.ann, office.bo]
+    var day = Day { office, desks, model: Model { officers: List.filled(3, ModelOfficer {}) } }
+    var rng = random.new(u64(seed))
+    for _ in 0..80 {
+      day.take_step(edit rng)
+      day.compare_officers()
     }
+
+    day.compare_stories()
   })
 }
 
