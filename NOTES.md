@@ -5,6 +5,7 @@
 2. **May the clerk know who has a file?** We say no. The turn is predictable, so a clerk who could watch it could hold a file back until a friend was next. Officers collect their files by reference. This only makes it harder: a clerk who knows the fixed order and keeps a tally, or whom an officer tips off, could still guess.
 3. **Who watches the supervisor?** Marking everyone else away sends the next file, or a waiting one, to whoever is left. The brief gives the supervisor that power, so we only make it visible: it takes a reason, it's recorded for good, and the officer sees both while they're away. A supervisor could also invite a second address of their own as a clerk, which other supervisors would see under People. Should an auditor be able to read the record?
 4. **What about a mistyped reference?** It can't be corrected or withdrawn, since either would be a way to swap files or try again. The clerk confirms each reference first. If one still slips through, its officer finishes it and it stays in their count.
+5. **Do the office's references all have one format?** We take `HA-1-2` and `HA-12` for the same file, and refuse whichever comes second, so that leaving out a separator can't get a file dealt afresh. If real references can differ in just that way, the second can't be registered as it's written. One format with a fixed number of parts never clashes.
 
 ## Rules that always hold
 Each person has one role, and no role includes another.
@@ -37,5 +38,5 @@ Each person has one role, and no role includes another.
 - Supervisors can demote or disable each other, but nobody can change their own account's role.
 - Retiring an officer is for good. Their open files come off their count and are dealt again. An officer has to be retired before they're given another role.
 - A reference has up to 30 characters: letters from A to Z, digits, spaces and `- / . _`, with at least one digit.
-- References that differ only in case, separators or leading zeros are the same file, as `HA-2027/0012` and `ha 2027 12` are.
+- References are the same file if they differ only in case, in leading zeros, in which separators they use, or in that one leaves some out. So `HA-2027/0012`, `ha 2027 12` and `HA20270012` are one file, and so are `H-A-12` and `HA-12`. Moving a separator between digits makes another, as with `2027/1-12` and `2027/11-2`.
 - Up to 100 references can be registered together. They're dealt in order of reference, however they were typed, and if one is refused, none is registered.

@@ -5,8 +5,8 @@ import unicode
 pub const max_length = 30
 pub const max_batch = 100
 
-// `text` is what people see. `key` is the same however the reference is spelled, so that a file
-// can't be dealt afresh by registering it with another separator.
+// `text` is what people see, and `key` is what its file is saved under. Two spellings of a
+// reference may have different keys, so compare them with `are_same`.
 pub type Reference { pub readonly text: Text, pub readonly key: Text }
 
 pub type Problem = no_references | too_many | unreadable(line: Text) | repeated(text: Text)
@@ -38,7 +38,7 @@ pub fn parse_batch(typed: Str) -> List<Reference> fails Problem {
   for line in typed.lines() {
     if unicode.trim(line).is_empty() { continue }
     reference = parse(line) else fail Problem.unreadable(unicode.trim(line).first_bytes(60))
-    if batch.any(it => it.key == reference.key) { fail Problem.repeated(reference.text) }
+    if batch.any(it => are_same(it.text, reference.text)) { fail Problem.repeated(reference.text) }
     if batch.size == max_batch { fail Problem.too_many }
     batch.push(reference)
   }
@@ -46,6 +46,51 @@ pub fn parse_batch(typed: Str) -> List<Reference> fails Problem {
   if batch.is_empty() { fail Problem.no_references }
   batch.sort_by(reference => sort_key(reference.key))
   batch
+}
+
+// Whether one reference's text is another's with separators left out or leading zeros changed. A
+// file mustn't be dealt afresh by registering it under such a spelling.
+pub fn are_same(text: Str, other: Str) -> Bool {
+  outline(text) == outline(other) and (can_be_cut(text, other) or can_be_cut(other, text))
+}
+
+// What all the spellings of a reference have in common, by which they can be looked up.
+pub fn outline(text: Str) -> Text {
+  var kept = ""
+  for c in text.bytes {
+    if c is '1'..='9' | 'A'..='Z' { kept.push(c) }
+  }
+
+  kept
+}
+
+// Whether adding separators to `text` can give it the letters and the numbers of `other`.
+fn can_be_cut(text: Str, other: Str) -> Bool {
+  // A zero may end one number or lead the next, so this keeps what's left after each way to cut it.
+  var rests = Set.of([runs(text).join("-")])
+  for piece in letters_and_numbers(other) {
+    var shorter = Set<Text>()
+    for rest in rests {
+      var from = rest.strip_prefix("-") else rest[..]
+      loop {
+        if from.strip_prefix(piece) is some(after) { shorter.add(after) }
+        if not piece[0].is_digit() { break }
+        from = from.strip_prefix("0") else break
+      }
+    }
+
+    rests = shorter
+  }
+
+  rests.has("")
+}
+
+// Turns "HA-2027/0012" into "H", "A", "2027" and "12".
+fn letters_and_numbers(text: Str) -> List<Text> {
+  runs(text).flat_map(run => {
+    if run[0].is_digit() { return [without_leading_zeros(run)] }
+    List.filled_by(run.size, i => Text(run[i..i + 1]))
+  })
 }
 
 // Finds a reference by any part of it, as it's shown or however else it might be spelled.
@@ -56,7 +101,9 @@ pub fn Search.new(typed: Str) -> Search {
 }
 
 pub fn Search.finds(self, text: Str, key: Str) -> Bool {
-  text.contains(@text) or (not @key.is_empty() and "-{key}-".contains("-{@key}-"))
+  text.contains(@text)
+    or (not @key.is_empty() and "-{key}-".contains("-{@key}-"))
+    or (@text.size <= max_length and are_same(text, @text))
 }
 
 // Turns "ha 2027/0012" into "HA-2027-12".

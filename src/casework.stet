@@ -1,10 +1,23 @@
 // What people do to files.
 part of state
 
-pub fn State.register(edit self, tx: Tx, reference: Reference) {
+pub fn State.register_all(edit self, tx: Tx, batch: [Reference]) {
+  claim if succeeds { @follows(old self, tx) }
+  claim if succeeds { counts_add_up(old self, self) }
+
+  for reference in batch {
+    invariant @follows(old self, tx)
+
+    @register(tx, reference)
+  }
+
+  proof steps_pass_the_counts_rule(old self, self, tx.user_id, tx.now)
+}
+
+fn State.register(edit self, tx: Tx, reference: Reference) {
   claim if succeeds { @follows(old self, tx) }
 
-  @check_may_register(tx.role, reference.key)
+  @check_may_register(tx.role, reference)
   file = File {
     reference: reference.text,
     number: @files.size() + 1,
@@ -18,14 +31,25 @@ pub fn State.register(edit self, tx: Tx, reference: Reference) {
   @deal_or_wait(tx, reference.key)
 }
 
-fn State.check_may_register(self, rank: Int, key: Str) {
+fn State.check_may_register(self, rank: Int, reference: Reference) {
   // A clerk can register any new file, whoever is available, and no file is registered twice.
-  claim succeeds == (rank == Role.clerk.rank and @files.row(key) is none)
+  spec is_new = @files.row(reference.key) is none and every key: Text {
+    if @files.row(key) is some(file) { not references.are_same(file.reference, reference.text) }
+  }
+
+  claim succeeds == (rank == Role.clerk.rank and is_new)
 
   check_is_clerk(rank)
-  if @files.get(key) is some(earlier) {
-    fail calls.invalid("{earlier.reference} is already registered.", field: "typed")
+  alike = @files.all_with_key(it => it.outline, references.outline(reference.text)).values()
+  for earlier in alike {
+    if references.are_same(earlier.reference, reference.text) { fail already_registered(earlier) }
   }
+
+  if @files.get(reference.key) is some(earlier) { fail already_registered(earlier) }
+}
+
+fn already_registered(file: File) -> calls.CallError {
+  calls.invalid("{file.reference} is already registered.", field: "typed")
 }
 
 pub fn State.finish(edit self, tx: Tx, key: Str) {

@@ -14,11 +14,7 @@ export mutation register(_: User, edit db: State, edit tx: Tx, typed: Text) {
     fail calls.invalid(problem.message(), field: "typed")
   }
 
-  for reference in batch {
-    invariant db.follows(old db, tx)
-
-    db.register(tx, reference)
-  }
+  db.register_all(tx, batch)
 }
 
 pub data RegisteredFile { reference: Text, registered_at: Moment, status: Status }

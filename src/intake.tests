@@ -48,6 +48,21 @@ test "a batch with a file that's already registered is refused whole" with scena
   })
 }
 
+test "a file isn't dealt afresh under a spelling with more separators or fewer" with scenarios {
+  (first, second) =
+    each(("HA-2027/0012", "HA20270012"), ("HA20270012", "HA-2027/0012"), ("H-A-12", "HA-12"))
+
+  play(() => {
+    office = open_office()
+    office.cleo.send(Server.intake.register(first))
+    expect office.cleo.send(Server.intake.register(second)) fails e
+      and e.message == "{first} is already registered."
+
+    office.cleo.send(Server.intake.register("HA-2027/0120\nHA-102"))
+    expect office.counts() == [1, 1, 1]
+  })
+}
+
 test "only a clerk can register a file, or learn that one is registered" with scenarios {
   play(() => {
     office = open_office()

@@ -31,6 +31,7 @@ pub fn State.mark_away(edit self, _: Staff, tx: Tx, id: Str, reason: Reason) {
 // Everyone comes back before anything is dealt, so that they share the files that are waiting.
 pub fn State.make_available(edit self, _: Staff, tx: Tx, ids: [Text]) {
   claim if succeeds { @follows(old self, tx) }
+  claim if succeeds { counts_add_up(old self, self) }
 
   for id in ids {
     invariant @follows(old self, tx)
@@ -42,6 +43,7 @@ pub fn State.make_available(edit self, _: Staff, tx: Tx, ids: [Text]) {
   }
 
   @deal_waiting(tx)
+  proof steps_pass_the_counts_rule(old self, self, tx.user_id, tx.now)
 }
 
 // This is the only way to move files without their officer. It takes all of them and can't be
@@ -49,6 +51,7 @@ pub fn State.make_available(edit self, _: Staff, tx: Tx, ids: [Text]) {
 pub fn State.retire(edit self, _: Staff, tx: Tx, id: Str, reason: Reason) {
   claim if succeeds { @follows(old self, tx) }
   claim if succeeds { @is_stuck_only_at([], old self) }
+  claim if succeeds { counts_add_up(old self, self) }
 
   @close_place(tx, id, reason)
   open = @files.all_with_key(it => it.open, id).keys().sorted_by(key => @file(key).number)
@@ -66,6 +69,8 @@ pub fn State.retire(edit self, _: Staff, tx: Tx, id: Str, reason: Reason) {
 
     @deal_or_wait(tx, key)
   }
+
+  proof steps_pass_the_counts_rule(old self, self, tx.user_id, tx.now)
 }
 
 fn State.take_back(edit self, tx: Tx, key: Str, id: Str) {

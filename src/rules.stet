@@ -44,6 +44,8 @@ pub State is saved_state.Stored {
     )
     proved require kept_intake
 
+    tx.guard_rule("no file is registered twice", registers_once(before, after))
+
     kept_files = tx.keeps_rule("no file is lost or renamed", keeps_files(before, after))
     proved require kept_files
 
@@ -101,21 +103,13 @@ pub State is saved_state.Stored {
   }
 
   fn invariants(before: State, after: State, edit checks: saved_state.Checks) {
-    counts_add_up = after.files.totals_match(
-      before.files,
-      key: file => file.holder() else "",
-      amount: file => if file.holder() is none { 0 } else { 1 },
-      totals: after.officers,
-      totals_before: before.officers,
-      total: officer => officer.count,
+    kept_counts = checks.keeps_rule(
+      "an officer's count is their open and finished files",
+      counts_add_up(before, after),
     )
-    kept_counts =
-      checks.keeps_rule("an officer's count is their open and finished files", counts_add_up)
     proved require kept_counts
 
-    has_places = has_own_places(after)
-    checks.guard_rule("no two officers share a place", has_places)
-    proved require if before.is_in_order() and checks.have_passed() { after.is_in_order() }
+    checks.guard_rule("no two officers share a place", has_own_places(after))
   }
 }
 
@@ -150,6 +144,17 @@ pub proof fn new_office_is_sound() {
   claim every key: Text { not State {}.is_stuck(key) }
 }
 
+fn counts_add_up(before: State, after: State) -> Bool {
+  after.files.totals_match(
+    before.files,
+    key: file => file.holder() else "",
+    amount: file => if file.holder() is none { 0 } else { 1 },
+    totals: after.officers,
+    totals_before: before.officers,
+    total: officer => officer.count,
+  )
+}
+
 fn has_own_places(after: State) -> Bool {
   claim result == after.is_in_order()
 
@@ -178,6 +183,14 @@ fn keeps_order(before: State, after: State) -> Bool {
 fn keeps_presence(before: State, after: State) -> Bool {
   after.officers.all_changes(before.officers, (_, old_officer, new_officer) => {
     old_officer?.presence == new_officer?.presence
+  })
+}
+
+fn registers_once(before: State, after: State) -> Bool {
+  after.files.all_changes(before.files, (_, old_file, new_file) => {
+    (none, some(file)) = (old_file, new_file) else return true
+    alike = after.files.all_with_key(it => it.outline, references.outline(file.reference)).values()
+    alike.count(other => references.are_same(other.reference, file.reference)) == 1
   })
 }
 

@@ -136,6 +136,11 @@ test "only a clerk registers a file" {
     == "only a clerk registers a file"
 }
 
+test "no file is registered twice" {
+  expect broken_by("cleo", :clerk, db => db.force_new(each("01", "0-"), :open("bo")))
+    == "no file is registered twice"
+}
+
 test "no file is lost or renamed" {
   rule = "no file is lost or renamed"
   expect broken_by("cleo", :clerk, db => db.files.remove("1")) == rule

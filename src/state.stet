@@ -60,10 +60,15 @@ pub data File {
 
 pub fn File.holder(self) -> Text? { @stage.holder() }
 
-pub data FileIndexes { waiting: store.Index<Int>, open: store.Index<Text> }
+pub data FileIndexes {
+  waiting: store.Index<Int>,
+  open: store.Index<Text>,
+  outline: store.Index<Text>,
+}
 
 pub FileIndexes is store.Indexes<Text, File> {
   fn add_keys(edit self, _key: Text, file: File) {
+    @outline.add(references.outline(file.reference))
     match file.stage {
       :waiting => @waiting.add(file.number)
       :open(officer_id) => @open.add(officer_id)
