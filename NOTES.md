@@ -18,6 +18,7 @@ Each person has one role, and no role includes another.
 | Anyone else | Nothing. People join by invitation | Nothing |
 
 - Nobody can choose a file's officer. It goes to the available officer who has been dealt the fewest, and a tie goes to whoever is earlier in the fixed order.
+- Nobody with a place in the turn has another role, and nobody is available who can't sign in.
 - No two officers share a place in the fixed order, and nobody's place ever changes.
 - A file never returns to someone who stepped aside from it.
 - Nobody steps aside, is marked away or is retired without a reason, and only they and the supervisors can read it.

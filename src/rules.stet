@@ -35,6 +35,8 @@ pub State is saved_state.Stored {
     )
     proved require kept_roster
 
+    tx.guard_rule("everyone in the turn has an account that suits it", suits_accounts(after, tx))
+
     kept_intake = tx.keeps_rule(
       "only a clerk registers a file",
       files.all_changes(
@@ -184,6 +186,23 @@ fn keeps_presence(before: State, after: State) -> Bool {
   after.officers.all_changes(before.officers, (_, old_officer, new_officer) => {
     old_officer?.presence == new_officer?.presence
   })
+}
+
+// A clerk or a supervisor who was dealt files could choose their own, and someone who can't sign in
+// would never see theirs. This reads every officer, since an account can change while they don't.
+fn suits_accounts(after: State, tx: Tx) -> Bool {
+  after.officers.all().to_list().all(((id, officer)) => {
+    tx.members.get(id) is not some(account) or suits(officer.presence, account)
+  })
+}
+
+fn suits(presence: Presence, account: members.Member) -> Bool {
+  is_officer = account.role == Role.officer.rank
+  match presence {
+    :available => is_officer and not account.disabled and not account.invited
+    :away => is_officer
+    :retired => true
+  }
 }
 
 fn registers_once(before: State, after: State) -> Bool {

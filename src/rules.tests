@@ -130,6 +130,26 @@ test "the record is never changed" {
   expect broken_by("sara", :supervisor, db => db.reasons.put(1, Private("cy", "Well"))) == rule
 }
 
+// Ed has no password, so he's only invited.
+test "everyone in the turn has an account that suits it" {
+  (presence, role) = (each(Presence.all), each(Role.all))
+  var db = State {}, tx = tx_of("sara", :supervisor)
+  id = members.add_account(edit tx, "ed@example.com", members.no_password(), database).id
+  members.set_role(edit tx, id, role.rank, members.allowed_by_app(), database)
+  db.officers.insert(id, Officer { place: 1, presence })
+  saved_state.run_rules(db, db, edit tx)
+
+  is_allowed = presence == :retired or (presence == :away and role == :officer)
+  expect tx.broken_rule.map(rule => "{rule.text()}")
+    == if is_allowed { none } else { some("everyone in the turn has an account that suits it") }
+}
+
+test "an account that can sign in is only available if it's an officer's" {
+  (role, disabled) = (each(Role.all), each(false, true))
+  account = members.Member { id: "ed", name: "ed@example.com", role: role.rank, disabled }
+  expect suits(:available, account) == (role == :officer and not disabled)
+}
+
 test "only a clerk registers a file" {
   expect broken_by("cleo", :clerk, db => db.force_new("3", :open("bo"))) == ""
   expect broken_by("bo", each(:officer, :supervisor), db => db.force_new("3", :open("bo")))
