@@ -16,36 +16,48 @@ It needs Stet, and Node 22.15 or later.
 To check it, run `stet prove --thorough` and `stet test --thorough --scripts`, which needs Chromium and Python 3.
 
 ## What's proved
-These take the store's own code on trust.
+These take the store's own code on trust, and say nothing of a call that panics, which saves nothing.
 
-**Of every mutation,** including any that's added later (src/rules.stet):
+**Of every mutation,** including any that's added later (src/rules.stet, src/steps.stet):
+- A file only gets an officer by being dealt, and goes to whoever's turn it is at that moment. That's the available officer who hasn't stepped aside from it, with the lowest count and then the earliest place.
+- No two officers share a place, so it's never the turn of two. Nobody's place changes.
 - An officer's count is exactly their open and finished files.
-- A file is only dealt to an officer who is available.
 - A file stays with its officer until they finish it, step aside or are retired. A finished file stays finished.
-- Only a file's own officer can step aside from it, and nobody is dropped from the list of those who have.
+- Only a file's own officer can step aside from it, which saves a reason. Nobody is dropped from the list of those who have.
+- No file is left waiting while someone could take it, or open with someone who has retired.
 - Only a clerk adds a file, and no file is lost or renamed.
-- Only a supervisor changes who is available, and nobody's place in the fixed order changes. No two officers share a place.
-- No entry or reason in the record is ever changed or removed, and nor is anyone's name.
+- Only a supervisor changes who is available.
+- Whatever happens to a file or an officer adds an entry to the record, and each entry is true: who did it, when, who got the file, and how every officer stood.
 - A reason's owner is the officer who stepped aside, was marked away or was retired.
+- No entry or reason in the record is ever changed or removed, and nor is anyone's name.
+
+Those are about changes, and a new office starts out sound. Of data that another release saved, a start only checks the counts and the places.
 
 **Of the functions that do the work:**
-- The dealer gives a file out whenever someone is available who hasn't stepped aside from it. Of those, it picks the one with the lowest count, and then the earliest place (src/dealing.stet).
+- The dealer gives a file out whenever someone is available who hasn't stepped aside from it (src/dealing.stet).
 - An officer can finish or step aside from any open file of theirs. Stepping aside lowers their count by one and puts them on that file's list. Finishing changes nobody's count (src/casework.stet).
-- A registration is allowed exactly when a clerk brings a new key. Turning different spellings into the same key is only tested.
-- One function alone can read a saved reason, and it only does so for the reason's owner or a supervisor (src/access.stet).
+- A registration passes its check exactly when a clerk brings a reference that isn't the same as any earlier one. Deciding which spellings are the same is only tested.
+
+**Of who sees what** (src/access.stet). These stop at the rows that a query is given. What it then sends is only tested.
+- One function alone can read a saved reason, and it does so just for the reason's owner or a supervisor.
+- An officer is given their own count, all of their open files and no others, and only past files that were theirs.
+- Someone who tries to finish or step aside from a file is refused as if it didn't exist, unless they hold it or have stepped aside from it.
+- The clerk's row for a file doesn't depend on who has it, or who has stepped aside.
 
 ## What's checked on every change
 These aren't proved of every mutation, but a change that breaks one saves nothing.
-- Each file that was dealt went to whoever's turn it was, oldest first. src/audit.stet works that out again with code of its own.
-- No file is held by someone who stepped aside from it.
-- No file waits while someone could take it, or stays open with someone who has retired.
-- Each change to a file or to someone's availability adds to the record, with a reason where one is needed.
-- The new entries are true, and are all that happened. src/replay.stet plays them over the office as it was.
+- When one change deals several files, they go in turn from the oldest to the youngest (src/audit.stet).
+- No new file is another spelling of an earlier one.
+- Nobody with a place in the turn has another role, and nobody is available whose account is disabled or only invited.
+- Only a supervisor gives someone else their name.
+
+The rules that are proved of every mutation are checked too. src/audit.stet and src/replay.stet work out the turn and the record again, with code of their own.
 
 ## What's only tested
-- That the clerk can't tell who has a file, and that an officer sees only their own. Scenes are played twice with different secrets, and the replies compared.
-- That the record and its explanations say what happened, and the figures and lists on each screen. Nothing about the page is proved.
-- Lost replies, crashes, people acting at once, and random days at the office against a plain model.
+- That the clerk can't tell who has a file, and that an officer can't tell another's files, count or reasons. Scenes are played twice with different secrets, and the replies compared. An officer can still infer something of the others' counts from which files they're dealt themselves.
+- That a saved reason is the one that was typed, how the record is put into words, and the figures and lists on each screen. Nothing about the page is proved.
+- Random days at the office against a plain model, with newcomers, disabled accounts and every file's explanation.
+- Lost replies, crashes, and people acting at once.
 - 20,000 files among 20 officers, through the built server. Measured by hand, that takes about 70 MB of memory.
 
 No code here can stop a supervisor from steering a file by marking others away, or people from working together outside the app. NOTES.md says more.
@@ -54,7 +66,7 @@ No code here can stop a supervisor from steering a file by marking others away, 
 | Where | What |
 |-|-|
 | src/turn.stet | Whose turn it is. Start here |
-| src/state.stet and its parts | The data, who may see it (access), how it changes (dealing, casework, roster, record), and the rules (rules, audit) |
+| src/state.stet and its parts | The data, who may see it (access), how it changes (dealing, casework, roster, record), the rules (rules, audit, replay), and what's proved of every change (steps, fairness) |
 | src/intake, desk, officers, files, history and people.stet | What the screens call |
 | site/src/ | The screens, starting from app.stet |
 | share/ | Roles, statuses and reference numbers, which both sides use |

@@ -62,6 +62,8 @@ fn State.release(edit self, tx: Tx, key: Str, take stepped_aside: List<Text>) {
 // Deals each waiting file that someone can now take, oldest first.
 fn State.deal_waiting(edit self, tx: Tx) {
   claim @follows(old self, tx)
+
+  // Afterward, no file waits that someone could take, and none is newly with a retired officer.
   claim every key: Text {
     if @is_stuck(key) {
       (old self).is_stuck(key) and @files.row(key)?.stage != Stage.waiting

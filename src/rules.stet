@@ -78,6 +78,8 @@ pub State is saved_state.Stored {
     tx.guard_rule("a file goes to whoever's turn it is", deals_in_turn(before, after))
     tx.guard_rule("no file waits while someone could take it", leaves_none_waiting(after))
     tx.guard_rule("no file is left with someone who has retired", strands_none(before, after))
+
+    // Those two are proved as well, since no change gets a file stuck.
     if not tx.skips_proof {
       proved require after.is_stuck_only_at([], before)
     }
