@@ -1,5 +1,5 @@
 import test_tabs { css, open_tab }
-import server/scenarios { TestClient, anonymous, checkpoint }
+import server/scenarios { TestClient, anonymous, checkpoint, kill, start }
 import ./account { email_of, mailed_code, signed_in }
 import ./main { play }
 import ./history
@@ -86,6 +86,30 @@ test "a second invitation can't change whom the record names" with scenarios {
       "Sara Lindqvist retired Ann",
       "Sara Lindqvist added Ann to the fixed order",
     ]
+  })
+}
+
+test "nobody is invited under a name that the record shows for someone else" with scenarios {
+  play(() => {
+    (supervisor, _) = (signed_in("admin"), invited("Ann Berg"))
+    (name, role) = (each("Ann Berg", " ann  berg"), each(Role.all))
+    expect supervisor.send(Server.people.invite(name, "other@example.com", role)) fails e
+      and e.message == "Someone is already called Ann Berg. Add something to tell them apart."
+
+    supervisor.send(Server.people.invite("Ann K. Berg", "other@example.com", :officer))
+    expect fixed_order(supervisor) == ["1 Ann Berg", "2 Ann K. Berg"]
+  })
+}
+
+test "a supervisor who is added by the settings doesn't take an earlier one's name" with scenarios {
+  play(() => {
+    for name in ["bea", "cy"] {
+      kill()
+      start(["ADMIN_EMAIL={email_of(name)}"])
+    }
+
+    expect signed_in("cy").send(Server.people.list()).map(it => it.name)
+      == ["Sara Lindqvist", "Sara Lindqvist (2)", "Sara Lindqvist (3)"]
   })
 }
 
