@@ -21,6 +21,8 @@ pub State is saved_state.Stored {
     kept_names = tx.keeps_rule("a name never changes", names.all_old_rows(before.names, _ => false))
     proved require kept_names
 
+    tx.guard_rule("no two people go by one name", gives_own_names(before, after, tx))
+
     kept_order = tx.keeps_rule("the fixed order never changes", keeps_order(before, after))
     proved require kept_order
 
@@ -173,6 +175,16 @@ fn has_own_places(after: State) -> Bool {
 fn State.is_retired(self, id: Str) -> Bool { @officers.get(id)?.presence == :retired }
 
 fn is_supervisor(tx: Tx) -> Bool { tx.role >= Role.supervisor.rank }
+
+// The record shows only names. One whose invitation was withdrawn never acted, so it's free again.
+fn gives_own_names(before: State, after: State, tx: Tx) -> Bool {
+  after.names.all_changes(before.names, (id, _, new_name) => {
+    name = new_name else return true
+    after.names.all().to_list().all(((other_id, other)) => {
+      other_id == id or tx.members.get(other_id) is none or not wording.read_alike(name, other)
+    })
+  })
+}
 
 // Nobody is moved or removed, a newcomer goes straight after everyone else, and nobody who has
 // retired comes back.

@@ -96,6 +96,20 @@ test "a name never changes" {
   expect broken_by("bo", :officer, db => db.names.remove("bo")) == "a name never changes"
 }
 
+test "no two people go by one name" {
+  (name, has_account) = (each("Ed Ng", "ED NG", "Ed Ngo"), each(true, false))
+  var before = State {}, tx = tx_of("sara", :supervisor)
+  id = members.add_account(edit tx, "ed@example.com", members.no_password(), database).id
+  before.names.insert(if has_account { id } else { "withdrawn" }, "Ed Ng")
+  var after = copy before
+  after.names.insert("newcomer", name)
+  saved_state.run_rules(before, after, edit tx)
+
+  is_allowed = name == "Ed Ngo" or not has_account
+  expect tx.broken_rule.map(rule => "{rule.text()}")
+    == if is_allowed { none } else { some("no two people go by one name") }
+}
+
 test "the fixed order never changes" {
   rule = "the fixed order never changes"
   expect broken_by("sara", :supervisor, db => db.give_place(tx_of("sara", :supervisor), "ed")) == ""

@@ -20,6 +20,7 @@ import server/store
 import ../share/references { Reference }
 import ../share/roles { Role }
 import ../share/status { Outcome, Status, Totals }
+import ../share/wording
 import ./turn { Eligibility, Standing }
 
 // A form shows the message that follows each `where`.

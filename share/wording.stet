@@ -1,0 +1,14 @@
+// What someone who reads a name on the screen can make out of it.
+import unicode
+
+// Whether two names differ in no more than case, spacing, punctuation and what can't be seen.
+pub fn read_alike(name: Str, other: Str) -> Bool { key_of(name) == key_of(other) }
+
+fn key_of(name: Str) -> Text {
+  var kept = ""
+  for c in name.chars {
+    if unicode.is_word_char(c) and not unicode.is_default_ignorable(c) { kept.push_char(c) }
+  }
+
+  unicode.name_key(kept)
+}
