@@ -28,11 +28,13 @@ Each person has one role, and no role includes another.
 - No file is registered twice, and none is lost or renamed.
 - No file waits while someone could take it.
 - Whatever happens to a file or to someone's availability is recorded as it happened, and the record is never changed. Nor is anyone's name, since the record shows it.
+- Nobody is given a name that another account has, even a disabled one. Case, spacing and punctuation don't make it another name.
 
 ## Other rules
 - The fixed order is the order in which people were made officers.
 - A new officer starts as away, and can't be made available until they've accepted their invitation.
 - Inviting an address again sends a new link, and is refused under another name. To correct a name before it's accepted, withdraw the invitation and invite them afresh.
+- An invitation under someone else's name is refused, so a namesake needs an initial or the like. A supervisor who is added by the settings gets a number instead, as in `Sara Lindqvist (2)`.
 - A file that nobody can take waits. Waiting files are dealt as soon as someone can take them, oldest first. Officers who come back together share them.
 - An officer who is away keeps their open files, and can still finish them or step aside.
 - Disabling an officer's account marks them away, and enabling it doesn't bring them back. Withdrawing their invitation retires them.

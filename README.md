@@ -49,7 +49,7 @@ These aren't proved of every mutation, but a change that breaks one saves nothin
 - When one change deals several files, they go in turn from the oldest to the youngest (src/audit.stet).
 - No new file is another spelling of an earlier one.
 - Nobody with a place in the turn has another role, and nobody is available whose account is disabled or only invited.
-- Only a supervisor gives someone else their name.
+- Only a supervisor gives someone else their name, and nobody is given one that another account has. Lookalike letters from another alphabet aren't noticed.
 
 The rules that are proved of every mutation are checked too. src/audit.stet and src/replay.stet work out the turn and the record again, with code of their own.
 

@@ -23,8 +23,21 @@ pub fn add_first_supervisor() {
     "ADMIN_PASSWORD",
     database,
     Role.supervisor.rank,
-    (draft, supervisor) => draft.state.give_name(supervisor.id, name),
+    (draft, supervisor) => {
+      draft.state.give_name(supervisor.id, unused_name(draft.state, draft.tx, supervisor.id, name))
+    },
   )
+}
+
+// Refusing a name that's taken could leave the office with no supervisor, so this numbers it.
+fn unused_name(db: State, tx: Tx, id: Str, wanted: UserName) -> UserName {
+  var name: UserName = wanted, number = 1
+  while db.namesake(tx, id, name) is not none {
+    number += 1
+    name = UserName.of("{wanted} ({number})") else "Supervisor ({number})"
+  }
+
+  name
 }
 
 // `other_roles` are those that they could be given instead.
@@ -79,6 +92,13 @@ Invitation is backend.Change {
     if name != @name {
       fail calls.invalid(
         "That address was invited as {name}. To change the name, withdraw that invitation first.",
+        field: "name",
+      )
+    }
+
+    if db.namesake(tx, member.id, name) is some(taken) {
+      fail calls.invalid(
+        "Someone is already called {taken}. Add something to tell them apart.",
         field: "name",
       )
     }

@@ -102,6 +102,12 @@ pub const store_options: saved_state.Options = saved_state.Options {
 pub fn State.name_of(self, id: Str) -> Text { @names.get(id) else "" }
 pub fn State.reference_of(self, key: Str) -> Text { @file(key).reference }
 
+// Returns the name of another account that a reader would take for this one, if there is any.
+pub fn State.namesake(self, tx: Tx, id: Str, name: Str) -> Text? {
+  others = tx.members.list().items.filter(it => it.id != id)
+  others.map(it => @name_of(it.id)).first_where(other => wording.read_alike(name, other))
+}
+
 // The record looks names up each time that it's read, so an account keeps the first one it's given.
 pub fn State.give_name(edit self, id: Str, name: UserName) {
   if not @names.has(id) { @names.insert(id, name) }
