@@ -95,6 +95,23 @@ test "nobody steps aside twice, without a reason, or from a file that's finished
   })
 }
 
+test "nobody steps aside, is marked away or is retired for a reason that can't be seen"
+    with scenarios {
+  play(() => {
+    office = open_office()
+    office.register(1, 1)
+    zoe = id_of(office.sara, "Zoe")
+    replies = [
+      office.zoe.post("/_calls/desk/step_aside", `{"key":"HA-1","reason":"\u200e"}`),
+      office.sara.post("/_calls/officers/mark_away", "\{\"id\":\"{zoe}\",\"reason\":\"\u{ad}\"}"),
+      office.sara.post("/_calls/officers/retire", "\{\"id\":\"{zoe}\",\"reason\":\"\u{3164}\"}"),
+    ]
+
+    for reply in replies { expect reply.contains("Give a reason") }
+    expect open_files(office.zoe) == ["HA-1"]
+  })
+}
+
 test "if an officer finishes and steps aside at once, just one of them happens" with scenarios {
   play(() => {
     office = open_office()

@@ -101,6 +101,13 @@ test "nobody is invited under a name that the record shows for someone else" wit
   })
 }
 
+test "nobody is invited under a name that can't be seen" with scenarios {
+  play(() => {
+    invitation = `{"name":"\u200e","email":"ann@example.com","role":"clerk"}`
+    expect signed_in("admin").post("/_calls/people/invite", invitation).contains("Enter a name")
+  })
+}
+
 test "a supervisor who is added by the settings doesn't take an earlier one's name" with scenarios {
   play(() => {
     for name in ["bea", "cy"] {
