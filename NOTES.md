@@ -35,6 +35,7 @@ Each person has one role, and no role includes another.
 - A new officer starts as away, and can't be made available until they've accepted their invitation.
 - Inviting an address again sends a new link, and is refused under another name. To correct a name before it's accepted, withdraw the invitation and invite them afresh.
 - An invitation under someone else's name is refused, so a namesake needs an initial or the like. A supervisor who is added by the settings gets a number instead, as in `Sara Lindqvist (2)`.
+- A reason has up to 500 characters, and a name up to 100. Each needs a letter or a digit, in any script.
 - A file that nobody can take waits. Waiting files are dealt as soon as someone can take them, oldest first. Officers who come back together share them.
 - An officer who is away keeps their open files, and can still finish them or step aside.
 - Disabling an officer's account marks them away, and enabling it doesn't bring them back. Withdrawing their invitation retires them.

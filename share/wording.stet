@@ -1,5 +1,15 @@
-// What someone who reads a name on the screen can make out of it.
+// What someone who reads a name or a reason on the screen can make out of it.
 import unicode
+
+// Whether it has a letter or a digit that can be seen. A few letters are only fillers.
+pub fn says_something(text: Str) -> Bool {
+  for c in text.chars {
+    if unicode.is_default_ignorable(c) { continue }
+    if unicode.is_letter(c) or unicode.is_digit(c) { return true }
+  }
+
+  false
+}
 
 // Whether two names differ in no more than case, spacing, punctuation and what can't be seen.
 pub fn read_alike(name: Str, other: Str) -> Bool { key_of(name) == key_of(other) }

@@ -1,7 +1,10 @@
 // The record of everything that has happened. Entries are only ever added to it.
 part of state
 
-pub type Reason = Text
+pub type Reason = SavedReason where wording.says_something(it), "Give a reason, in words."
+
+// A type that's saved can't be narrowed, since older rows have to fit it.
+pub type SavedReason = Text
   where not it.is_blank() and it.char_count() <= 500, "Give a reason, in up to 500 characters."
 
 pub type RosterChange = joined | made_available | marked_away | retired

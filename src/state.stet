@@ -24,7 +24,11 @@ import ../share/wording
 import ./turn { Eligibility, Standing }
 
 // A form shows the message that follows each `where`.
-pub type UserName = Text
+pub type UserName = SavedName
+  where wording.says_something(it), "Enter a name, with a letter or a digit."
+
+// A type that's saved can't be narrowed, since older rows have to fit it.
+pub type SavedName = Text
   where not it.is_blank() and it.char_count() <= 100, "Enter a name of up to 100 characters."
 
 pub type Presence = available | away | retired
@@ -79,11 +83,11 @@ pub FileIndexes is store.Indexes<Text, File> {
 }
 
 pub type State {
-  names: store.Table<Text, UserName> = store.Table(),  // by account id
+  names: store.Table<Text, SavedName> = store.Table(),  // by account id
   officers: store.Table<Text, Officer> = store.Table(),  // by account id
   files: store.Table<Text, File, store.InMemory, FileIndexes> = store.Table(),  // by Reference.key
   entries: store.Table<Int, Entry, store.InMemory, EntryIndexes> = store.Table(),  // from 1
-  reasons: store.Table<Int, Private<Reason>> = store.Table(),  // by their entry's number
+  reasons: store.Table<Int, Private<SavedReason>> = store.Table(),  // by their entry's number
 }
 
 pub State is store.Tables
