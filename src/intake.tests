@@ -2,7 +2,7 @@ import tasks
 import test_tabs { BrowserTab, css }
 import server/scenarios { kill, start, wait }
 import ./desk
-import ./main { open_office, play }
+import ./main { open_files, open_office, play }
 import ./people { invited }
 
 test "files go round in the fixed order" with scenarios {
@@ -35,6 +35,16 @@ test "files wait while everyone is away, and are shared by those who come back" 
     expect office.counts() == [0, 0, 0]
     office.make_available(["Bo", "Ann"])
     expect office.counts() == [0, 2, 1]
+  })
+}
+
+test "a batch is dealt and listed with its letters in alphabetical order"
+    with scenarios, test_tabs {
+  play(() => {
+    office = open_office()
+    office.cleo.send(Server.intake.register("T-1\nHA-1\nEMG-1"))
+    expect open_files(office.zoe) == ["EMG-1"] and open_files(office.bo) == ["T-1"]
+    expect listed(office.cleo.open_tab("/register?sort=reference")) == ["EMG-1", "HA-1", "T-1"]
   })
 }
 
