@@ -77,6 +77,24 @@ test "a batch is in order of reference, however it was typed" {
     == ["HA-9", "HA-10", "HA-011"]
 }
 
+type Letter = a | b | z
+
+// A reference's parts, such as HA, 2027 and B in HA-2027/B.
+data Parts { prefix: List<Letter>, number: u32, suffix: List<Letter> }
+
+fn word_of(letters: [Letter]) -> Text {
+  Text(letters.map(it => it.name).join("").upper_ascii().first_bytes(8))
+}
+
+test "references go by their parts, with letters alphabetically and numbers by value" (
+  one: Parts,
+  other: Parts,
+) {
+  parts = [one, other].map(it => (word_of(it.prefix), it.number, word_of(it.suffix)))
+  keys = parts.map(((prefix, number, suffix)) => sort_key(key_of("{prefix}-0{number}/{suffix}")))
+  expect (keys[0] < keys[1]) == (parts[0] < parts[1])
+}
+
 test "a batch with a mistake in it is refused, and the mistake is named" {
   expect parse_batch(" \n") fails Problem.no_references
   expect parse_batch("HA-1\n Smith ") fails e and e == :unreadable("Smith")
