@@ -43,4 +43,4 @@ Each person has one role, and no role includes another.
 - Retiring an officer is for good. Their open files come off their count and are dealt again. An officer has to be retired before they're given another role.
 - A reference has up to 30 characters: letters from A to Z, digits, spaces and `- / . _`, with at least one digit.
 - References are the same file if they differ only in case, in leading zeros, in which separators they use, or in that one leaves some out. So `HA-2027/0012`, `ha 2027 12` and `HA20270012` are one file, and so are `H-A-12` and `HA-12`. Moving a separator between digits makes another, as with `2027/1-12` and `2027/11-2`.
-- Up to 100 references can be registered together. They're dealt in order of reference, however they were typed, and if one is refused, none is registered.
+- Up to 100 references can be registered together. They're dealt in order of reference, whichever line each is on, with letters in alphabetical order and numbers by value. If one is refused, none is registered.

@@ -111,8 +111,12 @@ fn key_of(text: Str) -> Text {
   runs(text.upper_ascii()).map(without_leading_zeros).join("-")
 }
 
-// Sorts numbers by their value, so that HA-9 comes before HA-10.
-pub fn sort_key(key: Str) -> Text { runs(key).map(run => run.pad_start(max_length)).join("") }
+// Sorts letters alphabetically and numbers by their value, so that HA-9 comes before HA-10 and T-1.
+pub fn sort_key(key: Str) -> Text {
+  runs(key)
+    .map(run => if run[0].is_digit() { run.pad_start(max_length) } else { run.pad_end(max_length) })
+    .join("")
+}
 
 // Returns each run of digits and each run of capital letters.
 fn runs(text: Str) -> List<Text> {
