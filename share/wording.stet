@@ -3,12 +3,9 @@ import unicode
 
 // Whether it has a letter or a digit that can be seen. A few letters are only fillers.
 pub fn says_something(text: Str) -> Bool {
-  for c in text.chars {
-    if unicode.is_default_ignorable(c) { continue }
-    if unicode.is_letter(c) or unicode.is_digit(c) { return true }
-  }
-
-  false
+  text.chars.any(c => {
+    (unicode.is_letter(c) or unicode.is_digit(c)) and not unicode.is_default_ignorable(c)
+  })
 }
 
 // Whether two names differ in no more than case, spacing, punctuation and what can't be seen.
