@@ -16,7 +16,7 @@ It needs Stet, and Node 22.15 or later.
 To check it, run `stet prove --thorough` and `stet test --thorough --scripts`, which needs Chromium and Python 3.
 
 ## What's proved
-These take the store's own code on trust, and say nothing of a call that panics, which saves nothing.
+These take the store's own code on trust, and say nothing of a call that panics, which saves nothing. They're about accounts, and can't tell if one person has two.
 
 **Of every mutation,** including any that's added later (src/rules.stet, src/steps.stet):
 - A file only gets an officer by being dealt, and goes to whoever's turn it is at that moment. That's the available officer who hasn't stepped aside from it, with the lowest count and then the earliest place.
@@ -27,7 +27,7 @@ These take the store's own code on trust, and say nothing of a call that panics,
 - No file is left waiting while someone could take it, or open with someone who has retired.
 - Only a clerk adds a file, and no file is lost or renamed.
 - Only a supervisor changes who is available.
-- Whatever happens to a file or an officer adds an entry to the record, and each entry is true: who did it, when, who got the file, and how every officer stood.
+- Whatever happens to a file or to an officer's availability adds an entry to the record, and each entry is true: who did it, when, who got the file, and how every officer stood. Other changes to accounts aren't recorded.
 - A reason's owner is the officer who stepped aside, was marked away or was retired.
 - No entry or reason in the record is ever changed or removed, and nor is anyone's name.
 
@@ -36,7 +36,7 @@ Those are about changes, and a new office starts out sound. Of data that another
 **Of the functions that do the work:**
 - The dealer gives a file out whenever someone is available who hasn't stepped aside from it (src/dealing.stet).
 - An officer can finish or step aside from any open file of theirs. Stepping aside lowers their count by one and puts them on that file's list. Finishing changes nobody's count (src/casework.stet).
-- A registration passes its check exactly when a clerk brings a reference that isn't the same as any earlier one. Deciding which spellings are the same is only tested.
+- A registration passes its check exactly when a clerk brings a reference that isn't the same as any earlier one. Deciding which spellings are the same is only tested, as is that every file of a batch is then saved, in order of reference.
 
 **Of who sees what** (src/access.stet). These stop at the rows that a query is given. What it then sends is only tested.
 - One function alone can read a saved reason, and it does so just for the reason's owner or a supervisor.
@@ -54,13 +54,14 @@ These aren't proved of every mutation, but a change that breaks one saves nothin
 The rules that are proved of every mutation are checked too. src/audit.stet and src/replay.stet work out the turn and the record again, with code of their own.
 
 ## What's only tested
-- That the clerk can't tell who has a file, and that an officer can't tell another's files, count or reasons. Scenes are played twice with different secrets, and the replies compared. An officer can still infer something of the others' counts from which files they're dealt themselves.
-- That a saved reason is the one that was typed, how the record is put into words, and the figures and lists on each screen. Nothing about the page is proved.
+- That the clerk isn't told who has a file, and that an officer isn't told another's files, count or reasons. Scenes are played twice with different secrets, and the replies compared. The turn is predictable, though, so either can often work out who is next.
+- That retiring an officer or making one available takes effect.
+- That a saved reason is the one that was typed, that it has a letter or a digit, how the record is put into words, and the figures and lists on each screen. Nothing about the page is proved.
 - Random days at the office against a plain model, with newcomers, disabled accounts and every file's explanation.
 - Lost replies, crashes, and people acting at once.
 - 20,000 files among 20 officers, through the built server. Measured by hand, that takes about 70 MB of memory.
 
-No code here can stop a supervisor from steering a file by marking others away, or people from working together outside the app. NOTES.md says more.
+Nobody can name a file's officer, but a file can still be steered: by a clerk who waits for the right turn, an officer who steps aside from others to be next, or a supervisor who marks the rest away. NOTES.md puts each of those to the office.
 
 ## Finding your way
 | Where | What |
@@ -69,7 +70,7 @@ No code here can stop a supervisor from steering a file by marking others away, 
 | src/state.stet and its parts | The data, who may see it (access), how it changes (dealing, casework, roster, record), the rules (rules, audit, replay), and what's proved of every change (steps, fairness) |
 | src/intake, desk, officers, files, history and people.stet | What the screens call |
 | site/src/ | The screens, starting from app.stet |
-| share/ | Roles, statuses and reference numbers, which both sides use |
+| share/ | Roles, statuses, reference numbers and the checks on names and reasons, which both sides may use |
 
 The page uses Stet's look, data tables, dialogs, toasts, tabs and tooltips. It leaves out sortable, since nobody may reorder the officers, and MultiSelect, since "Who is back?" should show everyone who is away without any typing. No row has enough buttons for a menu, and no screen has enough commands for shortcuts.
 

@@ -93,7 +93,8 @@ fn letters_and_numbers(text: Str) -> List<Text> {
   })
 }
 
-// Finds a reference by any part of it, as it's shown or however else it might be spelled.
+// Finds a reference by any part of it as it's shown, by whole numbers and words from it, or by any
+// spelling of all of it.
 pub type Search { text: Text, key: Text }
 
 pub fn Search.new(typed: Str) -> Search {

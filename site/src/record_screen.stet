@@ -1,4 +1,4 @@
-// Everything that has happened in the office, newest first.
+// Everything that has happened to a file or to an officer's availability, newest first.
 import router
 import widgets/tabs
 import ../../src/history { Topic }
@@ -12,7 +12,7 @@ view RecordScreen(topic: Topic = :everything, before: Text = "") at "/record" in
   <header>
     <hgroup>
       <h1>"The record"</h1>
-      <p>"Everything that has happened, newest first. Nobody can change it."</p>
+      <p>"What has happened to each file and in the turn, newest first. Nobody can change it."</p>
     </hgroup>
   </header>
   <tabs.Tabs
