@@ -55,7 +55,7 @@ The rules that are proved of every mutation are checked too. src/audit.stet and 
 
 ## What's only tested
 - That the clerk isn't told who has a file, and that an officer isn't told another's files, count or reasons. Scenes are played twice with different secrets, and the replies compared. The turn is predictable, though, so either can often work out who is next.
-- That retiring an officer or making one available takes effect.
+- That marking an officer away, making them available or retiring them takes effect.
 - That a saved reason is the one that was typed, that it has a letter or a digit, how the record is put into words, and the figures and lists on each screen. Nothing about the page is proved.
 - Random days at the office against a plain model, with newcomers, disabled accounts and every file's explanation.
 - Lost replies, crashes, and people acting at once.
