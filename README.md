@@ -2,7 +2,7 @@
 
 A housing office's case dealer. The **clerk** registers applications by reference number, and each goes to the available **officer** who has been dealt the fewest. An officer finishes it, or steps aside with a reason and is dealt another in its place. The **supervisor** says who is available, and can open any file to see why it went where it did.
 
-[NOTES.md](NOTES.md) has the rules, and the questions that the office should settle.
+[NOTES.md](NOTES.md) has the rules.
 
 ## Starting it
 It needs Stet, and Node 22.15 or later.
@@ -61,7 +61,15 @@ The rules that are proved of every mutation are checked too. src/audit.stet and 
 - Lost replies, crashes, and people acting at once.
 - 20,000 files among 20 officers, through the built server. Measured by hand, that takes about 70 MB of memory.
 
-Nobody can name a file's officer, but a file can still be steered: by a clerk who waits for the right turn, an officer who steps aside from others to be next, or a supervisor who marks the rest away. NOTES.md puts each of those to the office.
+## Limits
+The office has chosen to live with these. Nobody can name a file's officer, but the first three are ways to steer a file.
+- **A clerk can usually work out who is next,** from the fixed order and the number of files registered, and hold a file back until that's a friend. With five officers, a few absences and some stepping aside, that guess was right for 342 files of 400, before there were credits.
+- **An officer can make themselves next,** by stepping aside from other files just before a friend's is registered. The supervisor sees each reason and how often they've stepped aside, but nothing stops it.
+- **A supervisor who marks everyone else away** sends the next file, a waiting one or those of a handover to whoever is left. That's recorded for good, with a reason. But only supervisors read the record, an officer isn't shown the absence once they're back, and disabling an account gives a stock reason. A supervisor could also invite a second address of their own as a clerk. Other supervisors would see it under People, but the record doesn't say who invited a clerk or a supervisor, or who changed a role.
+- **A mistyped reference can't be corrected or withdrawn,** since either would be a way to swap files or try again. The clerk confirms each reference first. If one still slips through, its officer finishes it and it stays in their count.
+- **References have no fixed format.** `HA-1-2` and `HA-12` are taken for the same file, so whichever comes second is refused. `12 Mill Lane`, or `HA-50 HA-51` on one line, is taken for a reference, and a clerk could get a file dealt afresh by adding a letter.
+- **Someone who was retired can only come back as a newcomer,** under a new address and a name that differs. They can then be dealt a file that they stepped aside from before, and would have to step aside again. For a long absence, mark them away and hand over their files instead.
+- **Waiting files are all dealt in one change, which has a size limit.** 60,000 were dealt among 20 officers, but with 25 the change was refused, and so nobody could be made available. More officers lower the limit. Make the officers available before registering a backlog.
 
 ## Finding your way
 | Where | What |
