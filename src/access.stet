@@ -167,6 +167,8 @@ pub fn State.times_stepped_aside(self, _: Staff, id: Str) -> Int {
   @entries.count_by(it => it.stepped_aside, id)
 }
 
+pub fn State.mark_now(self, _: Staff) -> Int { @mark }
+
 pub fn State.standings_now(self, _: Staff) -> List<Standing> { @standings(stepped_aside: []) }
 
 pub fn State.all_totals(self, _: Staff) -> Totals { @totals() }

@@ -77,17 +77,18 @@ test "nobody else can tell why an officer is away" with scenarios {
   })
 }
 
-// Ann has HA-1 and is away, so the files that follow can't change what she's dealt.
+// Ann has HA-1 and is away, so the files that follow can't change what she's dealt. Zoe is next.
 fn office_with_ann_away() -> Office {
   office = open_office()
-  office.mark_away(["Zoe"])
+  office.mark_away(["Zoe", "Bo"])
   office.register(1, 1)
   office.mark_away(["Ann"])
-  office.make_available(["Zoe"])
+  office.make_available(["Zoe", "Bo"])
   office
 }
 
-test "an officer can't tell which files the others are dealt, or their counts" with scenarios {
+test "an officer can't tell which files the others are dealt, their counts or the mark"
+    with scenarios {
   set_time_limit(5m)
   two_worlds.run(play, worlds => {
     office = office_with_ann_away()

@@ -3,16 +3,17 @@
 part of state
 
 // One change may deal many files, each of which moves the counts. So this takes them back, from the
-// youngest to the oldest, and checks each against the counts that it met.
+// youngest to the oldest, and checks each against the totals that it met.
 fn deals_in_turn(before: State, after: State) -> Bool {
   var officers = after.officers.all().to_map()
   for file in newly_dealt(before, after).sorted_by(file => -file.number) {
     id = file.holder() else return false
     edit holder = officers.get(id) else return false
     holder.count -= 1
-    holders_turn = (holder.count, holder.place)
+    holders_turn = (holder.count + holder.credit, holder.place)
     for other_id, other in officers {
-      if could_take(file, other_id, other) and (other.count, other.place) < holders_turn {
+      if could_take(file, other_id, other)
+          and (other.count + other.credit, other.place) < holders_turn {
         return false
       }
     }

@@ -9,7 +9,7 @@ fn State.deal(edit self, tx: Tx, key: Str) -> Bool {
     @files.row(key)?.stage is some(:open(winner)) and (old self).could_take(winner, key)
   }
 
-  // Nobody else who could take it had fewer files, or as few and an earlier place.
+  // Nobody else who could take it had a lower total, or the same and an earlier place.
   claim every id: Text {
     if (old self).could_take(id, key) {
       @files.row(key)?.stage is some(:open(winner)) and not (old self).comes_before(id, winner)
@@ -22,8 +22,10 @@ fn State.deal(edit self, tx: Tx, key: Str) -> Bool {
   if file.stage != :waiting { panic("only a waiting file is dealt") }
 
   standings = @standings(file.stepped_aside)
-  id = turn.next(standings)?.officer_id else return false
+  chosen = turn.next(standings) else return false
+  id = copy chosen.officer_id
   @add_to_count(id, 1)
+  @mark = max(@mark, chosen.total() + 1)
   @files.put(key, File { ..file, stage: :open(id), changed_at: tx.now })
   _ = @record(tx, :file(key, :dealt(id, standings)))
   true
@@ -38,8 +40,9 @@ spec fn State.could_take(self, id: Str, key: Str) -> Bool {
 spec fn State.comes_before(self, id: Str, other_id: Str) -> Bool {
   @officers.row(id) is some(officer)
     and @officers.row(other_id) is some(other)
-    and (officer.count < other.count
-      or (officer.count == other.count and officer.place < other.place))
+    and (officer.count + officer.credit < other.count + other.credit
+      or (officer.count + officer.credit == other.count + other.credit
+        and officer.place < other.place))
 }
 
 // Deals a file that has just become free, or else records why it has to wait.
@@ -107,6 +110,7 @@ fn State.standings(self, stepped_aside: [Text]) -> List<Standing> {
       officer_id: id,
       place: officer.place,
       count: officer.count,
+      credit: officer.credit,
       eligibility: eligibility(officer.presence, has_stepped_aside: stepped_aside.has(id)),
     })
   }
@@ -125,4 +129,9 @@ fn State.file(self, key: Str) -> File { @files.get(key) else panic("files are ne
 fn State.add_to_count(edit self, id: Str, files: Int) {
   officer = @officers.get(id) else panic("officers are never removed")
   @officers.put(id, Officer { ..officer, count: officer.count + files })
+}
+
+fn State.add_to_credit(edit self, id: Str, files: Int) {
+  officer = @officers.get(id) else panic("officers are never removed")
+  @officers.put(id, Officer { ..officer, credit: officer.credit + files })
 }

@@ -1,6 +1,6 @@
 // Plays random days at the office against the real server, and compares each officer's files and
-// each file's story with a plain model that's written from the brief. The model keeps no counts,
-// and shares no code.
+// each file's story with a plain model that's written from the office's words. The model keeps no
+// counts, and shares no code.
 import random
 import tasks
 import server/scenarios { TestClient }
@@ -15,8 +15,15 @@ import ./intake
 // Officers are numbered by the fixed order. The first three are there from the start.
 const officer_names: [Str] = ["Zoe", "Ann", "Bo", "Yann", "Di"]
 
-// `absence` is what the supervisor is told while they're away.
-data ModelOfficer { absence: Text? = none, is_retired: Bool = false, is_disabled: Bool = false }
+// `absence` is what the supervisor is told while they're away, and `missed` is how much the mark
+// has risen meanwhile.
+data ModelOfficer {
+  absence: Text? = none,
+  missed: Int = 0,
+  credit: Int = 0,
+  is_retired: Bool = false,
+  is_disabled: Bool = false,
+}
 
 // What the supervisor is told of one thing that happened to a file.
 data Told { headline: Text, why: Text? = none, reason: Text? = none, standings: List<Text> = [] }
@@ -28,9 +35,11 @@ data ModelFile {
   story: List<Told> = [Told { headline: "Registered by Cleo" }],
 }
 
-data Model { files: List<ModelFile> = [], officers: List<ModelOfficer> }
+data Model { files: List<ModelFile> = [], officers: List<ModelOfficer>, mark: Int = 0 }
 
 fn Model.count(self, officer: Int) -> Int { @files.count(file => file.officer == officer) }
+
+fn Model.total(self, officer: Int) -> Int { @count(officer) + @officers[officer].credit }
 
 // The positions of an officer's open files.
 fn Model.open(self, officer: Int) -> List<Int> {
@@ -48,7 +57,7 @@ fn Model.deal_what_waits(edit self) {
     var best: Int? = none
     for officer in @serving() {
       if @officers[officer].absence is not none or @files[i].declined.has(officer) { continue }
-      if best is not some(rival) or @count(officer) < @count(rival) { best = officer }
+      if best is not some(rival) or @total(officer) < @total(rival) { best = officer }
     }
 
     was_waiting = @files[i].story.last()?.headline == "Left waiting"
@@ -59,6 +68,12 @@ fn Model.deal_what_waits(edit self) {
     }
 
     @files[i].officer = best
+    while best is some(winner) and @total(winner) > @mark {
+      @mark += 1
+      for edit officer in @officers {
+        if officer.absence is not none { officer.missed += 1 }
+      }
+    }
   }
 }
 
@@ -74,12 +89,13 @@ fn Model.explain(self, headline: Str, file: ModelFile, winner: Int?) -> Told {
       away.push(officer)
     } else if winner == officer {
       verdict = "chosen"
-    } else if winner is some(chosen) and @count(chosen) == @count(officer) {
+    } else if winner is some(chosen) and @total(chosen) == @total(officer) {
       verdict = "later_in_order"
       tied.push(officer)
     }
 
-    standings.push("{officer_names[officer]} {@count(officer)} {verdict}")
+    sum: Text = "{@count(officer)}+{@officers[officer].credit}={@total(officer)}"
+    standings.push("{officer_names[officer]} {sum} {verdict}")
   }
 
   could_take = standings.size - away.size - aside.size
@@ -87,8 +103,8 @@ fn Model.explain(self, headline: Str, file: ModelFile, winner: Int?) -> Told {
     none if standings.is_empty() => "There were no officers."
     none => "Nobody could take it."
     some(it) if could_take == 1 => "{officer_names[it]} was the only officer who could take it."
-    some(it) if tied.is_empty() => "{officer_names[it]} had the lowest count, {@count(it)}, of the {could_take} officers who could take it."
-    some(it) => "{officer_names[it]} tied with {listed(tied)} for the lowest count, {@count(it)}, and is earlier in the fixed order."
+    some(it) if tied.is_empty() => "{officer_names[it]} had the lowest total, {@total(it)}, of the {could_take} officers who could take it."
+    some(it) => "{officer_names[it]} tied with {listed(tied)} for the lowest total, {@total(it)}, and is earlier in the fixed order."
   }
 
   if away.size == 1 { why += " {listed(away)} was away." }
@@ -164,7 +180,7 @@ fn Day.retire(edit self, who: Int) {
 
 fn Day.hire(edit self) {
   @desks.push(invited(officer_names[@desks.size]).0)
-  @model.officers.push(ModelOfficer { absence: "Not started yet" })
+  @model.officers.push(ModelOfficer { absence: "Not started yet", missed: @model.mark })
 }
 
 fn Day.disable(edit self, who: Int) {
@@ -202,7 +218,10 @@ fn Day.change_availability(edit self, who: Int, is_alone: Bool) {
   })
 
   @office.make_available(back.map(it => officer_names[it]))
-  for officer in back { @model.officers[officer].absence = none }
+  for returning in back {
+    edit officer = @model.officers[returning]
+    officer = ModelOfficer { credit: officer.credit + officer.missed }
+  }
 }
 
 fn Day.compare_officers(self) {
@@ -218,6 +237,10 @@ fn Day.compare_officers(self) {
         Int(@model.open(who).size),
       )
     })
+
+  expect board.mark == @model.mark
+  expect board.officers.map(it => (it.credit, it.total))
+    == @model.serving().map(who => (@model.officers[who].credit, @model.total(who)))
 
   for who, desk in @desks {
     if @model.officers[who].is_disabled {
@@ -238,7 +261,8 @@ fn Day.compare_stories(self) {
       why: chapter.happening.why,
       reason: chapter.happening.reason,
       standings: chapter.standings.map(line => {
-        Text("{line.name} {line.count} {line.verdict.name} {line.absence else ""}".trim())
+        sum: Text = "{line.count}+{line.credit}={line.total}"
+        Text("{line.name} {sum} {line.verdict.name} {line.absence else ""}".trim())
       }),
     })
   }

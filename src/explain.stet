@@ -13,7 +13,7 @@ pub fn verdict(officer: Standing, chosen: Standing?) -> Verdict {
     :away => :away
     :stepped_aside => :stepped_aside
     :eligible if chosen?.officer_id == officer.officer_id => :chosen
-    :eligible if chosen?.count == officer.count => :later_in_order
+    :eligible if chosen?.total() == officer.total() => :later_in_order
     :eligible => :had_more
   }
 }
@@ -45,9 +45,9 @@ fn why_them(officers: [Named], winner: Named) -> Text {
   if could_take == 1 {
     "{name} was the only officer who could take it."
   } else if tied.is_empty() {
-    "{name} had the lowest count, {standing.count}, of the {could_take} officers who could take it."
+    "{name} had the lowest total, {standing.total()}, of the {could_take} officers who could take it."
   } else {
-    "{name} tied with {in_words(tied)} for the lowest count, {standing.count}, and is earlier in the fixed order."
+    "{name} tied with {in_words(tied)} for the lowest total, {standing.total()}, and is earlier in the fixed order."
   }
 }
 

@@ -1,7 +1,7 @@
 import ./turn { Eligibility }
 
 // Explains a deal among Ann, Bo, Cy and Di, who have these counts and eligibilities.
-fn explained(rows: [(Int, Eligibility)]) -> Text {
+fn explained(rows: [(Int, Eligibility)], credits: [Int] = [0, 0, 0, 0]) -> Text {
   names = ["Ann", "Bo", "Cy", "Di"]
   officers = List.filled_by(rows.size, i => Named {
     name: names[i],
@@ -9,6 +9,7 @@ fn explained(rows: [(Int, Eligibility)]) -> Text {
       officer_id: "{i}",
       place: i + 1,
       count: rows[i].0,
+      credit: credits[i],
       eligibility: rows[i].1,
     },
   })
@@ -18,14 +19,19 @@ fn explained(rows: [(Int, Eligibility)]) -> Text {
 }
 
 expect explained([(4, :eligible), (3, :eligible), (5, :eligible)])
-  == "Bo had the lowest count, 3, of the 3 officers who could take it."
+  == "Bo had the lowest total, 3, of the 3 officers who could take it."
 
 expect explained([(4, :eligible), (3, :eligible), (3, :eligible), (3, :eligible)])
-  == "Bo tied with Cy and Di for the lowest count, 3, and is earlier in the fixed order."
+  == "Bo tied with Cy and Di for the lowest total, 3, and is earlier in the fixed order."
+
+// Ann has the lowest count, and Cy's count is the same as Bo's.
+expect explained([(1, :eligible), (5, :eligible), (5, :eligible), (2, :eligible)], credits: [
+  9, 1, 2, 4,
+]) == "Bo tied with Di for the lowest total, 6, and is earlier in the fixed order."
 
 // Someone who couldn't take it isn't tied, though their count is the same.
 expect explained([(3, :away), (3, :eligible), (3, :stepped_aside), (4, :eligible)])
-  == "Bo had the lowest count, 3, of the 2 officers who could take it. Ann was away. Cy had stepped aside from it."
+  == "Bo had the lowest total, 3, of the 2 officers who could take it. Ann was away. Cy had stepped aside from it."
 
 expect explained([(0, :away), (0, :away), (0, :away), (9, :eligible)])
   == "Di was the only officer who could take it. Ann, Bo and Cy were away."

@@ -19,7 +19,15 @@ pub data Happening {
 }
 
 // `absence` says who marked them away and why, if that's what kept the file from them.
-pub data StandingLine { id: Text, name: Text, count: Int, verdict: Verdict, absence: Text? }
+pub data StandingLine {
+  id: Text,
+  name: Text,
+  count: Int,
+  credit: Int,
+  total: Int,
+  verdict: Verdict,
+  absence: Text?,
+}
 
 pub StandingLine is fields.Fields
 
@@ -97,7 +105,10 @@ fn summarize(db: State, entry: Entry) -> (Kind, Text) {
     :file(_, :taken_back(id)) => (:taken_back, "Taken back when {by} retired {db.name_of(id)}")
     :file(_, :finished(id)) => (:finished, "Finished by {db.name_of(id)}")
     :roster(id, :joined) => (:roster, "{by} added {db.name_of(id)} to the fixed order")
-    :roster(id, :made_available) => (:roster, "{by} made {db.name_of(id)} available")
+    :roster(id, :made_available | :made_available_with(0)) =>
+      (:roster, "{by} made {db.name_of(id)} available")
+    :roster(id, :made_available_with(credit)) =>
+      (:roster, "{by} made {db.name_of(id)} available, which added {credit} to their credit")
     :roster(id, :marked_away) => (:roster, "{by} marked {db.name_of(id)} away")
     :roster(id, :retired) => (:roster, "{by} retired {db.name_of(id)}")
   }
@@ -134,6 +145,8 @@ fn standing_lines(staff: Staff, db: State, number: Int, entry: Entry) -> List<St
       id,
       name: officer.name,
       count: officer.standing.count,
+      credit: officer.standing.credit,
+      total: officer.standing.total(),
       verdict,
       absence: if verdict is :away { absence(staff, db, id, before: number) } else { none },
     }

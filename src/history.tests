@@ -24,13 +24,13 @@ test "a file's story explains each deal by how things stood then" with scenarios
       "Registered by Cleo", "Dealt to Ann", "Ann stepped aside", "Dealt to Zoe", "Finished by Zoe",
     ]
     expect tab.texts(css(".why")) == [
-      "Ann tied with Bo for the lowest count, 0, and is earlier in the fixed order.",
+      "Ann tied with Bo for the lowest total, 0, and is earlier in the fixed order.",
       "Zoe was the only officer who could take it. Bo was away. Ann had stepped aside from it.",
     ]
     expect tab.texts(css(".standings td:nth-child(1)")) == ["Zoe", "Ann", "Bo", "Zoe", "Ann", "Bo"]
     expect tab.texts(css(".standings td:nth-child(2)")) == ["1", "0", "0", "1", "0", "0"]
     expect tab.texts(css(".verdict")) == [
-      "Higher count", "Dealt the file", "Tied, but later in the order",
+      "Higher total", "Dealt the file", "Tied, but later in the order",
       "Dealt the file", "Had stepped aside", "Away",
     ]
     expect tab.texts(css("q")) == ["My landlord"]

@@ -15,7 +15,7 @@ test "files go round in the fixed order" with scenarios {
   })
 }
 
-test "an officer who is away is passed over, and catches up afterward" with scenarios {
+test "an officer who is away is passed over, and doesn't catch up afterward" with scenarios {
   play(() => {
     office = open_office()
     office.mark_away(["Ann"])
@@ -23,7 +23,7 @@ test "an officer who is away is passed over, and catches up afterward" with scen
     expect office.counts() == [3, 0, 3]
     office.make_available(["Ann"])
     office.register(7, 10)
-    expect office.counts() == [4, 3, 3]
+    expect office.counts() == [5, 1, 4]
   })
 }
 

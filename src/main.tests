@@ -1,6 +1,7 @@
 // Scenes run the real main on a simulated network, disk and clock.
 import server/scenarios { TestClient }
 import ./account { signed_in }
+import ./history
 import ./intake
 import ./officers
 import ./people { id_of, invited }
@@ -63,6 +64,22 @@ pub fn Office.register(self, first: Int, last: Int) {
 // Each officer's count, in the fixed order.
 pub fn Office.counts(self) -> List<Int> {
   @sara.send(Server.officers.board()).officers.map(officer => officer.count)
+}
+
+// An officer's count, credit and total.
+pub fn Office.figures(self, name: Str) -> (Int, Int, Int) {
+  officers = @sara.send(Server.officers.board()).officers
+  officer = officers.first_where(it => it.name == name) else panic("not in the turn")
+  (officer.count, officer.credit, officer.total)
+}
+
+pub fn Office.mark(self) -> Int { @sara.send(Server.officers.board()).mark }
+
+// Who has each of HA-`first` to HA-`last`.
+pub fn Office.holders(self, first: Int, last: Int) -> Text {
+  stories =
+    List.filled_by(last - first + 1, i => @sara.send(Server.history.story("HA-{first + i}")))
+  stories.map(story => story.officer else "nobody").join(" ")
 }
 
 // The references of an officer's open files, oldest first.

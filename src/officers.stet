@@ -17,6 +17,8 @@ pub data OfficerLine {
   since: Moment,
   reason: Text?,
   count: Int,
+  credit: Int,
+  total: Int,
   open: Int,
   stepped_aside: Int,
 }
@@ -28,6 +30,7 @@ pub data WaitingFile { key key: Text, reference: Text }
 // `upcoming` has the names of those who'd get the next few files.
 pub data Board {
   officers: List<OfficerLine>,
+  mark: Int,
   upcoming: List<Text>,
   totals: Totals,
   oldest_waiting: List<WaitingFile>,
@@ -40,6 +43,7 @@ export query board(staff: Staff, db: State) -> Board {
   waiting = db.oldest_waiting(staff, files_shown)
   Board {
     officers: serving.map(((id, officer)) => line_for(staff, db, id, officer)),
+    mark: db.mark_now(staff),
     upcoming: turn.upcoming(db.standings_now(staff), files_shown).map(id => db.name_of(id)),
     totals: db.all_totals(staff),
     oldest_waiting: waiting.map(key => WaitingFile { key, reference: db.reference_of(key) }),
@@ -56,6 +60,8 @@ fn line_for(staff: Staff, db: State, id: Str, officer: Officer) -> OfficerLine {
     since: entry.at,
     reason: db.reason(User.of_staff(staff), number),
     count: officer.count,
+    credit: officer.credit,
+    total: officer.total(),
     open: db.open_count(staff, id),
     stepped_aside: db.times_stepped_aside(staff, id),
   }

@@ -124,7 +124,7 @@ test "the turn shows each count, who is behind and who comes next" with scenario
     expect tab.is_visible("1 finished, 4 open")
 
     tab.click("Make Bo available")
-    expect upcoming(tab) == "Bo Ann Bo Ann Bo Zoe Ann Bo"
+    expect upcoming(tab) == "Ann Ann Zoe Ann Bo Zoe Ann Bo"
   })
 }
 

@@ -7,7 +7,12 @@ pub type Reason = SavedReason where wording.says_something(it), "Give a reason, 
 pub type SavedReason = Text
   where not it.is_blank() and it.char_count() <= 500, "Give a reason, in up to 500 characters."
 
-pub type RosterChange = joined | made_available | marked_away | retired
+pub type RosterChange =
+  | joined
+  | made_available  // only in entries from before there were credits
+  | marked_away
+  | retired
+  | made_available_with(credit: Int)
 
 // `standings` is how every officer stood just before, which is what explains a deal.
 pub type Step =

@@ -12,10 +12,11 @@ fn progress_of(file: File?) -> Progress? {
 
 fn records_truly(before: State, after: State, tx: Tx) -> Bool {
   var officers = before.officers.all().to_map(), files = Map<Text, Progress?>()
+  var mark = before.mark
   for number in before.entries.size() + 1..=after.entries.size() {
     Entry { at, by, event } = after.entries.get(number) else return false
     is_true = match event {
-      :roster(id, change) => replay_roster_change(edit officers, id, change)
+      :roster(id, change) => replay_roster_change(edit officers, id, change, at, mark)
       :file(key, step) => {
         edit file = files.get_or_insert(key, progress_of(before.files.get(key)))
         replay_step(edit officers, edit file, step, by)
@@ -23,6 +24,7 @@ fn records_truly(before: State, after: State, tx: Tx) -> Bool {
     }
 
     if not is_true or at != tx.now or by != tx.user_id { return false }
+    for _, officer in officers { mark = max(mark, officer.count + officer.credit) }
   }
 
   // Counts are left to `State.invariants`, which adds them up from the files.
@@ -31,24 +33,38 @@ fn records_truly(before: State, after: State, tx: Tx) -> Bool {
   })
 
   has_officers
+    and after.mark == mark
     and files.all((key, told) => progress_of(after.files.get(key)) == told)
     and after.files.all_changes(before.files, (key, _, _) => files.has(key))
 }
 
-fn replay_roster_change(edit officers: Map<Text, Officer>, id: Str, change: RosterChange) -> Bool {
+fn replay_roster_change(
+  edit officers: Map<Text, Officer>,
+  id: Str,
+  change: RosterChange,
+  at: Moment,
+  mark: Int,
+) -> Bool {
   presence = presence_after(officers.get(id)?.presence, change) else return false
   newcomer = Officer { place: officers.size + 1 }
-  officers.get_or_insert(id, newcomer).presence = presence
+  edit officer = officers.get_or_insert(id, newcomer)
+  if change is :made_available_with(credit) {
+    if (officer.absence?.mark else 0) + credit != mark { return false }
+    officer.credit += credit
+  }
+
+  officer.presence = presence
+  officer.absence = if change is :marked_away { Absence { since: at, mark } } else { none }
   true
 }
 
 // Gives none if that can't happen to them.
 table presence_after(was: Presence?, change: RosterChange) -> Presence? {
-  none                            | :joined         => :away
-  some(:away)                     | :made_available => :available
-  some(:available)                | :marked_away    => :away
-  some(:available) or some(:away) | :retired        => :retired
-  _                               | _               => none
+  none                            | :joined                 => :away
+  some(:away)                     | :made_available_with(_) => :available
+  some(:available)                | :marked_away            => :away
+  some(:available) or some(:away) | :retired                => :retired
+  _                               | _                       => none
 }
 
 // Returns false if this step can't have happened, or `by` can't have taken it.
@@ -107,7 +123,9 @@ fn explains(
     }
 
     if not is_right or line.place != officer.place or line.count != officer.count { return false }
-    is_ahead = first is not some(rival) or (line.count, line.place) < (rival.count, rival.place)
+    if line.credit != officer.credit { return false }
+    is_ahead = first is not some(rival)
+      or (line.count + line.credit, line.place) < (rival.count + rival.credit, rival.place)
     if line.eligibility == :eligible and is_ahead { first = line }
     serving += 1
   }

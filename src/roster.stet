@@ -24,11 +24,11 @@ pub fn State.give_place(edit self, tx: Tx, id: Str) {
 pub fn State.mark_away(edit self, _: Staff, tx: Tx, id: Str, reason: Reason) {
   claim if succeeds { @is_step_from(old self, tx) }
 
-  @set_presence(id, :away)
+  _ = @set_presence(id, :away, absence: Absence { since: tx.now, mark: @mark })
   @record_with_reason(tx, :roster(id, :marked_away), id, reason)
 }
 
-// Everyone comes back before anything is dealt, so that they share the files that are waiting.
+// Everyone is back and credited before anything is dealt, so that they share the files that wait.
 pub fn State.make_available(edit self, _: Staff, tx: Tx, ids: [Text]) {
   claim if succeeds { @follows(old self, tx) }
   claim if succeeds { counts_add_up(old self, self) }
@@ -36,14 +36,19 @@ pub fn State.make_available(edit self, _: Staff, tx: Tx, ids: [Text]) {
   for id in ids {
     invariant @follows(old self, tx)
 
-    spec earlier = self
-    @set_presence(id, :available)
-    _ = @record(tx, :roster(id, :made_available))
-    prove @is_step_from(earlier, tx)
+    @bring_back(tx, id)
   }
 
   @deal_waiting(tx)
   proof steps_pass_the_counts_rule(old self, self, tx.user_id, tx.now)
+}
+
+fn State.bring_back(edit self, tx: Tx, id: Str) {
+  claim if succeeds { @is_step_from(old self, tx) }
+
+  credit = @set_presence(id, :available).credit_due(@mark)
+  @add_to_credit(id, credit)
+  _ = @record(tx, :roster(id, :made_available_with(credit)))
 }
 
 // This is the only way to move files without their officer. It takes all of them and can't be
@@ -87,15 +92,17 @@ fn State.take_back(edit self, tx: Tx, key: Str, id: Str) {
 fn State.close_place(edit self, tx: Tx, id: Str, reason: Reason) {
   claim if succeeds { @is_step_from(old self, tx) }
 
-  @set_presence(id, :retired)
+  _ = @set_presence(id, :retired)
   @record_with_reason(tx, :roster(id, :retired), id, reason)
 }
 
-fn State.set_presence(edit self, id: Str, presence: Presence) {
+// Returns the officer as they were before.
+fn State.set_presence(edit self, id: Str, presence: Presence, absence: Absence? = none) -> Officer {
   officer = @officers.get(id) else fail calls.not_found("There's no such officer.")
   if officer.presence == presence or officer.presence == :retired {
     fail calls.invalid("{@name_of(id)} is already {officer.presence.name}.")
   }
 
-  @officers.put(id, Officer { ..officer, presence })
+  @officers.put(id, Officer { ..officer, presence, absence })
+  officer
 }

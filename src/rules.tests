@@ -45,7 +45,13 @@ fn broken_in(
 }
 
 fn State.force_presence(edit self, id: Str, presence: Presence) {
-  _ = @officers.update(id, officer => { officer.presence = presence })
+  absence = if presence is :away {
+    some(Absence { since: Moment.epoch(), mark: @mark })
+  } else {
+    none
+  }
+
+  _ = @officers.update(id, officer => { officer = Officer { ..officer, presence, absence } })
 }
 
 fn State.force_new(edit self, key: Str, stage: Stage) {
@@ -78,6 +84,7 @@ fn State.force_stage(edit self, key: Str, stage: Stage) {
 
   file.stage = stage
   if file.holder() is some(id) { @add_to_count(id, 1) }
+  for officer in @officers.all().values() { @mark = max(@mark, officer.total()) }
   @files.put(key, file)
 }
 
@@ -299,13 +306,14 @@ test "a deal's entry has to name the officer who got the file" {
   }) == untrue
 }
 
-type Slip = count | place | away | eligible | stepped_aside | left_out | twice | retired
+type Slip = count | credit | place | away | eligible | stepped_aside | left_out | twice | retired
 
 test "a deal's entry has to give everyone's standing as it was" {
   var standings = office().standings([])
   expect standings.map(it => it.officer_id) == ["ann", "bo", "cy"]
   match each(Slip.all) {
     :count => standings[0].count += 1
+    :credit => standings[0].credit += 1
     :place => standings[2].place = 9
     :away => standings[0].eligibility = :away
     :eligible => standings[2].eligibility = :eligible
@@ -351,6 +359,8 @@ test "an entry can't tell of something that didn't happen" {
     :file("1", :left_waiting(office().standings([]))),
     :roster("cy", :made_available),
     :roster("ann", :made_available),
+    :roster("cy", :made_available_with(2)),
+    :roster("ann", :made_available_with(2)),
     :roster("ann", :joined),
     :roster("ed", :joined),
   )
@@ -372,4 +382,31 @@ test "an entry about availability has to say which way it went" {
     db.force_presence("bo", :away)
     db.record_with_reason(tx_of("sara", :supervisor), :roster("bo", :retired), "bo", "Left")
   }) == untrue
+}
+
+// Cy has never been available, and the mark is 2.
+test "a credit has to be the one that's due, and the one that's recorded" {
+  (given, told) = (each(1, 2, 3), each(1, 2, 3))
+  broken = broken_by("sara", :supervisor, db => {
+    db.force_presence("cy", :available)
+    db.add_to_credit("cy", given)
+    _ = db.record(unsigned(), :roster("cy", :made_available_with(told)))
+  })
+
+  expect broken == if given == 2 and told == 2 { "" } else { untrue }
+}
+
+test "an absence has to begin now, and at the mark" {
+  (since, mark) = (Moment.epoch() - each(0h, 168h), each(1, 2, 3))
+  broken = broken_by("sara", :supervisor, db => {
+    _ = db.set_presence("bo", :away, absence: Absence { since, mark })
+    db.record_with_reason(unsigned(), :roster("bo", :marked_away), "bo", "Ill")
+  })
+
+  expect broken == if since == Moment.epoch() and mark == 2 { "" } else { untrue }
+}
+
+test "neither a credit nor the mark moves by itself" {
+  expect broken_by("sara", :supervisor, db => db.add_to_credit("bo", each(-1, 1))) == untrue
+  expect broken_by("sara", :supervisor, db => { db.mark += each(-1, 1) }) == untrue
 }

@@ -33,9 +33,25 @@ pub type SavedName = Text
 
 pub type Presence = available | away | retired
 
+// When an officer was marked away, and what the mark was then.
+pub data Absence { since: Moment, mark: Int }
+
 // `place` is where they come in the fixed order, and `count` is how many files are theirs, whether
-// open or finished.
-pub data Officer { place: Int, presence: Presence = :away, count: Int = 0 }
+// open or finished. Someone who is away has an `absence`, unless they've never been available.
+pub data Officer {
+  place: Int,
+  presence: Presence = :away,
+  count: Int = 0,
+  credit: Int = 0,
+  absence: Absence? = none,
+}
+
+pub fn Officer.total(self) -> Int { @count + @credit }
+
+// What someone who is away would be credited if they were made available at this mark.
+pub fn Officer.credit_due(self, mark: Int) -> Int {
+  if @absence is some(absence) { mark - absence.mark } else { mark }
+}
 
 pub type Stage = waiting | open(officer_id: Text) | finished(officer_id: Text)
 
@@ -88,6 +104,7 @@ pub type State {
   files: store.Table<Text, File, store.InMemory, FileIndexes> = store.Table(),  // by Reference.key
   entries: store.Table<Int, Entry, store.InMemory, EntryIndexes> = store.Table(),  // from 1
   reasons: store.Table<Int, Private<SavedReason>> = store.Table(),  // by their entry's number
+  mark: Int = 0,  // the highest total that any officer has ever had
 }
 
 pub State is store.Tables

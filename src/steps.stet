@@ -69,8 +69,8 @@ spec fn is_roster_step(before: State, after: State, id: Str, change: RosterChang
       and officer.count == 0
 
   officer.place == was.place and officer.count == was.count and match change {
-    :joined => false
-    :made_available => was.presence == :away and officer.presence == :available
+    :joined | :made_available => false
+    :made_available_with(_) => was.presence == :away and officer.presence == :available
     :marked_away => was.presence == :available and officer.presence == :away
     :retired => was.presence != :retired and officer.presence == :retired
   }

@@ -4,23 +4,33 @@
 pub type Eligibility = eligible | away | stepped_aside
 
 // Where one officer stands when a file is dealt. `place` is where they come in the fixed order.
-pub data Standing { officer_id: Text, place: Int, count: Int, eligibility: Eligibility }
+pub data Standing {
+  officer_id: Text,
+  place: Int,
+  count: Int,
+  eligibility: Eligibility,
+  credit: Int = 0,
+}
+
+pub fn Standing.total(self) -> Int { @count + @credit }
 
 // Returns who gets the file, or none if it has to wait.
 pub fn next(standings: [Standing]) -> Standing? {
   claim (result is none) == (every officer in standings { officer.eligibility != :eligible })
   claim if result is some(chosen) { standings.has(chosen) and chosen.eligibility == :eligible }
 
-  // Nobody else who could take it has fewer, or as few and an earlier place.
+  // Nobody else who could take it has a lower total, or the same and an earlier place.
   claim if result is some(chosen) {
     every other in standings {
       if other.eligibility == :eligible {
-        chosen.count < other.count or (chosen.count == other.count and chosen.place <= other.place)
+        chosen.count + chosen.credit < other.count + other.credit
+          or (chosen.count + chosen.credit == other.count + other.credit
+            and chosen.place <= other.place)
       }
     }
   }
 
-  standings.filter(it => it.eligibility == :eligible).min_by(it => (it.count, it.place))
+  standings.filter(it => it.eligibility == :eligible).min_by(it => (it.total(), it.place))
 }
 
 // Returns who would get each of the next `files` new files, if nothing else changed.

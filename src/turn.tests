@@ -6,6 +6,12 @@ test "the fewest files come before the fixed order" {
   expect next([officer("ann", 1, 5), officer("bo", 2, 4)])?.officer_id == "bo"
 }
 
+test "a credit weighs as much as a file" {
+  credited = Standing { ..officer("ann", 1, 1), credit: 4 }
+  expect next([copy credited, officer("bo", 2, 4)])?.officer_id == "bo"
+  expect next([credited, officer("bo", 2, 5)])?.officer_id == "ann"
+}
+
 test "a tie goes by the fixed order, and not by the order of the list" {
   expect next([officer("ann", 3, 4), officer("bo", 2, 4), officer("cy", 1, 5)])?.officer_id == "bo"
 }

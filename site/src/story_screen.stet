@@ -36,6 +36,8 @@ view Standings(lines: List<StandingLine>) {
   live columns = [
     data_table.column("name", "Officer", sortable: false, cell_class: "wrap"),
     data_table.column("count", "Count", sortable: false),
+    data_table.column("credit", "Credit", sortable: false),
+    data_table.column("total", "Total", sortable: false),
     data_table.column("verdict", "Result", sortable: false, cell_class: "wrap"),
   ]
   live table = data_table.table(lines, line => line.id, @columns, parts.one_page)
@@ -56,7 +58,7 @@ view Standings(lines: List<StandingLine>) {
 table describe(verdict: Verdict) -> Str {
   :chosen         => "Dealt the file"
   :later_in_order => "Tied, but later in the order"
-  :had_more       => "Higher count"
+  :had_more       => "Higher total"
   :away           => "Away"
   :stepped_aside  => "Had stepped aside"
 }
