@@ -9,7 +9,7 @@ pub State is saved_state.Stored {
 
   fn rules(before: State, after: State, edit tx: Tx) {
     // A new table won't compile until it's listed here.
-    State { names, officers: _, files, entries, reasons, mark: _ } = after
+    State { names, officers: _, files, entries, reasons, mark: _, has_mark } = after
 
     only_own_name = names.all_changes(before.names, (id, _, _) => id == tx.user_id)
     tx.guard_rule(
@@ -100,7 +100,11 @@ pub State is saved_state.Stored {
     proved require kept_owners
 
     tx.guard_rule("everything is recorded", records_everything(before, after))
-    tx.guard_rule("the record says what happened", records_truly(before, after, tx))
+    if has_mark == before.has_mark {
+      tx.guard_rule("the record says what happened", records_truly(before, after, tx))
+    } else {
+      tx.guard_rule("saved data opens as it stood", only_starts_mark(before, after))
+    }
 
     // Every deal is in turn, every entry is true, and nothing happens without one (steps.stet).
     if not tx.skips_proof {
@@ -297,4 +301,19 @@ fn records_everything(before: State, after: State) -> Bool {
   })
 
   has_roster and has_files and has_reasons
+}
+
+// With no new entry, no file can have changed either.
+fn only_starts_mark(before: State, after: State) -> Bool {
+  highest = before.officers.all().values().map(it => it.count).max() else 0
+  only_absences = after.officers.all_changes(before.officers, (_, old_officer, new_officer) => {
+    officer = new_officer else return false
+    old_officer == Officer { ..officer, presence: :away, absence: none }
+      and officer.absence?.mark == highest
+  })
+
+  after.has_mark
+    and after.mark == highest
+    and only_absences
+    and after.entries.size() == before.entries.size()
 }

@@ -5,6 +5,7 @@ part audit
 part casework
 part dealing
 part fairness
+part opening
 part record
 part replay
 part roster
@@ -105,6 +106,7 @@ pub type State {
   entries: store.Table<Int, Entry, store.InMemory, EntryIndexes> = store.Table(),  // from 1
   reasons: store.Table<Int, Private<SavedReason>> = store.Table(),  // by their entry's number
   mark: Int = 0,  // the highest total that any officer has ever had
+  pub readonly has_mark: Bool = false,  // false in data from before there were credits
 }
 
 pub State is store.Tables
