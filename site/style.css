@@ -65,8 +65,10 @@ textarea.reference { min-height: 8rem; font-weight: 400 }
 .upcoming .name { overflow-wrap: anywhere }
 .who { display: inline-flex; align-items: center; gap: 0.625rem }
 .availability { display: grid; justify-items: start }
-.tally { display: inline-grid; grid-template-columns: 4ch 8rem auto; align-items: center; gap: 0.5rem }
+.tally { display: inline-grid; grid-template-columns: 4ch 5rem; align-items: center; gap: 0.5rem }
 .tally strong { text-align: end; font-variant-numeric: tabular-nums }
+.total { display: inline-grid }
+.total small { white-space: nowrap }
 .bar { display: flex; height: 0.625rem; border-radius: 1rem; background: var(--muted); overflow: hidden }
 .bar .done { background: var(--primary) }
 .bar .open { background: var(--primary); opacity: 0.4 }

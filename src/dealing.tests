@@ -246,7 +246,8 @@ fn Day.compare_officers(self) {
     if @model.officers[who].is_disabled {
       expect desk.send(Server.desk.mine()) fails e and e.kind is :signed_out
     } else {
-      expect desk.send(Server.desk.mine()).count == @model.count(who)
+      mine = desk.send(Server.desk.mine())
+      expect (mine.count, mine.credit) == (@model.count(who), @model.officers[who].credit)
       expect open_files(desk).sorted() == @model.open(who).map(i => "HA-{i}").sorted()
     }
   }

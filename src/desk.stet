@@ -1,4 +1,5 @@
-// An officer's own files. Nothing that's sent from here says where anyone else stands.
+// An officer's own files. Nothing that's sent from here says where anyone else stands, or
+// what the mark is.
 import fields
 import extra/data_table { Query, ServerPage }
 import server/backend { Tx, User }
@@ -12,7 +13,7 @@ pub type Reason = state.Reason
 pub data OpenFile { key key: Text, reference: Text, dealt_at: Moment }
 
 // `reason` is why the supervisor marked them away or retired them. `open` is oldest first.
-pub data Desk { presence: Presence, reason: Text?, count: Int, open: List<OpenFile> }
+pub data Desk { presence: Presence, reason: Text?, count: Int, credit: Int, open: List<OpenFile> }
 
 export query mine(user: User, db: State) -> Desk {
   (officer, last_change) = db.own_standing(user)
@@ -21,6 +22,7 @@ export query mine(user: User, db: State) -> Desk {
     presence: officer.presence,
     reason: db.reason(user, last_change),
     count: officer.count,
+    credit: officer.credit,
     open: open.map(((key, file)) => {
       OpenFile { key, reference: file.reference, dealt_at: file.changed_at }
     }),

@@ -141,14 +141,14 @@ test "an officer sees files arrive, finishes one and steps aside from another"
 
     tab.click("Finish HA-5")
     tab.click("Mark finished")
-    expect folders(tab) == ["HA-2", "HA-8", "HA-11"] and figures(tab) == ["3", "1", "4"]
+    expect folders(tab) == ["HA-2", "HA-8", "HA-11"] and figures(tab) == ["3", "1", "4", "0"]
 
     tab.click("Step aside from HA-8")
     tab.click("Step aside")
     expect tab.is_visible("Give a reason, in up to 500 characters.")
     tab.type("Reason", "My cousin")
     tab.click("Step aside")
-    expect folders(tab) == ["HA-2", "HA-11"] and figures(tab) == ["2", "1", "3"]
+    expect folders(tab) == ["HA-2", "HA-11"] and figures(tab) == ["2", "1", "3", "0"]
     expect tab.is_visible("You've stepped aside from HA-8.") and tab.count(css("dialog")) == 0
   })
 }
@@ -159,7 +159,7 @@ test "an officer with many files finds one by its reference" with scenarios, tes
     office.register(1, 27)
     tab = office.zoe.open_tab("/desk")
     tab.type("Find a file", "ha 0025")
-    expect folders(tab) == ["HA-25"] and figures(tab) == ["9", "0", "9"]
+    expect folders(tab) == ["HA-25"] and figures(tab) == ["9", "0", "9", "0"]
     tab.type("Find a file", "HA-26")
     expect tab.is_visible("None of your open files has that reference.")
   })

@@ -9,6 +9,7 @@ import ./state { Officer, State }
 pub type Reason = state.Reason
 
 // `since` is when their availability last changed, and `reason` is why, if they were marked away.
+// `credit_due` is what making them available would add to their credit now.
 pub data OfficerLine {
   key id: Text,
   name: Text,
@@ -19,6 +20,7 @@ pub data OfficerLine {
   count: Int,
   credit: Int,
   total: Int,
+  credit_due: Int,
   open: Int,
   stepped_aside: Int,
 }
@@ -62,6 +64,7 @@ fn line_for(staff: Staff, db: State, id: Str, officer: Officer) -> OfficerLine {
     count: officer.count,
     credit: officer.credit,
     total: officer.total(),
+    credit_due: if officer.presence is :away { officer.credit_due(db.mark_now(staff)) } else { 0 },
     open: db.open_count(staff, id),
     stepped_aside: db.times_stepped_aside(staff, id),
   }

@@ -1,5 +1,5 @@
 import test_tabs { BrowserTab, css }
-import server/scenarios { TestClient, wait }
+import server/scenarios { TestClient, becomes_true, wait }
 import ./account { signed_in }
 import ./desk
 import ./main { open_files, open_office, play }
@@ -111,7 +111,8 @@ test "the turn shows each count, who is behind and who comes next" with scenario
     expect tab.texts(css(".tally strong")) == ["5", "3", "2"]
     expect tab.texts(css(".still-open")) == ["4", "3", "2"]
     expect tab.texts(css(".times-aside")) == ["0", "1", "0"]
-    expect tab.texts(css(".tally small")) == ["", "2 behind", "3 behind"]
+    expect tab.texts(css(".total small")) == ["2 behind", "+3 on return"]
+    expect tab.has_text(css("tr:has([aria-label='Retire Ann']) .total"), "2 behind")
     expect tab.attribute(css("tr:has([aria-label='Retire Zoe']) .bar .done"), "style")
       == "width: 20%;"
     expect tab.attribute(css("tr:has([aria-label='Retire Ann']) .bar .open"), "style")
@@ -124,7 +125,42 @@ test "the turn shows each count, who is behind and who comes next" with scenario
     expect tab.is_visible("1 finished, 4 open")
 
     tab.click("Make Bo available")
+    tab.click("Make available")
     expect upcoming(tab) == "Ann Ann Zoe Ann Bo Zoe Ann Bo"
+  })
+}
+
+test "a supervisor sees each credit before giving it, and then the mark and the totals"
+    with scenarios, test_tabs {
+  play(() => {
+    office = open_office()
+    _ = invited("Di")
+    office.register(1, 6)
+    office.mark_away(["Bo"])
+    office.bo.send(Server.desk.step_aside("HA-3", "My neighbor"))
+    office.register(7, 11)
+    office.mark_away(["Ann"])
+    tab = office.sara.open_tab("/turn")
+    expect tab.texts(css(".the-mark strong")) == ["5"]
+    expect tab.texts(css(".total small")) == ["+3 on return", "1 behind", "+5 on return"]
+    tab.click("Make Bo available")
+    expect tab.texts(css(".returning label")) == ["Ann", "Bo", "Di"]
+    expect tab.texts(css(".returning .muted")) == ["No credit due", "Credit +3", "Credit +5"]
+
+    // The figures follow what the clerk does meanwhile.
+    office.register(12, 12)
+    expect becomes_true(
+      15s,
+      () => tab.texts(css(".returning .muted")) == ["Credit +1", "Credit +4", "Credit +6"],
+    )
+    expect office.figures("Bo") == (1, 0, 1)
+
+    tab.click("Make available")
+    expect tab.texts(css(".the-mark strong")) == ["6"]
+    expect tab.texts(css(".tally strong")) == ["6", "5", "1", "0"]
+    expect tab.texts(css(".credit")) == ["0", "0", "4", "0"]
+    expect tab.texts(css(".total strong")) == ["6", "5", "5", "0"]
+    expect office.bo.open_tab("/desk").texts(css(".stats dd")) == ["1", "0", "1", "4"]
   })
 }
 

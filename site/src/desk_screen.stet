@@ -48,6 +48,7 @@ view DeskScreen(edit search: Text = "") at "/desk" in Shell {
     <Stat label="Open" value={@mine.open.size}/>
     <Stat label="Finished" value={@mine.count - @mine.open.size}/>
     <Stat label="Your count" value={@mine.count}/>
+    <Stat label="Your credit" value={@mine.credit}/>
   </dl>
   if @mine.open.size > screenful or not @search.is_empty() {
     <input

@@ -15,19 +15,13 @@ pub view Roster(board: Board) {
     data_table.column("name", "In the fixed order", sortable: false, cell_class: "wrap"),
     data_table.column("is_available", "Availability", sortable: false, cell_class: "wrap"),
     data_table.column("tally", "Count", has_data: false),
+    data_table.column("credit", "Credit", sortable: false),
+    data_table.column("total", "Total", sortable: false),
     data_table.column("open", "Open", sortable: false),
     data_table.column("stepped_aside", "Stepped aside", sortable: false),
     data_table.actions_column("Changes", width: 200),
   ]
   live table = data_table.table(board.officers, it => it.id, @columns, parts.one_page)
-
-  fn bring_back(officer: OfficerLine) {
-    if board.totals.waiting > 0 {
-      @question = :bring_back(officer)
-    } else {
-      await Server.officers.make_available([officer.id])
-    }
-  }
 
   <data_table.Table table={@table} label="Officers" class="roster">
     view cell(officer, field) {
@@ -37,13 +31,11 @@ pub view Roster(board: Board) {
         </span>
         "is_available" => <Availability officer={officer}/>
         "tally" => <Tally officer={officer} highest={@highest}/>
+        "credit" => <span class="credit">{officer.credit}</span>
+        "total" => <Total officer={officer} mark={board.mark}/>
         "open" => <span class="still-open">{officer.open}</span>
         "stepped_aside" => <span class="times-aside">{officer.stepped_aside}</span>
-        else => <Controls
-          officer={officer}
-          on.ask={@question = value}
-          on.bring_back={await bring_back(officer)}
-        />
+        else => <Controls officer={officer} on.ask={@question = value}/>
       }
     }
   </data_table.Table>
@@ -61,7 +53,7 @@ pub view Roster(board: Board) {
   }
 }
 
-view Controls(officer: OfficerLine, on.ask: Question, on.bring_back) {
+view Controls(officer: OfficerLine, on.ask: Question) {
   live name = officer.name
 
   <span class="row buttons">
@@ -70,7 +62,11 @@ view Controls(officer: OfficerLine, on.ask: Question, on.bring_back) {
         "Mark away"
       </button>
     } else {
-      <button class="small" aria-label="Make {@name} available" on.click={await on.bring_back()}>
+      <button
+        class="small"
+        aria-label="Make {@name} available"
+        on.click={on.ask(:bring_back(officer))}
+      >
         "Make available"
       </button>
     }
@@ -107,8 +103,18 @@ view Tally(officer: OfficerLine, highest: Int) {
       <span class="done" style.width="{width(officer.count - officer.open)}%"></span>
       <span class="open" style.width="{width(officer.open)}%"></span>
     </span>
-    <small class="muted">
-      if officer.count < highest { "{highest - officer.count} behind" }
-    </small>
+  </span>
+}
+
+// Someone who is away is only behind by what they'll have to make up when they're back.
+view Total(officer: OfficerLine, mark: Int) {
+  live behind = mark - officer.total - officer.credit_due
+
+  <span class="total">
+    <strong>{officer.total}</strong>
+    if officer.credit_due > 0 {
+      <small class="muted">"+{officer.credit_due} on return"</small>
+    }
+    if @behind > 0 { <small class="muted">"{@behind} behind"</small> }
   </span>
 }

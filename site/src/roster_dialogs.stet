@@ -12,7 +12,7 @@ pub view AwayDialog(officer: OfficerLine, on.close) {
     on.close={on.close()}
   >
     <p>
-      "They keep their open files. When they're back, new files go to them until they've caught up."
+      "They keep their open files. When they're back, they're credited for the time away, so they don't have to catch up."
     </p>
   </ReasonDialog>
 }
@@ -32,7 +32,8 @@ pub view RetireDialog(officer: OfficerLine, on.close) {
   </ReasonDialog>
 }
 
-// Whoever came back first would get every waiting file, so this offers to bring back several.
+// This shows each credit before it's given. Whoever came back first would get every waiting file,
+// so it offers to bring back several.
 pub view ReturnDialog(first: OfficerLine, board: Board, on.close) {
   var chosen: List<Text> = [first.id]
   live away = board.officers.filter(it => not it.is_available)
@@ -45,22 +46,32 @@ pub view ReturnDialog(first: OfficerLine, board: Board, on.close) {
       }
     >
       <h2>"Who is back?"</h2>
-      <p>"Waiting files are dealt at once, so tick everyone who is back to share them fairly."</p>
+      <p>
+        "Each is credited as much as the mark has risen while they were away, and a newcomer the whole mark."
+      </p>
+      if board.totals.waiting > 0 {
+        <p>"Waiting files are dealt at once, so tick everyone who is back to share them fairly."</p>
+      }
       for officer in @away {
-        <label>
-          <input
-            type="checkbox"
-            checked={@chosen.has(officer.id)}
-            on.change={
-              if checked {
-                @chosen.push(officer.id)
-              } else {
-                @chosen.retain(id => id != officer.id)
+        <div class="row returning">
+          <label>
+            <input
+              type="checkbox"
+              checked={@chosen.has(officer.id)}
+              on.change={
+                if checked {
+                  @chosen.push(officer.id)
+                } else {
+                  @chosen.retain(id => id != officer.id)
+                }
               }
-            }
-          />
-          {officer.name}
-        </label>
+            />
+            {officer.name}
+          </label>
+          <span class="muted end">
+            if officer.credit_due == 0 { "No credit due" } else { "Credit +{officer.credit_due}" }
+          </span>
+        </div>
       }
       <footer>
         <button type="button" on.click={on.close()}>"Cancel"</button>

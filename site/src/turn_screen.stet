@@ -14,7 +14,7 @@ view TurnScreen() at "/turn" in Shell {
     <hgroup>
       <h1>"The turn"</h1>
       <p>
-        "Each file goes to the available officer with the lowest count. A tie goes by the fixed order."
+        "Each file goes to the available officer with the lowest total. A tie goes by the fixed order."
       </p>
     </hgroup>
   </header>
@@ -31,8 +31,15 @@ view TurnScreen() at "/turn" in Shell {
     <section>
       <hgroup>
         <h2>"Officers"</h2>
-        <p>"An officer's count is their finished files and their open ones."</p>
+        <p>
+          "An officer's count is their finished files and their open ones. With their credit for time away, it makes their total."
+        </p>
       </hgroup>
+      <p class="the-mark">
+        "The mark is "
+        <strong>{@board.mark}</strong>
+        ", the highest total that any officer has ever had."
+      </p>
       <Roster board={@board}/>
     </section>
   }
