@@ -15,4 +15,5 @@ pub table Outcome | label: Str      | tone: Literal {
   finished        | "Finished"      | "success"
   stepped_aside   | "Stepped aside" | "warning"
   taken_back      | "Taken back"    | "hue-1"
+  handed_over     | "Handed over"   | "hue-2"
 }

@@ -87,7 +87,8 @@ pub fn State.own_open_files(self, user: User) -> List<(Text, File)> {
 pub fn State.own_past(self, user: User) -> List<(Int, Entry)> {
   claim if succeeds {
     every (_, entry) in result {
-      entry.event is :file(_, :finished(id) | :stepped_aside(id) | :taken_back(id))
+      entry.event
+          is :file(_, :finished(id) | :stepped_aside(id) | :taken_back(id) | :handed_over(id, _))
         and id == user.id
     }
   }

@@ -1,5 +1,5 @@
 import server/access_test { Customer }
-import server/scenarios { anonymous }
+import server/scenarios { anonymous, move_clock }
 import server/two_worlds
 import ./account { signed_in }
 import ./main { Office, open_office, play }
@@ -74,6 +74,42 @@ test "nobody else can tell why an officer is away" with scenarios {
     )
 
     office.register(1, 1)
+  })
+}
+
+test "nobody else can tell why an officer's files were handed over" with scenarios {
+  set_time_limit(5m)
+  two_worlds.run(play, worlds => {
+    office = open_office()
+    zoe = id_of(office.sara, "Zoe")
+    office.register(1, 1)
+    office.mark_away(["Zoe"])
+    move_clock(168h)
+    _ = worlds.secretly_either(
+      owner: office.zoe,
+      outsiders: [office.ann, office.cleo],
+      () => office.sara.post_call(Server.officers.hand_over(zoe, "In hospital")),
+      () => office.sara.post_call(Server.officers.hand_over(zoe, "Suspended")),
+    )
+  })
+}
+
+test "the clerk can't tell that files were handed over" with scenarios {
+  set_time_limit(5m)
+  two_worlds.run(play, worlds => {
+    office = open_office()
+    zoe = id_of(office.sara, "Zoe")
+    office.register(1, 4)
+    office.mark_away(["Zoe"])
+    move_clock(168h)
+
+    // for the server's upkeep, whose random numbers would differ between the worlds
+    _ = worlds.secretly_either(
+      owner: office.zoe,
+      outsiders: [office.cleo],
+      () => office.sara.post_call(Server.officers.hand_over(zoe, "In hospital")),
+      () => office.sara.post_call(Server.people.set_disabled(zoe, false)),  // This changes nothing.
+    )
   })
 }
 

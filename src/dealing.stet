@@ -54,6 +54,10 @@ fn State.deal_or_wait(edit self, tx: Tx, key: Str) {
   _ = @record(tx, :file(key, :left_waiting(@standings(@file(key).stepped_aside))))
 }
 
+fn State.deal_again(edit self, tx: Tx, keys: [Text]) {
+  for key in keys { @deal_or_wait(tx, key) }
+}
+
 // Takes an open file off its officer's count, so that it can be dealt again.
 fn State.release(edit self, tx: Tx, key: Str, take stepped_aside: List<Text>) {
   file = @file(key)

@@ -41,7 +41,12 @@ export query past(user: User, db: State, query: Query) -> ServerPage<PastFile> {
     (_, outcome) = step.outcome() else continue
     reference = db.reference_of(key)
     if search.finds(reference, key) and (outcomes.is_empty() or outcomes.has(outcome.name)) {
-      found.push(PastFile { reference, outcome, at: entry.at, reason: db.reason(user, number) })
+      found.push(PastFile {
+        reference,
+        outcome,
+        at: entry.at,
+        reason: db.reason(user, entry.reason_number(number)),
+      })
     }
   }
 

@@ -6,7 +6,15 @@ import ./explain { Named, Verdict }
 import ./state { Entry, Event, State }
 import ./turn { Standing }
 
-pub type Kind = registered | dealt | left_waiting | stepped_aside | taken_back | finished | roster
+pub type Kind =
+  | registered
+  | dealt
+  | left_waiting
+  | stepped_aside
+  | taken_back
+  | handed_over
+  | finished
+  | roster
 
 // One entry of the record. `why` explains a deal or a wait, and `reason` is what a person wrote.
 pub data Happening {
@@ -75,6 +83,7 @@ table is_about(topic: Topic, event: Event) -> Bool {
   :everything     | _                           => true
   :stepping_aside | :file(_, :stepped_aside(_)) => true
   :availability   | :roster(_, _)               => true
+  :availability   | :handover(_, _)             => true
   _               | _                           => false
 }
 
@@ -91,7 +100,7 @@ fn describe(staff: Staff, db: State, number: Int, entry: Entry) -> Happening {
     kind,
     headline,
     why: line_up(db, entry).map(it => explain.why(it.officers, it.chosen)),
-    reason: db.reason(User.of_staff(staff), number),
+    reason: db.reason(User.of_staff(staff), entry.reason_number(number)),
   }
 }
 
@@ -103,6 +112,8 @@ fn summarize(db: State, entry: Entry) -> (Kind, Text) {
     :file(_, :left_waiting(_)) => (:left_waiting, "Left waiting")
     :file(_, :stepped_aside(id)) => (:stepped_aside, "{db.name_of(id)} stepped aside")
     :file(_, :taken_back(id)) => (:taken_back, "Taken back when {by} retired {db.name_of(id)}")
+    :file(_, :handed_over(id, _)) =>
+      (:handed_over, "Handed over by {by} while {db.name_of(id)} was away")
     :file(_, :finished(id)) => (:finished, "Finished by {db.name_of(id)}")
     :roster(id, :joined) => (:roster, "{by} added {db.name_of(id)} to the fixed order")
     :roster(id, :made_available | :made_available_with(0)) =>
@@ -111,6 +122,10 @@ fn summarize(db: State, entry: Entry) -> (Kind, Text) {
       (:roster, "{by} made {db.name_of(id)} available, which added {credit} to their credit")
     :roster(id, :marked_away) => (:roster, "{by} marked {db.name_of(id)} away")
     :roster(id, :retired) => (:roster, "{by} retired {db.name_of(id)}")
+    :handover(id, files) => (
+      :handed_over,
+      "{by} handed over {db.name_of(id)}'s {files.with_noun("open file", "open files")}, which added {files} to their credit",
+    )
   }
 }
 

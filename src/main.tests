@@ -55,6 +55,10 @@ pub fn Office.mark_away(self, names: [Str]) {
   }
 }
 
+pub fn Office.hand_over(self, name: Str) {
+  @sara.send(Server.officers.hand_over(id_of(@sara, name), "Long sick leave"))
+}
+
 // Registers HA-`first` to HA-`last`.
 pub fn Office.register(self, first: Int, last: Int) {
   lines = List.filled_by(last - first + 1, i => "HA-{first + i}")

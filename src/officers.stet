@@ -91,6 +91,10 @@ export mutation make_available(staff: Staff, edit db: State, edit tx: Tx, ids: L
   db.make_available(staff, tx, ids)
 }
 
+export mutation hand_over(staff: Staff, edit db: State, edit tx: Tx, id: Text, reason: Reason) {
+  db.hand_over(staff, tx, id, reason)
+}
+
 export mutation retire(staff: Staff, edit db: State, edit tx: Tx, id: Text, reason: Reason) {
   db.retire(staff, tx, id, reason)
 }

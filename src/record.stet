@@ -14,7 +14,8 @@ pub type RosterChange =
   | retired
   | made_available_with(credit: Int)
 
-// `standings` is how every officer stood just before, which is what explains a deal.
+// `standings` is how every officer stood just before, which is what explains a deal. `handover`
+// is the number of the entry that a file's handing over was part of.
 pub type Step =
   | registered
   | dealt(officer_id: Text, standings: List<Standing>)
@@ -22,27 +23,37 @@ pub type Step =
   | stepped_aside(officer_id: Text)
   | taken_back(officer_id: Text)  // because they were retired
   | finished(officer_id: Text)
+  | handed_over(officer_id: Text, handover: Int)
 
 // Whose desk a file left at this step, and how.
 pub table Step.outcome(self) -> (Text, Outcome)? {
-  :finished(officer_id)      => (officer_id, :finished)
-  :stepped_aside(officer_id) => (officer_id, :stepped_aside)
-  :taken_back(officer_id)    => (officer_id, :taken_back)
-  else                       => none
+  :finished(officer_id)       => (officer_id, :finished)
+  :stepped_aside(officer_id)  => (officer_id, :stepped_aside)
+  :taken_back(officer_id)     => (officer_id, :taken_back)
+  :handed_over(officer_id, _) => (officer_id, :handed_over)
+  else                        => none
 }
 
-pub type Event = roster(officer_id: Text, change: RosterChange) | file(key: Text, step: Step)
+pub type Event =
+  | roster(officer_id: Text, change: RosterChange)
+  | file(key: Text, step: Step)
+  | handover(officer_id: Text, files: Int)
 
 // If this needs a reason, returns the officer that it's about.
 fn Event.reason_owner(self) -> Text? {
   match self {
-    :file(_, :stepped_aside(id)) | :roster(id, :marked_away | :retired) => id
+    :file(_, :stepped_aside(id)) | :roster(id, :marked_away | :retired) | :handover(id, _) => id
     else => none
   }
 }
 
 // `by` is the account whose action led to it.
 pub data Entry { at: Moment, by: Text, event: Event }
+
+// The number that this entry's reason is saved under, given its own. A handover's files share one.
+pub fn Entry.reason_number(self, number: Int) -> Int {
+  if @event is :file(_, :handed_over(_, handover)) { handover } else { number }
+}
 
 // `file` is by a file's key, and the others are by an officer's id.
 pub data EntryIndexes {
@@ -56,6 +67,7 @@ pub EntryIndexes is store.Indexes<Int, Entry> {
   fn add_keys(edit self, _number: Int, entry: Entry) {
     match entry.event {
       :roster(officer_id, _) => @roster.add(officer_id)
+      :handover(_, _) => {}
       :file(key, step) => {
         @file.add(key)
         if step.outcome() is some((officer_id, _)) { @past.add(officer_id) }

@@ -17,7 +17,17 @@ fn records_truly(before: State, after: State, tx: Tx) -> Bool {
     Entry { at, by, event } = after.entries.get(number) else return false
     is_true = match event {
       :roster(id, change) => replay_roster_change(edit officers, id, change, at, mark)
+      :handover(id, size) => is_long_away(officers.get(id), at)
+        and size > 0
+        and size == before.files.count_by(it => it.open, id)
+        and size == files_handed_over(after, id, number)
       :file(key, step) => {
+        if step is :handed_over(id, handover) {
+          is_new = before.entries.size() < handover < number
+          some(:handover(owner_id, _)) = after.entries.get(handover)?.event else return false
+          if not is_new or owner_id != id { return false }
+        }
+
         edit file = files.get_or_insert(key, progress_of(before.files.get(key)))
         replay_step(edit officers, edit file, step, by)
       }
@@ -36,6 +46,12 @@ fn records_truly(before: State, after: State, tx: Tx) -> Bool {
     and after.mark == mark
     and files.all((key, told) => progress_of(after.files.get(key)) == told)
     and after.files.all_changes(before.files, (key, _, _) => files.has(key))
+}
+
+fn files_handed_over(after: State, id: Str, handover: Int) -> Int {
+  after.entries.all().after(handover).values().count(entry => {
+    entry.event is :file(_, step) and step == :handed_over(id, handover)
+  })
 }
 
 fn replay_roster_change(
@@ -93,6 +109,13 @@ fn replay_step(
     :finished(id) => {
       file.stage = :finished(id)
       id == by
+    }
+    :handed_over(id, _) => {
+      edit officer = officers.get(id) else return false
+      officer.count -= 1
+      officer.credit += 1
+      file.stage = :waiting
+      officer.presence == :away
     }
     :stepped_aside(id) | :taken_back(id) => {
       edit officer = officers.get(id) else return false

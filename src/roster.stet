@@ -51,15 +51,15 @@ fn State.bring_back(edit self, tx: Tx, id: Str) {
   _ = @record(tx, :roster(id, :made_available_with(credit)))
 }
 
-// This is the only way to move files without their officer. It takes all of them and can't be
-// undone, so that it's no use for picking one out.
+// This and a handover are the only ways to move files without their officer. Each takes all of
+// them, so that it's no use for picking one out.
 pub fn State.retire(edit self, _: Staff, tx: Tx, id: Str, reason: Reason) {
   claim if succeeds { @follows(old self, tx) }
   claim if succeeds { @is_stuck_only_at([], old self) }
   claim if succeeds { counts_add_up(old self, self) }
 
   @close_place(tx, id, reason)
-  open = @files.all_with_key(it => it.open, id).keys().sorted_by(key => @file(key).number)
+  open = @open_keys(id)
   for key in open {
     invariant @is_retired(id)
     invariant @follows(old self, tx)
@@ -68,13 +68,7 @@ pub fn State.retire(edit self, _: Staff, tx: Tx, id: Str, reason: Reason) {
     @take_back(tx, key, id)
   }
 
-  for done, key in open {
-    invariant @follows(old self, tx)
-    invariant @is_stuck_only_at(open[done..], old self)
-
-    @deal_or_wait(tx, key)
-  }
-
+  @deal_again(tx, open)
   proof steps_pass_the_counts_rule(old self, self, tx.user_id, tx.now)
 }
 
@@ -86,6 +80,46 @@ fn State.take_back(edit self, tx: Tx, key: Str, id: Str) {
   if file.stage != :open(id) { panic("the index has only their open files") }
   @release(tx, key, file.stepped_aside)
   _ = @record(tx, :file(key, :taken_back(id)))
+}
+
+// The officer stays away, and is credited for each file, so their total stays as it was.
+pub fn State.hand_over(edit self, _: Staff, tx: Tx, id: Str, reason: Reason) {
+  @check_is_long_away(id, tx.now)
+  open = @open_keys(id)
+  if open.is_empty() { fail calls.invalid("{@name_of(id)} has no open files.") }
+
+  @record_with_reason(tx, :handover(id, open.size), id, reason)
+  handover = @entries.size()
+  for key in open { @hand_over_file(tx, key, id, handover) }
+  @deal_again(tx, open)
+}
+
+fn State.check_is_long_away(self, id: Str, now: Moment) {
+  officer = @officers.get(id) else fail calls.not_found("There's no such officer.")
+  if officer.presence != :away {
+    fail calls.invalid(
+      "{@name_of(id)} is {officer.presence.name}, so there's nothing to hand over."
+    )
+  }
+
+  allowed_from =
+    officer.handover_from() else fail calls.invalid("{@name_of(id)} hasn't started yet.")
+  if now < allowed_from {
+    fail calls.invalid("{@name_of(id)} hasn't yet been away for seven full days.")
+  }
+}
+
+fn State.hand_over_file(edit self, tx: Tx, key: Str, id: Str, handover: Int) {
+  file = @file(key)
+  if file.stage != :open(id) { panic("the index has only their open files") }
+  @release(tx, key, file.stepped_aside)
+  @add_to_credit(id, 1)
+  _ = @record(tx, :file(key, :handed_over(id, handover)))
+}
+
+// The keys of an officer's open files, oldest first.
+fn State.open_keys(self, id: Str) -> List<Text> {
+  @files.all_with_key(it => it.open, id).keys().sorted_by(key => @file(key).number)
 }
 
 // Takes an officer out of the turn for good. Their place isn't given to anyone else.

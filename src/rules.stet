@@ -54,10 +54,15 @@ pub State is saved_state.Stored {
     proved require kept_files
 
     kept_holders = tx.keeps_rule(
-      "a file stays with its officer until they finish it, step aside or retire",
-      leaves_with_holder(before, after, tx.user_id),
+      "a file stays with its officer until they finish it, step aside, retire or are long away",
+      leaves_with_holder(before, after, tx),
     )
     proved require kept_holders
+
+    tx.guard_rule(
+      "nobody picks which of an officer's files are taken",
+      takes_all_or_none(before, after),
+    )
 
     kept_distance = tx.keeps_rule(
       "a file never returns to someone who stepped aside from it",
@@ -239,17 +244,33 @@ fn keeps_files(before: State, after: State) -> Bool {
   })
 }
 
-fn leaves_with_holder(before: State, after: State, user_id: Str) -> Bool {
+fn leaves_with_holder(before: State, after: State, tx: Tx) -> Bool {
   after.files.all_changes(before.files, (_, old_file, new_file) => {
     file = new_file else return false
     match old_file?.stage else :waiting {
       :waiting => file.stage is not :finished(_)
       :open(id) => match file.stage {
-        :finished(finisher) => finisher == id and id == user_id
-        else => file.stage == :open(id) or file.stepped_aside.has(id) or after.is_retired(id)
+        :finished(finisher) => finisher == id and id == tx.user_id
+        else => file.stage == :open(id)
+          or file.stepped_aside.has(id)
+          or after.is_retired(id)
+          or (is_supervisor(tx) and is_long_away(after.officers.get(id), tx.now))
       }
       :finished(id) => file.stage == :finished(id)
     }
+  })
+}
+
+fn is_long_away(officer: Officer?, now: Moment) -> Bool {
+  officer?.presence == :away and officer?.absence is some(absence) and now - absence.since >= 168h
+}
+
+fn takes_all_or_none(before: State, after: State) -> Bool {
+  after.files.all_changes(before.files, (_, old_file, new_file) => {
+    (some(:open(id)), some(file)) = (old_file?.stage, new_file) else return true
+    file.holder() == id
+      or file.stepped_aside.has(id)
+      or after.files.count_by(it => it.open, id) == 0
   })
 }
 

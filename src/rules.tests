@@ -189,8 +189,11 @@ test "no file is lost or renamed" {
     == rule
 }
 
-test "a file stays with its officer until they finish it, step aside or retire" {
-  rule = "a file stays with its officer until they finish it, step aside or retire"
+const stays_with_officer =
+  "a file stays with its officer until they finish it, step aside, retire or are long away"
+
+test "a file stays with its officer until they finish it, step aside, retire or are long away" {
+  rule = stays_with_officer
   expect broken_by("ann", :officer, db => db.force_stage("1", :finished("ann"))) == ""
   expect broken_by("bo", :officer, db => db.force_stage("1", :finished(each("ann", "bo")))) == rule
   expect broken_by("ann", :officer, db => db.force_stage("1", :open("bo"))) == rule
@@ -409,4 +412,75 @@ test "an absence has to begin now, and at the mark" {
 test "neither a credit nor the mark moves by itself" {
   expect broken_by("sara", :supervisor, db => db.add_to_credit("bo", each(-1, 1))) == untrue
   expect broken_by("sara", :supervisor, db => { db.mark += each(-1, 1) }) == untrue
+}
+
+// ## Handovers
+
+// Ann has files 1 and 3 open, and has been away for this long.
+fn office_without_ann(away_for: Duration) -> State {
+  var db = office()
+  db.force_new("3", :open("ann"))
+  _ = db.set_presence("ann", :away, absence: Absence {
+    since: Moment.epoch() - away_for,
+    mark: 3,
+  }) catch _ {
+    panic("she's available")
+  }
+
+  db
+}
+
+// Makes a handover with none of the usual checks, and says that it took `told` files.
+fn State.force_handover(edit self, keys: [Text], told: Int) {
+  @record_with_reason(unsigned(), :handover("ann", told), "ann", "Ill")
+  handover = @entries.size()
+  for key in keys { @hand_over_file(unsigned(), key, "ann", handover) }
+  @deal_again(unsigned(), keys)
+}
+
+test "only a supervisor takes files from someone who is away, and only after seven full days" {
+  (away_for, role) = (each(168h - 1ms, 168h), each(Role.all))
+  saved = office_without_ann(away_for)
+  expect broken_in(saved, "sara", role, db => db.force_handover(["1", "3"], told: 2))
+    == if away_for == 168h and role == :supervisor { "" } else { stays_with_officer }
+
+  is_accepted = {
+    saved.check_is_long_away("ann", Moment.epoch())
+    true
+  } catch _ {
+    false
+  }
+
+  expect is_accepted == (away_for == 168h)
+}
+
+test "nobody picks which of an officer's files are taken" {
+  keys: List<Text> = [each("1", "3")]
+  expect broken_in(
+    office_without_ann(168h),
+    "sara",
+    :supervisor,
+    db => db.force_handover(keys, told: 1),
+  ) == "nobody picks which of an officer's files are taken"
+}
+
+test "a handover's entries have to say what it did" {
+  saved = office_without_ann(168h)
+  slip = each(0..5)
+  expect broken_in(saved, "sara", :supervisor, db => match slip {
+    0 => db.force_handover(["1", "3"], told: each(1, 3))
+    1 => db.force_handover([], told: each(0, 2))
+    2 => {
+      db.force_handover(["1", "3"], told: 2)
+      db.add_to_credit("ann", each(-1, 1))
+    }
+    else => {
+      // Entry 1 has Cy's reason, and entry 2 has none.
+      for key in ["1", "3"] {
+        db.hand_over_file(unsigned(), key, "ann", handover: slip - 2)
+      }
+
+      db.deal_again(unsigned(), ["1", "3"])
+    }
+  }) == untrue
 }

@@ -54,6 +54,9 @@ pub fn Officer.credit_due(self, mark: Int) -> Int {
   if @absence is some(absence) { mark - absence.mark } else { mark }
 }
 
+// From when a supervisor may hand over their open files, if they stay away.
+pub fn Officer.handover_from(self) -> Moment? { @absence.map(it => it.since + 168h) }
+
 pub type Stage = waiting | open(officer_id: Text) | finished(officer_id: Text)
 
 // The officer whose count a file is in.

@@ -43,6 +43,7 @@ spec fn is_step(before: State, after: State, by: Str, at: Moment) -> Bool {
       :roster(id, change) => identical(after.files, before.files)
         and after.officers.differs_only_at(before.officers, id)
         and is_roster_step(before, after, id, change)
+      :handover(_, _) => false
       :file(key, :registered) => identical(after.officers, before.officers)
         and after.files.differs_only_at(before.files, key)
         and is_registration(before, after, key, at)
@@ -97,7 +98,7 @@ spec fn is_file_step(
   was = before.files.row(key) else return false
   file = after.files.row(key) else return false
   keeps_the_rest(was, file, step, at) and match step {
-    :registered => false
+    :registered | :handed_over(_, _) => false
     :dealt(id, standings) => was.stage == :waiting
       and file.stage == :open(id)
       and before.is_turn_of(id, key)

@@ -27,6 +27,7 @@ view KindIcon(kind: Kind) {
     :left_waiting => <Icon name={icons.hourglass}/>
     :stepped_aside => <Icon name={icons.hand}/>
     :taken_back => <Icon name={icons.undo_2}/>
+    :handed_over => <Icon name={icons.shuffle}/>
     :finished => <Icon name={icons.check}/>
     :roster => <Icon name={icons.user}/>
   }
