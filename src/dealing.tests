@@ -3,7 +3,7 @@
 // counts, and shares no code.
 import random
 import tasks
-import server/scenarios { TestClient }
+import server/scenarios { TestClient, move_clock }
 import ./account { signed_in }
 import ./desk
 import ./history
@@ -15,11 +15,12 @@ import ./intake
 // Officers are numbered by the fixed order. The first three are there from the start.
 const officer_names: [Str] = ["Zoe", "Ann", "Bo", "Yann", "Di"]
 
-// `absence` is what the supervisor is told while they're away, and `missed` is how much the mark
-// has risen meanwhile.
+// `absence` is what the supervisor is told while they're away, `missed` is how much the mark has
+// risen meanwhile, and `days_away` is how long it's been.
 data ModelOfficer {
   absence: Text? = none,
   missed: Int = 0,
+  days_away: Int = 0,
   credit: Int = 0,
   is_retired: Bool = false,
   is_disabled: Bool = false,
@@ -134,7 +135,7 @@ fn Day.take_step(edit self, edit rng: random.Rng) {
   who = rng.below(@desks.size)
   ModelOfficer { is_retired, is_disabled, .. } = @model.officers[who]
   open = if is_disabled { [] } else { @model.open(who) }
-  match rng.below(70) {
+  match rng.below(90) {
     0..=14 => {
       batch = 1 + rng.below(3)
       @office.register(@model.files.size, @model.files.size + batch - 1)
@@ -145,6 +146,13 @@ fn Day.take_step(edit self, edit rng: random.Rng) {
     41 if not is_retired => @retire(who)
     42..=44 if @desks.size < officer_names.size => @hire()
     45..=50 => if is_disabled { @enable(who) } else { @disable(who) }
+    51..=56 => @pass_days(3 + rng.below(5))
+    57..=62 if not is_retired => {
+      if @model.officers[who].absence is none { @change_availability(who, is_alone: true) }
+      @pass_days(6 + rng.below(3))
+      @try_hand_over(who)
+    }
+    63..=70 => @try_hand_over(who)
     else => if not is_retired { @change_availability(who, is_alone: rng.below(2) == 0) }
   }
 
@@ -175,6 +183,33 @@ fn Day.retire(edit self, who: Int) {
   for i in @model.open(who) {
     @model.files[i].officer = none
     @model.files[i].story.push(Told { headline })
+  }
+}
+
+// A session lasts 30 days, so everyone signs in again.
+fn Day.pass_days(edit self, days: Int) {
+  move_clock(24h * days)
+  (@office.sara, @office.cleo) = (signed_in("admin"), signed_in("Cleo"))
+  for who in 0..@desks.size {
+    edit officer = @model.officers[who]
+    if officer.absence is not none { officer.days_away += days }
+    if not officer.is_disabled { @desks[who] = signed_in(officer_names[who]) }
+  }
+}
+
+fn Day.try_hand_over(edit self, who: Int) {
+  open = @model.open(who)
+  if @model.officers[who].days_away < 7 or open.is_empty() {
+    expect @office.hand_over(officer_names[who]) fails e and e.kind is :invalid
+    return
+  }
+
+  @office.hand_over(officer_names[who])
+  headline: Text = "Handed over by Sara Lindqvist while {officer_names[who]} was away"
+  for i in open {
+    @model.officers[who].credit += 1
+    @model.files[i].officer = none
+    @model.files[i].story.push(Told { headline, reason: "Long sick leave" })
   }
 }
 
@@ -278,12 +313,13 @@ test "the office deals and explains as the model does" with scenarios {
     desks = [office.zoe, office.ann, office.bo]
     var day = Day { office, desks, model: Model { officers: List.filled(3, ModelOfficer {}) } }
     var rng = random.new(u64(seed))
-    for _ in 0..80 {
+    for _ in 0..110 {
       day.take_step(edit rng)
       day.compare_officers()
     }
 
     day.compare_stories()
+    expect day.model.files.any(file => file.story.any(it => it.reason == "Long sick leave"))
   })
 }
 
