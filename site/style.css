@@ -65,6 +65,7 @@ textarea.reference { min-height: 8rem; font-weight: 400 }
 .upcoming .name { overflow-wrap: anywhere }
 .who { display: inline-flex; align-items: center; gap: 0.625rem }
 .availability { display: grid; justify-items: start }
+.availability button { margin-top: 0.25rem }
 .tally { display: inline-grid; grid-template-columns: 4ch 5rem; align-items: center; gap: 0.5rem }
 .tally strong { text-align: end; font-variant-numeric: tabular-nums }
 .total { display: inline-grid }

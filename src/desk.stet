@@ -29,19 +29,22 @@ export query mine(user: User, db: State) -> Desk {
   }
 }
 
-pub data PastFile { reference: Text, outcome: Outcome, at: Moment, reason: Text? }
+// A file that was handed over may come back, and leave again. So the key is `position`, which
+// counts only this officer's past.
+pub data PastFile { position: Int, reference: Text, outcome: Outcome, at: Moment, reason: Text? }
 
 pub PastFile is fields.Fields
 
 export query past(user: User, db: State, query: Query) -> ServerPage<PastFile> {
   (search, outcomes) = (references.Search(query.search), query.filter_values("outcome"))
   var found = List<PastFile>()
-  for (number, entry) in db.own_past(user) {
+  for position, (number, entry) in db.own_past(user) {
     :file(key, step) = entry.event else continue
     (_, outcome) = step.outcome() else continue
     reference = db.reference_of(key)
     if search.finds(reference, key) and (outcomes.is_empty() or outcomes.has(outcome.name)) {
       found.push(PastFile {
+        position,
         reference,
         outcome,
         at: entry.at,

@@ -238,3 +238,26 @@ test "an officer's past files are just theirs, newest first, with their own reas
     expect tab.texts(css("td.reference")) == ["HA-4"]
   })
 }
+
+test "an officer sees a file that was handed over, with the reason, each time that it left them"
+    with scenarios, test_tabs {
+  play(() => {
+    office = open_office()
+    office.register(1, 1)
+    office.mark_away(["Zoe", "Ann", "Bo"])
+    scenarios.move_clock(168h)
+    office.hand_over("Zoe")
+    tab = office.zoe.open_tab("/desk")
+    expect figures(tab) == ["0", "0", "0", "1"] and tab.texts(css("q")) == ["On leave"]
+
+    office.make_available(["Zoe"])
+    office.zoe.send(Server.desk.finish("HA-1"))
+    tab.visit("/past")
+    expect tab.texts(css("td.reference")) == ["HA-1", "HA-1"]
+    expect tab.texts(css("td .badge")) == ["Finished", "Handed over"]
+    expect tab.texts(css("td.wrap")) == ["", "Long sick leave"]
+
+    tab.visit("/past?filter=outcome:handed_over")
+    expect tab.texts(css("td .badge")) == ["Handed over"]
+  })
+}

@@ -54,6 +54,31 @@ test "a story says why a file was taken back and had to wait" with scenarios, te
   })
 }
 
+test "a story and the record say who handed a file over, when and why" with scenarios, test_tabs {
+  play(() => {
+    office = open_office()
+    office.register(1, 6)
+    office.mark_away(["Bo"])
+    scenarios.move_clock(168h)
+    office.hand_over("Bo")
+
+    tab = office.sara.open_tab("/files/HA-6")
+    expect tab.texts(css(".headline"))[2..]
+      == ["Handed over by Sara Lindqvist while Bo was away", "Dealt to Ann"]
+    expect tab.has_text(css(".handed_over .when"), "Mar 8, 2027")
+    expect tab.texts(css("q")) == ["Long sick leave"]
+    expect tab.texts(css(".why"))[1]
+      == "Ann had the lowest total, 2, of the 2 officers who could take it. Bo was away."
+    expect tab.texts(css(".absence")) == ["Sara Lindqvist: “On leave”"]
+
+    tab.visit("/record?topic=availability")
+    expect tab.texts(css(".headline"))[0]
+      == "Sara Lindqvist handed over Bo's 2 open files, which added 2 to their credit"
+    expect tab.has_text(css(".handed_over .when"), "Mar 8, 2027")
+    expect tab.texts(css("q")) == ["Long sick leave", "On leave"]
+  })
+}
+
 test "only a supervisor can read a story, and only of a file that exists"
     with scenarios, test_tabs {
   play(() => {

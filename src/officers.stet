@@ -1,12 +1,15 @@
 // The supervisor's view of the turn, and their control of who is available.
 import calls
 import fields
-import server/backend { Staff, Tx, User }
+import server/backend { Now, Staff, Tx, User }
 import ../share/status { Totals }
 import ./turn
 import ./state { Officer, State }
 
 pub type Reason = state.Reason
+
+// From when an away officer's open files may be handed over, and whether that time has come.
+pub data Handover { from: Moment, is_allowed: Bool }
 
 // `since` is when their availability last changed, and `reason` is why, if they were marked away.
 // `credit_due` is what making them available would add to their credit now.
@@ -23,6 +26,7 @@ pub data OfficerLine {
   credit_due: Int,
   open: Int,
   stepped_aside: Int,
+  handover: Handover?,
 }
 
 pub OfficerLine is fields.Fields
@@ -40,11 +44,11 @@ pub data Board {
 
 const files_shown = 8
 
-export query board(staff: Staff, db: State) -> Board {
+export query board(staff: Staff, db: State, now: Now) -> Board {
   serving = db.all_officers(staff).filter(((_, officer)) => officer.presence != :retired)
   waiting = db.oldest_waiting(staff, files_shown)
   Board {
-    officers: serving.map(((id, officer)) => line_for(staff, db, id, officer)),
+    officers: serving.map(((id, officer)) => line_for(staff, db, id, officer, now)),
     mark: db.mark_now(staff),
     upcoming: turn.upcoming(db.standings_now(staff), files_shown).map(id => db.name_of(id)),
     totals: db.all_totals(staff),
@@ -52,8 +56,10 @@ export query board(staff: Staff, db: State) -> Board {
   }
 }
 
-fn line_for(staff: Staff, db: State, id: Str, officer: Officer) -> OfficerLine {
+fn line_for(staff: Staff, db: State, id: Str, officer: Officer, now: Moment) -> OfficerLine {
   (number, entry) = db.last_roster_change(staff, id)
+  open = db.open_count(staff, id)
+  handover = officer.handover_from().map(from => Handover { from, is_allowed: from <= now })
   OfficerLine {
     id,
     name: db.name_of(id),
@@ -65,8 +71,9 @@ fn line_for(staff: Staff, db: State, id: Str, officer: Officer) -> OfficerLine {
     credit: officer.credit,
     total: officer.total(),
     credit_due: if officer.presence is :away { officer.credit_due(db.mark_now(staff)) } else { 0 },
-    open: db.open_count(staff, id),
+    open,
     stepped_aside: db.times_stepped_aside(staff, id),
+    handover: if open > 0 { handover } else { none },
   }
 }
 

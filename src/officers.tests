@@ -215,6 +215,39 @@ test "the turn says since when someone is away, and why a file that was passed o
   })
 }
 
+test "a supervisor sees from when files can be handed over, and how many will be"
+    with scenarios, test_tabs {
+  play(() => {
+    office = open_office()
+    office.register(1, 12)
+    for key in ["HA-2", "HA-5", "HA-8", "HA-11"] { office.ann.send(Server.desk.finish(key)) }
+    office.bo.send(Server.desk.finish("HA-3"))
+    office.mark_away(["Ann", "Bo"])
+    scenarios.move_clock(167h + 59m)
+    tab = office.sara.open_tab("/turn")
+    [allowed] = tab.texts(css(".handover")) else panic("only Bo is away with open files")
+    expect allowed.starts_with("Handover allowed from Mar 8, 2027") and allowed.contains("9:00")
+    expect not tab.is_visible("Hand over Bo's files")
+
+    expect becomes_true(70s, () => tab.is_visible("Hand over Bo's files"))
+    wait(1s)
+    tab.click("Hand over Bo's files")
+    expect tab.texts(css("dialog strong")) == ["3 open files"]
+    office.bo.send(Server.desk.finish("HA-6"))
+    expect becomes_true(15s, () => tab.texts(css("dialog strong")) == ["2 open files"])
+
+    tab.type("Reason", "In hospital")
+    tab.click("Hand over")
+    expect tab.count(css("dialog")) == 0 and tab.count(css(".handover")) == 0
+    expect tab.texts(css(".tally strong")) == ["6", "4", "2"]
+    expect tab.texts(css(".credit")) == ["0", "0", "2"]
+
+    // It's still the same absence, with its own reason.
+    expect tab.texts(css(".roster .status"))[2] == "Away since Mar 1, 2027"
+    expect tab.texts(css(".roster .reason")) == ["On leave", "On leave"]
+  })
+}
+
 test "a new office's supervisor is shown where to start" with scenarios, test_tabs {
   play(() => {
     tab = signed_in("admin").open_tab("/")

@@ -4,6 +4,7 @@
 There Zoe, Ann and Bo were made available, and Di never was. HA-1 to HA-3 were registered, Bo was
 marked away, and HA-4 to HA-13 were registered.
 """
+import datetime
 import pathlib
 import tarfile
 import tempfile
@@ -26,6 +27,9 @@ def open_and_register():
 def bring_back():
     supervisor = signed_in("sara@example.com")
     _, _, bo, di = supervisor.call("officers/board")["officers"]
+    began, allowed = (datetime.datetime.strptime(it, "%Y-%m-%dT%H:%M:%S.%fZ") for it in (bo["since"], bo["handover"]["from"]))
+    assert allowed - began == datetime.timedelta(hours=168)
+
     supervisor.call("officers/make_available", ids=[bo["id"], di["id"]])
     assert figures(supervisor) == (8, [(8, 0, 8), (8, 0, 8), (1, 2, 3), (0, 8, 8)])
 

@@ -39,11 +39,11 @@ view PastScreen(
       cell_class: "card-top",
     ),
     data_table.column("at", "When"),
-    data_table.column("reason", "Your reason", sortable: false, cell_class: "wrap"),
+    data_table.column("reason", "Reason", sortable: false, cell_class: "wrap"),
   ]
   live table = data_table.table(
     @found.rows,
-    row => row.reference,
+    row => "{row.position}",
     @columns,
     @query,
     default_sort: "-at",
@@ -56,7 +56,9 @@ view PastScreen(
   <header>
     <hgroup>
       <h1>"Your past files"</h1>
-      <p>"Those that you finished stay in your count. The others don't."</p>
+      <p>
+        "Those that you finished stay in your count. The others don't, but each that was handed over added one to your credit."
+      </p>
     </hgroup>
   </header>
   <data_table.DataTable table={@table} label="Past files" empty="No file has left your desk yet.">

@@ -4,9 +4,13 @@ import locale
 import extra/data_table
 import ../../src/officers { Board, OfficerLine }
 import ./parts
-import ./roster_dialogs { AwayDialog, RetireDialog, ReturnDialog }
+import ./roster_dialogs { AwayDialog, HandoverDialog, RetireDialog, ReturnDialog }
 
-type Question = mark_away(OfficerLine) | bring_back(OfficerLine) | retire(OfficerLine)
+type Question =
+  | mark_away(OfficerLine)
+  | bring_back(OfficerLine)
+  | hand_over(id: Text)
+  | retire(OfficerLine)
 
 pub view Roster(board: Board) {
   var question: Question? = none
@@ -29,7 +33,10 @@ pub view Roster(board: Board) {
         "name" => <span class="who">
           <Avatar name={officer.name} aria-hidden="true"/><strong>{officer.name}</strong>
         </span>
-        "is_available" => <Availability officer={officer}/>
+        "is_available" => <Availability
+          officer={officer}
+          on.hand_over={@question = :hand_over(officer.id)}
+        />
         "tally" => <Tally officer={officer} highest={@highest}/>
         "credit" => <span class="credit">{officer.credit}</span>
         "total" => <Total officer={officer} mark={board.mark}/>
@@ -48,6 +55,10 @@ pub view Roster(board: Board) {
       board={board}
       on.close={@question = none}
     />
+    // The officer is looked up afresh, since they may finish a file while this is open.
+    some(:hand_over(id)) => if board.officers.first_where(it => it.id == id) is some(officer) {
+      <HandoverDialog officer={officer} on.close={@question = none}/>
+    }
     some(:retire(officer)) => <RetireDialog officer={officer} on.close={@question = none}/>
     none => {}
   }
@@ -76,7 +87,7 @@ view Controls(officer: OfficerLine, on.ask: Question) {
   </span>
 }
 
-view Availability(officer: OfficerLine) {
+view Availability(officer: OfficerLine, on.hand_over) {
   <div class="availability">
     match (officer.is_available, officer.reason) {
       (true, _) => <span class="status success">"Available"</span>
@@ -84,6 +95,20 @@ view Availability(officer: OfficerLine) {
       (false, some(reason)) => {
         <span class="status warning">"Away since {locale.moment_date(officer.since)}"</span>
         <small class="muted reason">{reason}</small>
+      }
+    }
+    if officer.handover is some(handover) {
+      <small class="muted handover">
+        "Handover allowed from {locale.date_time(handover.from)}"
+      </small>
+      if handover.is_allowed {
+        <button
+          class="small"
+          aria-label="Hand over {officer.name}'s files"
+          on.click={on.hand_over()}
+        >
+          "Hand over files"
+        </button>
       }
     }
   </div>

@@ -1,4 +1,4 @@
-// What the supervisor is asked before an officer's availability changes.
+// What the supervisor is asked before an officer's availability changes, or their files move.
 import widgets/dialog
 import ../../src/officers { Board, OfficerLine }
 import ./reason_dialog { ReasonDialog }
@@ -12,7 +12,22 @@ pub view AwayDialog(officer: OfficerLine, on.close) {
     on.close={on.close()}
   >
     <p>
-      "They keep their open files. When they're back, they're credited for the time away, so they don't have to catch up."
+      "They keep their open files, which you can hand over after seven full days. When they're back, they're credited for the time away, so they don't have to catch up."
+    </p>
+  </ReasonDialog>
+}
+
+pub view HandoverDialog(officer: OfficerLine, on.close) {
+  <ReasonDialog
+    title="Hand over {officer.name}'s files?"
+    hint="This goes on the record. Only {officer.name} and the supervisors can read it."
+    accept="Hand over"
+    on.confirm={await Server.officers.hand_over(officer.id, value)}
+    on.close={on.close()}
+  >
+    <p>
+      "This moves " <strong>{officer.open.with_noun("open file", "open files")}</strong>
+      ". Each comes off their count, adds one to their credit, and is dealt again. They stay away, and keep their place."
     </p>
   </ReasonDialog>
 }
