@@ -81,6 +81,10 @@ textarea.reference { min-height: 8rem; font-weight: 400 }
   .roster .status { white-space: normal }
 }
 .roster .buttons { flex-wrap: nowrap; justify-content: end }
+@media (48rem <= width <= 66rem) {
+  .roster :is(th, td) { min-width: 0; padding-inline: 0.375rem }
+  .roster .buttons { flex-wrap: wrap }
+}
 
 /* The record */
 .timeline { display: grid; max-width: 50rem; padding: 0; list-style: none }
