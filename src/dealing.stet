@@ -55,7 +55,32 @@ fn State.deal_or_wait(edit self, tx: Tx, key: Str) {
 }
 
 fn State.deal_again(edit self, tx: Tx, keys: [Text]) {
-  for key in keys { @deal_or_wait(tx, key) }
+  claim @follows(old self, tx)
+  claim every key: Text { keys.has(key) or @files.row(key) == old @files.row(key) }
+  claim every key in keys {
+    @files.row(key)?.holder() is not some(id) or old @officers.row(id)?.presence == :available
+  }
+
+  claim every key: Text {
+    if @is_stuck(key) { (old self).is_stuck(key) and not keys.has(key) }
+  }
+
+  for done, key in keys {
+    invariant @follows(old self, tx)
+    invariant every id: Text {
+      @officers.row(id)?.presence == old @officers.row(id)?.presence
+    }
+
+    invariant every dealt in keys[..done] {
+      @files.row(dealt)?.holder() is not some(id) or old @officers.row(id)?.presence == :available
+    }
+
+    invariant every other: Text {
+      if @is_stuck(other) { (old self).is_stuck(other) and not keys[..done].has(other) }
+    }
+
+    @deal_or_wait(tx, key)
+  }
 }
 
 // Takes an open file off its officer's count, so that it can be dealt again.
@@ -73,7 +98,9 @@ fn State.deal_waiting(edit self, tx: Tx) {
   // Afterward, no file waits that someone could take, and none is newly with a retired officer.
   claim every key: Text {
     if @is_stuck(key) {
-      (old self).is_stuck(key) and @files.row(key)?.stage != Stage.waiting
+      (old self).is_stuck(key)
+        and @files.row(key)?.stage != Stage.waiting
+        and old @files.row(key)?.stage != Stage.waiting
     }
   }
 
@@ -83,6 +110,7 @@ fn State.deal_waiting(edit self, tx: Tx) {
     invariant every other: Text {
       if @is_stuck(other) {
         (old self).is_stuck(other)
+          and @files.row(other)?.stage == old @files.row(other)?.stage
           and (@files.row(other)?.stage != Stage.waiting or waiting[done..].has(other))
       }
     }

@@ -3,6 +3,8 @@
 part of state
 
 pub fn State.start_mark(edit self) {
+  claim if old @has_mark { identical(self, old self) }
+
   if @has_mark { return }
 
   officers = @officers.all().to_list()

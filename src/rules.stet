@@ -55,7 +55,7 @@ pub State is saved_state.Stored {
 
     kept_holders = tx.keeps_rule(
       "a file stays with its officer until they finish it, step aside, retire or are long away",
-      leaves_with_holder(before, after, tx),
+      leaves_with_holder(before, after, tx.user_id, is_supervisor(tx), tx.now),
     )
     proved require kept_holders
 
@@ -105,15 +105,14 @@ pub State is saved_state.Stored {
     proved require kept_owners
 
     tx.guard_rule("everything is recorded", records_everything(before, after))
-    if has_mark == before.has_mark {
-      tx.guard_rule("the record says what happened", records_truly(before, after, tx))
-    } else {
-      tx.guard_rule("saved data opens as it stood", only_starts_mark(before, after))
-    }
+    is_opening = has_mark != before.has_mark
+    tx.guard_rule("the record says what happened", is_opening or records_truly(before, after, tx))
+    tx.guard_rule("saved data opens as it stood", not is_opening or only_starts_mark(before, after))
 
     // Every deal is in turn, every entry is true, and nothing happens without one (steps.stet).
+    // That only leaves out the opening, since main makes it first, and no step undoes it.
     if not tx.skips_proof {
-      proved require after.follows(before, tx)
+      proved require if before.has_mark { after.follows(before, tx) }
     }
   }
 
@@ -244,17 +243,23 @@ fn keeps_files(before: State, after: State) -> Bool {
   })
 }
 
-fn leaves_with_holder(before: State, after: State, tx: Tx) -> Bool {
+fn leaves_with_holder(
+  before: State,
+  after: State,
+  user_id: Str,
+  by_supervisor: Bool,
+  now: Moment,
+) -> Bool {
   after.files.all_changes(before.files, (_, old_file, new_file) => {
     file = new_file else return false
     match old_file?.stage else :waiting {
       :waiting => file.stage is not :finished(_)
       :open(id) => match file.stage {
-        :finished(finisher) => finisher == id and id == tx.user_id
+        :finished(finisher) => finisher == id and id == user_id
         else => file.stage == :open(id)
           or file.stepped_aside.has(id)
           or after.is_retired(id)
-          or (is_supervisor(tx) and is_long_away(after.officers.get(id), tx.now))
+          or (by_supervisor and is_long_away(before.officers.get(id), now))
       }
       :finished(id) => file.stage == :finished(id)
     }
@@ -262,7 +267,8 @@ fn leaves_with_holder(before: State, after: State, tx: Tx) -> Bool {
 }
 
 fn is_long_away(officer: Officer?, now: Moment) -> Bool {
-  officer?.presence == :away and officer?.absence is some(absence) and now - absence.since >= 168h
+  some(Officer { presence: :away, absence: some(absence), .. }) = officer else return false
+  now - absence.since >= 168h
 }
 
 fn takes_all_or_none(before: State, after: State) -> Bool {
