@@ -9,7 +9,7 @@ pub proof fn it_is_one_officers_turn(db: State, key: Text, id: Text, other_id: T
 }
 
 // No file reaches an officer unless the record has a new entry that deals it to them.
-pub proof fn no_file_is_handed_over_unseen(
+pub proof fn no_file_is_dealt_unseen(
   before: State,
   after: State,
   by: Text,
@@ -26,7 +26,7 @@ pub proof fn no_file_is_handed_over_unseen(
     if is_last_stop(before, last, after, by, at) { after.has_deal_since(before, key, id) }
   } by {
     if last.is_held_by(key, id) {
-      no_file_is_handed_over_unseen(before, last, by, at, key, id)
+      no_file_is_dealt_unseen(before, last, by, at, key, id)
     } else {
       prove after.is_deal(last.entries.size() + 1, key, id)
     }
@@ -88,6 +88,95 @@ spec fn State.is_reason(self, number: Int, key: Str, id: Str) -> Bool {
     and who == id
     and @reasons.row(number)?.owner == id
 }
+
+// ## Credit
+
+// `office` is how it stood before an officer was marked away, and then after each step, by anyone
+// and at any time, up to the one that brought them back.
+pub proof fn nobody_catches_up_on_an_absence(office: [State], id: Text) {
+  require office.size >= 3, is_history(office)
+  require office[0].is_available(id), office[office.size - 1].is_available(id)
+  require every i in 1..office.size - 1 { office[i].officers.row(id)?.presence == :away }
+  claim office[office.size - 1].behind_the_mark(id)
+    == office[0].behind_the_mark(id) + office[1..].count(it => it.has_just_stepped_aside(id))
+
+  absence_keeps_the_gap(office, id)
+}
+
+proof fn absence_keeps_the_gap(office: [State], id: Text) {
+  require office.size >= 1, is_history(office)
+  require every i in 1..office.size {
+    office[i - 1].officers.row(id)?.presence == :away
+      or (office[i - 1].is_available(id) and office[i].officers.row(id)?.presence == :away)
+  }
+
+  require every i in 0..office.size { office[i].officers.row(id)?.presence != :retired }
+  decreases office.size
+  claim office[office.size - 1].gap(id)
+    == office[0].gap(id) + office[1..].count(it => it.has_just_stepped_aside(id))
+
+  if office.size > 1 {
+    absence_keeps_the_gap(office[..office.size - 1], id)
+    prove office[office.size - 1].gap(id)
+      == office[office.size - 2].gap(id)
+        + (if office[office.size - 1].has_just_stepped_aside(id) { 1 } else { 0 })
+  }
+}
+
+spec fn is_history(office: [State]) -> Bool {
+  every i in 1..office.size { is_any_step(office[i - 1], office[i]) }
+}
+
+spec fn is_any_step(before: State, after: State) -> Bool {
+  after.entries.row(before.entries.size() + 1) is some(entry)
+    and is_step(before, after, entry.by, entry.at)
+}
+
+spec fn State.is_available(self, id: Str) -> Bool { @officers.row(id)?.presence == :available }
+
+spec fn State.has_just_stepped_aside(self, id: Str) -> Bool {
+  @entries.row(@entries.size())?.event is some(:file(_, :stepped_aside(who))) and who == id
+}
+
+spec fn State.behind_the_mark(self, id: Str) -> Int { @mark - @count_of(id) - @credit_of(id) }
+
+// How far behind they are, or would be if they came back now.
+spec fn State.gap(self, id: Str) -> Int {
+  officer = @officers.row(id) else return 0
+  left_at = if officer.presence == :away { officer.absence?.mark else 0 } else { @mark }
+  left_at - officer.count - officer.credit
+}
+
+pub proof fn credits_and_the_mark_never_fall(before: State, after: State, by: Text, at: Moment) {
+  require has_steps(before, after, by, at), before.has_true_mark()
+  decreases after.entries.size()
+  claim after.has_true_mark() and after.has_only_risen_from(before)
+
+  prove every last: State {
+    if is_last_stop(before, last, after, by, at) {
+      after.has_true_mark() and after.has_only_risen_from(before)
+    }
+  } by {
+    credits_and_the_mark_never_fall(before, last, by, at)
+    prove after.has_true_mark()
+    prove after.has_only_risen_from(last)
+  }
+}
+
+// Nobody is ahead of the mark, or would be if they came back, and nobody left at a higher one.
+spec fn State.has_true_mark(self) -> Bool {
+  @mark >= 0 and every id: Text {
+    if @officers.row(id) is some(officer) {
+      @behind_the_mark(id) >= 0 and @gap(id) >= 0 and (officer.absence?.mark else 0) <= @mark
+    }
+  }
+}
+
+spec fn State.has_only_risen_from(self, before: State) -> Bool {
+  @mark >= before.mark and every id: Text { @credit_of(id) >= before.credit_of(id) }
+}
+
+spec fn State.credit_of(self, id: Str) -> Int { @officers.row(id)?.credit else 0 }
 
 // ## Counts
 

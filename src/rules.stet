@@ -154,7 +154,7 @@ pub spec fn State.is_stuck_only_at(self, keys: [Text], before: State) -> Bool {
 }
 
 pub proof fn new_office_is_sound() {
-  claim State {}.is_in_order()
+  claim State {}.is_in_order() and State {}.has_true_mark()
   claim every key: Text { not State {}.is_stuck(key) }
 }
 
