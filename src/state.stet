@@ -125,6 +125,7 @@ pub const store_options: saved_state.Options = saved_state.Options {
     names: :confirmed_emails,
     top_role: Role.supervisor.rank,  // so that a supervisor who leaves can be removed by another
   },
+  max_change_bytes: 70 << 20,  // The usual 64 MB, and room for the credits that each deal records.
 }
 
 pub fn State.name_of(self, id: Str) -> Text { @names.get(id) else "" }
