@@ -1,7 +1,10 @@
 # Notes
 
 ## Open questions
-There are none. The office has accepted the limits that README.md lists under "Limits", and wants to go on being told of them.
+1. **What should reopening do if the officer who finished the file has retired?** The ticket gives it back to them, but no file may be open with someone who has retired, since nobody would work on it. For now it's reopened, comes off their count and is dealt in turn. Its new officer isn't shown the reason, as the ticket requires. The alternative is to refuse, which would leave that work where nobody sees it.
+2. **Is it acceptable that a supervisor picks the moment for such a file?** They can see who is next, so they could wait until that's an officer whom they favor. They can do the same with a file whose officer has been away for a week, by reopening it and then handing it over. Both are recorded with reasons, and nothing stops them.
+
+The office has accepted the limits that README.md lists under "Limits", and wants to go on being told of them.
 
 ## Rules that always hold
 Each person has one role, and no role includes another.
@@ -9,8 +12,8 @@ Each person has one role, and no role includes another.
 | Who | May | May see |
 |-|-|-|
 | Clerk | Register files | Each reference, and whether it's waiting, with an officer or finished |
-| Officer | Finish a file of their own, or step aside from it | Their own files, count, credit, availability and reasons, but not the mark |
-| Supervisor | Mark officers away or available, hand over their files in a long absence, retire them, and manage accounts | Everything, including why each file went where it did |
+| Officer | Finish a file of their own, or step aside from it | Their own files, count, credit, availability and reasons, and why a file that they finished was reopened, but not the mark |
+| Supervisor | Mark officers away or available, hand over their files in a long absence, retire them, reopen finished files, and manage accounts | Everything, including why each file went where it did |
 | Anyone else | Nothing. People join by invitation | Nothing |
 
 An officer's *count* is their open and finished files, and their *total* is their count plus their *credit*. The *mark* is the highest total that any officer has ever had.
@@ -23,9 +26,10 @@ An officer's *count* is their open and finished files, and their *total* is thei
 - No two officers share a place in the fixed order, and nobody's place ever changes.
 - A file never returns to someone who stepped aside from it, as long as they keep their account.
 - Nobody steps aside, is marked away, has their files handed over or is retired without a reason, and only they and the supervisors can read it.
-- Stepping aside takes that file off the officer's count. Finishing it leaves the count as it was.
+- Stepping aside takes that file off the officer's count. Finishing it leaves the count as it was, and so does getting it back when it's reopened.
 - A file leaves its officer only when they step aside, are retired, or are away and have been for seven full days (168 hours) without a break.
-- A finished file stays finished.
+- No file is open with someone who has retired.
+- A finished file stays finished until a supervisor reopens it, which needs a reason. Only the supervisors and the officer who had finished it can read that.
 - No file is registered twice, and none is lost or renamed.
 - No file waits while someone could take it.
 - Whatever happens to a file, or to someone's availability or credit, is recorded as it happened, and the record is never changed. Nor is anyone's name, since the record shows it.
@@ -43,6 +47,11 @@ An officer's *count* is their open and finished files, and their *total* is thei
 - A handover takes all of an officer's open files. Each comes off their count and adds one to their credit, and they're then dealt again, oldest first. The supervisor sees from when it's allowed, and how many files it will move.
 - After a handover the officer is still away, and keeps their place and their finished files. They haven't stepped aside, so a file may reach them again in turn, and is then listed among their past files each time that it leaves them.
 - A handover is refused for an officer who is available, retired, not yet away for seven full days, or without open files.
+- A reopened file is open again with the officer who finished it, even if they're away, and uses no turn. It's then like any other open file, so it can be handed over as soon as their absence is seven days old.
+- If that officer has retired, the reopened file is at once taken back from them and dealt in turn, or waits.
+- A file can be finished and reopened any number of times, with no time limit. Reopening is refused for a file that's open, waiting or unknown.
+- An officer's open files are in the order in which they were dealt or reopened. A reopened one says when and why, until it's finished or leaves them. Whoever is dealt it after that sees an ordinary file.
+- An officer's past files list a file each time that they finished it.
 - Disabling an officer's account marks them away, and enabling it doesn't bring them back. If they're already away, it's still the same absence. Withdrawing their invitation retires them.
 - Supervisors can demote or disable each other, but nobody can change their own account's role.
 - Retiring an officer is for good. Their open files come off their count and are dealt again. An officer has to be retired before they're given another role.
