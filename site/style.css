@@ -98,7 +98,7 @@ textarea.reference { min-height: 8rem; font-weight: 400 }
 .happening q { font-style: italic }
 .mark { display: grid; place-items: center; width: 2rem; height: 2rem; border-radius: 50%; background: var(--muted); color: var(--muted-foreground) }
 .dealt > .mark { background: var(--primary); color: var(--primary-foreground) }
-:is(.stepped_aside, .left_waiting, .taken_back, .handed_over) > .mark { background: color-mix(in srgb, var(--warning) 20%, var(--background)); color: var(--foreground) }
+:is(.stepped_aside, .left_waiting, .taken_back, .handed_over, .reopened) > .mark { background: color-mix(in srgb, var(--warning) 20%, var(--background)); color: var(--foreground) }
 .finished > .mark { background: color-mix(in srgb, var(--success) 20%, var(--background)); color: var(--foreground) }
 .standings tr:has(.chosen) { --row-background: color-mix(in srgb, var(--primary) 10%, var(--background)); font-weight: 600 }
 @media (max-width: 48rem) { .standings :is(th, td) { min-width: 0; padding-inline: 0.375rem } }

@@ -85,3 +85,16 @@ pub fn State.step_aside(edit self, tx: Tx, key: Str, reason: Reason) {
   prove @is_step_from(old self, tx)
   @deal_or_wait(tx, key)
 }
+
+// The file never left its officer's count, so giving it back to them uses no turn.
+pub fn State.reopen(edit self, staff: Staff, tx: Tx, key: Str, reason: Reason) {
+  claim if succeeds { @is_step_from(old self, tx) }
+
+  file = @any_file(staff, key)
+  :finished(id) = file.stage else fail calls.invalid(
+    "{file.reference} is {file.stage.status().name}, and only a finished file can be reopened."
+  )
+
+  @files.put(key, File { ..file, stage: :open(id), changed_at: tx.now })
+  @record_with_reason(tx, :file(key, :reopened(id)), id, reason)
+}

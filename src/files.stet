@@ -1,10 +1,12 @@
-// The supervisor's table of every file.
+// The supervisor's table of every file, and their reopening of a finished one.
 import fields
 import extra/data_table { Query, ServerPage }
-import server/backend { Staff }
+import server/backend { Staff, Tx }
 import ../share/status { Status }
 import ./listing
 import ./state { Receipt, State }
+
+pub type Reason = state.Reason
 
 // `officer` is whose count it's in, and `stepped_aside` has the names of those who have.
 pub data FileLine {
@@ -48,4 +50,8 @@ export query holders(staff: Staff, db: State) -> List<Holder> {
   db.all_officers(staff)
     .filter(((_, officer)) => officer.presence != :retired or officer.count > 0)
     .map(((id, _)) => Holder { id, name: db.name_of(id) })
+}
+
+export mutation reopen(staff: Staff, edit db: State, edit tx: Tx, key: Text, reason: Reason) {
+  db.reopen(staff, tx, key, reason)
 }

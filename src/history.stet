@@ -14,6 +14,7 @@ pub type Kind =
   | taken_back
   | handed_over
   | finished
+  | reopened
   | roster
 
 // One entry of the record. `why` explains a deal or a wait, and `reason` is what a person wrote.
@@ -115,6 +116,7 @@ fn summarize(db: State, entry: Entry) -> (Kind, Text) {
     :file(_, :handed_over(id, _)) =>
       (:handed_over, "Handed over by {by} while {db.name_of(id)} was away")
     :file(_, :finished(id)) => (:finished, "Finished by {db.name_of(id)}")
+    :file(_, :reopened(_)) => (:reopened, "Reopened by {by}")
     :roster(id, :joined) => (:roster, "{by} added {db.name_of(id)} to the fixed order")
     :roster(id, :made_available | :made_available_with(0)) =>
       (:roster, "{by} made {db.name_of(id)} available")

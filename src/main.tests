@@ -1,11 +1,12 @@
 // Scenes run the real main on a simulated network, disk and clock.
 import server/scenarios { TestClient }
 import ./account { signed_in }
+import ./files
 import ./history
 import ./intake
 import ./officers
 import ./people { id_of, invited }
-import ./desk
+import ./desk { Reason }
 
 // Starts the server and runs a scene.
 pub fn play(scene: fn()) {
@@ -57,6 +58,10 @@ pub fn Office.mark_away(self, names: [Str]) {
 
 pub fn Office.hand_over(self, name: Str) {
   @sara.send(Server.officers.hand_over(id_of(@sara, name), "Long sick leave"))
+}
+
+pub fn Office.reopen(self, key: Str, reason: Reason) {
+  @sara.send(Server.files.reopen(key, reason))
 }
 
 // Registers HA-`first` to HA-`last`.

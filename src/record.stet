@@ -24,6 +24,7 @@ pub type Step =
   | taken_back(officer_id: Text)  // because they were retired
   | finished(officer_id: Text)
   | handed_over(officer_id: Text, handover: Int)
+  | reopened(officer_id: Text)  // who had finished it
 
 // Whose desk a file left at this step, and how.
 pub table Step.outcome(self) -> (Text, Outcome)? {
@@ -42,7 +43,8 @@ pub type Event =
 // If this needs a reason, returns the officer that it's about.
 fn Event.reason_owner(self) -> Text? {
   match self {
-    :file(_, :stepped_aside(id)) | :roster(id, :marked_away | :retired) | :handover(id, _) => id
+    :file(_, :stepped_aside(id) | :reopened(id)) => id
+    :roster(id, :marked_away | :retired) | :handover(id, _) => id
     else => none
   }
 }

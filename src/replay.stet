@@ -28,6 +28,7 @@ fn records_truly(before: State, after: State, tx: Tx) -> Bool {
           if not is_new or owner_id != id { return false }
         }
 
+        if step is :reopened(_) and not is_supervisor(tx) { return false }
         edit file = files.get_or_insert(key, progress_of(before.files.get(key)))
         replay_step(edit officers, edit file, step, by)
       }
@@ -109,6 +110,11 @@ fn replay_step(
     :finished(id) => {
       file.stage = :finished(id)
       id == by
+    }
+    :reopened(id) => {
+      if file.stage != :finished(id) { return false }
+      file.stage = :open(id)
+      true
     }
     :handed_over(id, _) => {
       edit officer = officers.get(id) else return false

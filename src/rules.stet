@@ -261,7 +261,7 @@ fn leaves_with_holder(
           or after.is_retired(id)
           or (by_supervisor and is_long_away(before.officers.get(id), now))
       }
-      :finished(id) => file.stage == :finished(id)
+      :finished(id) => file.stage == :finished(id) or (by_supervisor and file.stage == :open(id))
     }
   })
 }

@@ -484,3 +484,44 @@ test "a handover's entries have to say what it did" {
     }
   }) == untrue
 }
+
+// ## Reopening
+
+// Opens a file with none of the usual checks, and records that `told` had finished it.
+fn State.force_reopen(edit self, key: Str, id: Str, told: Str, owner: Str) {
+  file = @file(key)
+  @add_to_count(file.holder() else panic("it has an officer"), -1)
+  @add_to_count(id, 1)
+  @files.put(key, File { ..file, stage: :open(id) })
+  @record_with_reason(unsigned(), :file(key, :reopened(told)), owner, "New papers")
+}
+
+test "only a supervisor reopens a file, and only for the officer who finished it" {
+  (role, id) = (each(Role.all), each("ann", "bo"))
+  expect broken_by("sara", role, db => db.force_reopen("0", id, told: id, owner: id))
+    == if role == :supervisor and id == "ann" { "" } else { stays_with_officer }
+}
+
+test "an officer can't hide a reopening by finishing the file again" {
+  expect broken_by("ann", :officer, db => {
+    db.force_reopen("0", "ann", told: "ann", owner: "ann")
+    db.finish(tx_of("ann", :officer), "0")
+  }) == untrue
+}
+
+test "a reopening needs a reason, which belongs to the officer who finished the file" {
+  expect broken_by("sara", :supervisor, db => {
+    db.force_reopen("0", "ann", told: "ann", owner: "ann")
+    db.reasons.remove(db.entries.size())
+  }) == "everything is recorded"
+
+  expect broken_by("sara", :supervisor, db => {
+    db.force_reopen("0", "ann", told: "ann", owner: each("bo", "sara"))
+  }) == "a reason belongs to the officer that it's about"
+}
+
+test "a reopening's entry has to name a finished file, and who finished it" {
+  (key, told) = each(("1", "ann"), ("0", "bo"))
+  expect broken_by("sara", :supervisor, db => db.force_reopen(key, "ann", told: told, owner: told))
+    == untrue
+}

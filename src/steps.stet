@@ -1,6 +1,6 @@
 // All that a change may do to the files, the officers, the mark and the record, for proofs. It has
 // to be a series of steps, each of which adds one entry and does just what that entry says. Only a
-// `dealt` step gives a file an officer, and only the one whose turn it is.
+// `dealt` step puts a file in an officer's count, and only the one whose turn it is.
 //
 // rules.stet has that proved of every mutation. None of this runs, and it calls no code of ours.
 part of state
@@ -82,8 +82,9 @@ spec fn State.lists_open_files(self, keys: [Text], id: Str) -> Bool {
 
 spec fn has_right_reason(before: State, after: State, number: Int, event: Event) -> Bool {
   match event {
-    :file(_, :stepped_aside(id)) | :roster(id, :marked_away | :retired) | :handover(id, _) =>
-      after.reasons.differs_only_at(before.reasons, number)
+    :file(_, :stepped_aside(id) | :reopened(id))
+      | :roster(id, :marked_away | :retired)
+      | :handover(id, _) => after.reasons.differs_only_at(before.reasons, number)
         and after.reasons.row(number)?.owner == id
     else => identical(after.reasons, before.reasons)
   }
@@ -173,6 +174,9 @@ spec fn is_file_step(
     :finished(id) => was.stage == :open(id)
       and file.stage == :finished(id)
       and id == by
+      and identical(after.officers, before.officers)
+    :reopened(id) => was.stage == :finished(id)
+      and file.stage == :open(id)
       and identical(after.officers, before.officers)
   }
 }

@@ -29,6 +29,7 @@ view KindIcon(kind: Kind) {
     :taken_back => <Icon name={icons.undo_2}/>
     :handed_over => <Icon name={icons.shuffle}/>
     :finished => <Icon name={icons.check}/>
+    :reopened => <Icon name={icons.folder_open}/>
     :roster => <Icon name={icons.user}/>
   }
 }

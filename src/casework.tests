@@ -1,0 +1,145 @@
+// Reopening a finished file, through the real server.
+import test_tabs { css }
+import server/scenarios { move_clock, wait }
+import ./desk
+import ./files
+import ./history
+import ./main { Office, open_files, open_office, play }
+
+fn headlines(office: Office, key: Str) -> List<Text> {
+  office.sara.send(Server.history.story(key)).chapters.map(it => it.happening.headline)
+}
+
+test "a file that was finished by mistake goes back to its officer, and uses no turn"
+    with scenarios, test_tabs {
+  play(() => {
+    office = open_office()
+    office.register(1, 4)
+    office.zoe.send(Server.desk.finish("HA-1"))
+    office.reopen("HA-1", "Finished by mistake")
+    expect open_files(office.zoe) == ["HA-4", "HA-1"]
+    expect office.zoe.open_tab("/desk").texts(css(".stats dd")) == ["2", "0", "2", "0"]
+    expect ["Zoe", "Ann", "Bo"].map(it => office.figures(it)) == [(2, 0, 2), (1, 0, 1), (1, 0, 1)]
+    expect office.mark() == 2
+    office.register(5, 5)
+    expect office.holders(5, 5) == "Ann"
+  })
+}
+
+test "a file is reopened twice, and each finishing and reopening stays on the record"
+    with scenarios, test_tabs {
+  play(() => {
+    office = open_office()
+    office.register(1, 1)
+    office.zoe.send(Server.desk.finish("HA-1"))
+    wait(1h)
+    office.reopen("HA-1", "New payslips")
+    office.zoe.send(Server.desk.finish("HA-1"))
+    wait(1h)
+    office.reopen("HA-1", "New address")
+    office.zoe.send(Server.desk.finish("HA-1"))
+    expect office.counts() == [1, 0, 0]
+
+    tab = office.sara.open_tab("/files/HA-1")
+    steps = tab.texts(css(".headline"))
+    expect steps == [
+      "Registered by Cleo", "Dealt to Zoe", "Finished by Zoe", "Reopened by Sara Lindqvist",
+      "Finished by Zoe", "Reopened by Sara Lindqvist", "Finished by Zoe",
+    ]
+    expect tab.texts(css(".reopened q")) == ["New payslips", "New address"]
+    times = tab.texts(css(".reopened .when"))
+    expect times[0].contains("10:00") and times[1].contains("11:00")
+
+    tab.visit("/record")
+    expect tab.texts(css(".headline"))[..7] == steps.reversed()
+    expect tab.texts(css(".reopened q")) == ["New address", "New payslips"]
+    expect tab.texts(css(".reopened .when")) == times.reversed()
+
+    past = office.zoe.open_tab("/past")
+    expect past.texts(css("td.reference")) == ["HA-1", "HA-1", "HA-1"]
+    expect past.texts(css("td .badge")) == ["Finished", "Finished", "Finished"]
+  })
+}
+
+test "an officer can step aside from a reopened file, which still avoids those who did before"
+    with scenarios, test_tabs {
+  play(() => {
+    office = open_office()
+    office.register(1, 3)
+    office.zoe.send(Server.desk.step_aside("HA-1", "My aunt"))
+    office.ann.send(Server.desk.finish("HA-1"))
+    office.reopen("HA-1", "New payslips")
+    expect open_files(office.ann) == ["HA-2", "HA-1"]
+    office.ann.send(Server.desk.step_aside("HA-1", "My employer signed them"))
+    expect open_files(office.bo) == ["HA-3", "HA-1"] and office.counts() == [0, 1, 2]
+    expect not office.bo.open_tab("/desk").screen().contains("New payslips")
+  })
+}
+
+test "a file that changed hands is reopened for the officer who finished it" with scenarios {
+  play(() => {
+    office = open_office()
+    office.register(1, 3)
+    office.mark_away(["Bo"])
+    move_clock(168h)
+    office.hand_over("Bo")
+    office.make_available(["Bo"])
+    office.zoe.send(Server.desk.finish("HA-3"))
+    office.reopen("HA-3", "New payslips")
+    expect open_files(office.zoe) == ["HA-1", "HA-3"]
+    expect office.figures("Zoe") == (2, 0, 2) and office.figures("Bo") == (0, 2, 2)
+  })
+}
+
+test "an officer who is away gets their file back, and a handover takes it with the rest"
+    with scenarios {
+  play(() => {
+    office = open_office()
+    office.register(1, 4)
+    office.zoe.send(Server.desk.finish("HA-1"))
+    office.mark_away(["Zoe"])
+    move_clock(168h)
+    office.reopen("HA-1", "New payslips")
+    expect open_files(office.zoe) == ["HA-4", "HA-1"] and office.figures("Zoe") == (2, 0, 2)
+    office.hand_over("Zoe")
+    expect office.holders(1, 4) == "Ann Ann Bo Bo" and office.figures("Zoe") == (0, 2, 2)
+  })
+}
+
+test "reopening needs a finished file, a reason and a supervisor" with scenarios {
+  play(() => {
+    office = open_office()
+    office.register(1, 2)
+    office.zoe.send(Server.desk.finish("HA-1"))
+    office.mark_away(["Zoe", "Ann", "Bo"])
+    office.register(3, 3)
+    record = office.sara.send(Server.history.recent(:everything, ""))
+    refusals = [
+      ("HA-2", "HA-2 is open, and only a finished file can be reopened."),
+      ("HA-3", "HA-3 is waiting, and only a finished file can be reopened."),
+      ("HA-9", "No file has that reference."),
+    ]
+
+    for (key, message) in refusals {
+      expect office.reopen(key, "New payslips") fails e and e.message == message
+    }
+
+    for reason in ["", " ", "...", "a".repeat(501)] {
+      body: Text = "\{\"key\":\"HA-1\",\"reason\":\"{reason}\"}"
+      expect office.sara.post("/_calls/files/reopen", body).contains("Give a reason")
+    }
+
+    expect office.sara.post("/_calls/files/reopen", `{"key":"HA-1"}`).status() == 400
+    for user in [copy office.cleo, copy office.zoe, copy office.ann] {
+      expect user.send(Server.files.reopen("HA-1", "Mine")) fails e and e.kind is :forbidden
+    }
+
+    expect office.sara.send(Server.history.recent(:everything, "")) == record
+    expect open_files(office.zoe).is_empty()
+
+    office.reopen("HA-1", "New payslips")
+    expect office.reopen("HA-1", "New address") fails again
+      and again.message == "HA-1 is open, and only a finished file can be reopened."
+    expect headlines(office, "HA-1")[2..] == ["Finished by Zoe", "Reopened by Sara Lindqvist"]
+  })
+}
