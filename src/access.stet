@@ -188,6 +188,10 @@ pub fn State.file_entries(self, _: Staff, key: Str) -> List<(Int, Entry)> {
   @entries.all_with_key(it => it.file, key).to_list()
 }
 
+pub fn State.is_reopening(self, _: Staff, number: Int) -> Bool {
+  @entries.get(number)?.event is some(:file(_, :reopened(_)))
+}
+
 pub fn State.newest_entries(self, _: Staff) -> store.Iter<Int, Entry> {
   from self
   claim not result.has_started

@@ -42,10 +42,14 @@ fn leaves_none_waiting(after: State) -> Bool {
   not waiting.any(file => officers.any((id, officer) => could_take(file, id, officer)))
 }
 
+// Retiring an officer changes no finished file, and reopening one changes no officer.
 fn strands_none(before: State, after: State) -> Bool {
   after.officers.all_changes(before.officers, (id, _, _) => {
     not after.is_retired(id) or after.files.count_by(it => it.open, id) == 0
   })
+    and after.files.all_changes(before.files, (_, _, file) => {
+      file?.stage is not some(:open(id)) or not after.is_retired(id)
+    })
 }
 
 fn could_take(file: File, id: Str, officer: Officer) -> Bool {

@@ -88,7 +88,7 @@ pub fn State.step_aside(edit self, tx: Tx, key: Str, reason: Reason) {
 
 // The file never left its officer's count, so giving it back to them uses no turn.
 pub fn State.reopen(edit self, staff: Staff, tx: Tx, key: Str, reason: Reason) {
-  claim if succeeds { @is_step_from(old self, tx) }
+  claim if succeeds { @follows(old self, tx) }
 
   file = @any_file(staff, key)
   :finished(id) = file.stage else fail calls.invalid(
@@ -97,4 +97,10 @@ pub fn State.reopen(edit self, staff: Staff, tx: Tx, key: Str, reason: Reason) {
 
   @files.put(key, File { ..file, stage: :open(id), changed_at: tx.now })
   @record_with_reason(tx, :file(key, :reopened(id)), id, reason)
+
+  // Someone who has retired would never work on it, so it goes the way of their other open files.
+  if @is_retired(id) {
+    @take_back(tx, key, id)
+    @deal_or_wait(tx, key)
+  }
 }

@@ -1,10 +1,13 @@
 // Reopening a finished file, through the real server.
+import tasks
 import test_tabs { css }
 import server/scenarios { move_clock, wait }
 import ./desk
 import ./files
 import ./history
 import ./main { Office, open_files, open_office, play }
+import ./officers
+import ./people { id_of }
 
 fn headlines(office: Office, key: Str) -> List<Text> {
   office.sara.send(Server.history.story(key)).chapters.map(it => it.happening.headline)
@@ -141,5 +144,85 @@ test "reopening needs a finished file, a reason and a supervisor" with scenarios
     expect office.reopen("HA-1", "New address") fails again
       and again.message == "HA-1 is open, and only a finished file can be reopened."
     expect headlines(office, "HA-1")[2..] == ["Finished by Zoe", "Reopened by Sara Lindqvist"]
+  })
+}
+
+// ## After its officer has retired
+
+test "a retired officer's file is dealt in turn when it's reopened, and their others stay"
+    with scenarios, test_tabs {
+  play(() => {
+    office = open_office()
+    office.register(1, 5)
+    for key in ["HA-1", "HA-4"] { office.zoe.send(Server.desk.finish(key)) }
+    office.retire("Zoe")
+    office.reopen("HA-1", "New payslips")
+    expect headlines(office, "HA-1")[2..] == [
+      "Finished by Zoe",
+      "Reopened by Sara Lindqvist",
+      "Taken back, since Zoe had retired",
+      "Dealt to Bo",
+    ]
+
+    expect office.holders(1, 5) == "Bo Ann Bo Zoe Ann" and office.counts() == [2, 2]
+    expect office.zoe.open_tab("/desk").texts(css(".stats dd")) == ["0", "1", "1", "0"]
+    expect office.zoe.open_tab("/past").texts(css("td .badge"))
+      == ["Taken back", "Finished", "Finished"]
+    expect not office.bo.open_tab("/desk").screen().contains("New payslips")
+  })
+}
+
+test "a retired officer's reopened file waits, and doesn't return to someone who stepped aside"
+    with scenarios {
+  play(() => {
+    office = open_office()
+    office.register(1, 1)
+    office.zoe.send(Server.desk.step_aside("HA-1", "My aunt"))
+    office.ann.send(Server.desk.finish("HA-1"))
+    office.retire("Ann")
+    office.mark_away(["Bo"])
+    office.reopen("HA-1", "New payslips")
+    expect office.holders(1, 1) == "nobody" and headlines(office, "HA-1").last() == "Left waiting"
+    office.make_available(["Bo"])
+    expect open_files(office.bo) == ["HA-1"]
+  })
+}
+
+test "a file that's reopened just before its officer is retired is taken back by the retiring"
+    with scenarios {
+  play(() => {
+    office = open_office()
+    office.register(1, 1)
+    office.zoe.send(Server.desk.finish("HA-1"))
+    office.reopen("HA-1", "New payslips")
+    office.retire("Zoe")
+    expect headlines(office, "HA-1")[3..] == [
+      "Reopened by Sara Lindqvist",
+      "Taken back when Sara Lindqvist retired Zoe",
+      "Dealt to Ann",
+    ]
+  })
+}
+
+test "a reopening races with another, and with retiring the file's officer" with scenarios {
+  set_time_limit(2m)
+  play(() => {
+    office = open_office()
+    office.register(1, 1)
+    office.zoe.send(Server.desk.finish("HA-1"))
+    requests = [
+      office.sara.new_call(Server.files.reopen("HA-1", "New payslips")),
+      office.sara.new_call(Server.files.reopen("HA-1", "New address")),
+      office.sara.new_call(Server.officers.retire(id_of(office.sara, "Zoe"), "Left the office")),
+    ]
+
+    simulate(only: [], () => {
+      statuses = tasks.map_index(requests.size, i => requests[i].send().status())
+      expect statuses is [200, 400, 200] | [400, 200, 200]
+      story = office.sara.send(Server.history.story("HA-1"))
+      expect story.chapters.filter_map(it => it.happening.reason)
+        == [if statuses[0] == 200 { "New payslips" } else { "New address" }]
+      expect open_files(office.ann) == ["HA-1"] and office.counts() == [1, 0]
+    })
   })
 }

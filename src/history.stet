@@ -94,7 +94,7 @@ fn link_to(db: State, event: Event) -> FileLink? {
 }
 
 fn describe(staff: Staff, db: State, number: Int, entry: Entry) -> Happening {
-  (kind, headline) = summarize(db, entry)
+  (kind, headline) = summarize(staff, db, number, entry)
   Happening {
     number,
     at: entry.at,
@@ -105,13 +105,15 @@ fn describe(staff: Staff, db: State, number: Int, entry: Entry) -> Happening {
   }
 }
 
-fn summarize(db: State, entry: Entry) -> (Kind, Text) {
+fn summarize(staff: Staff, db: State, number: Int, entry: Entry) -> (Kind, Text) {
   by = db.name_of(entry.by)
   match entry.event {
     :file(_, :registered) => (:registered, "Registered by {by}")
     :file(_, :dealt(id, _)) => (:dealt, "Dealt to {db.name_of(id)}")
     :file(_, :left_waiting(_)) => (:left_waiting, "Left waiting")
     :file(_, :stepped_aside(id)) => (:stepped_aside, "{db.name_of(id)} stepped aside")
+    :file(_, :taken_back(id)) if db.is_reopening(staff, number - 1) =>
+      (:taken_back, "Taken back, since {db.name_of(id)} had retired")
     :file(_, :taken_back(id)) => (:taken_back, "Taken back when {by} retired {db.name_of(id)}")
     :file(_, :handed_over(id, _)) =>
       (:handed_over, "Handed over by {by} while {db.name_of(id)} was away")

@@ -64,6 +64,10 @@ pub fn Office.reopen(self, key: Str, reason: Reason) {
   @sara.send(Server.files.reopen(key, reason))
 }
 
+pub fn Office.retire(self, name: Str) {
+  @sara.send(Server.officers.retire(id_of(@sara, name), "Left the office"))
+}
+
 // Registers HA-`first` to HA-`last`.
 pub fn Office.register(self, first: Int, last: Int) {
   lines = List.filled_by(last - first + 1, i => "HA-{first + i}")

@@ -21,7 +21,7 @@ pub type Step =
   | dealt(officer_id: Text, standings: List<Standing>)
   | left_waiting(standings: List<Standing>)
   | stepped_aside(officer_id: Text)
-  | taken_back(officer_id: Text)  // because they were retired
+  | taken_back(officer_id: Text)  // because they were retired, just now or before it was reopened
   | finished(officer_id: Text)
   | handed_over(officer_id: Text, handover: Int)
   | reopened(officer_id: Text)  // who had finished it

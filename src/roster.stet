@@ -54,8 +54,8 @@ fn State.bring_back(edit self, tx: Tx, id: Str) {
   _ = @record(tx, :roster(id, :made_available_with(credit)))
 }
 
-// This and a handover are the only ways to move files without their officer. Each takes all of
-// them, so that it's no use for picking one out.
+// This and a handover are the only ways to take open files from someone in the turn. Each takes all
+// of them, so that it's no use for picking one out.
 pub fn State.retire(edit self, _: Staff, tx: Tx, id: Str, reason: Reason) {
   claim if succeeds { @follows(old self, tx) }
   claim if succeeds { @is_stuck_only_at([], old self) }

@@ -261,7 +261,10 @@ fn leaves_with_holder(
           or after.is_retired(id)
           or (by_supervisor and is_long_away(before.officers.get(id), now))
       }
-      :finished(id) => file.stage == :finished(id) or (by_supervisor and file.stage == :open(id))
+      :finished(id) => match file.stage {
+        :finished(finisher) => finisher == id
+        else => by_supervisor and (file.stage == :open(id) or after.is_retired(id))
+      }
     }
   })
 }

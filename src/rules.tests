@@ -525,3 +525,24 @@ test "a reopening's entry has to name a finished file, and who finished it" {
   expect broken_by("sara", :supervisor, db => db.force_reopen(key, "ann", told: told, owner: told))
     == untrue
 }
+
+// Di finished file 3 before she retired. Bo is next.
+test "a retired officer's file is reopened only by a supervisor, and then dealt in turn" {
+  var saved = office()
+  saved.force_new("3", :finished("di"))
+  (role, goes_to) = (each(Role.all), each("ann", "bo", "di"))
+  broken = broken_in(saved, "sara", role, db => {
+    db.force_reopen("3", "di", told: "di", owner: "di")
+    if goes_to != "di" {
+      db.take_back(unsigned(), "3", "di")
+      db.force_stage("3", :open(goes_to))
+    }
+  })
+
+  expect broken == match (role, goes_to) {
+    (:supervisor, "bo") => ""
+    (:supervisor, "ann") => "a file goes to whoever's turn it is"
+    (:supervisor, _) => "no file is left with someone who has retired"
+    else => stays_with_officer
+  }
+}
