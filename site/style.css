@@ -41,7 +41,7 @@ textarea.reference { min-height: 8rem; font-weight: 400 }
 .folder {
   --paper: color-mix(in srgb, #e0b040 16%, var(--card));
   --edge: color-mix(in srgb, #c99a30 42%, var(--card));
-  position: relative; display: grid; gap: 0.25rem; margin: 0; padding: 1rem;
+  position: relative; display: flex; flex-direction: column; gap: 0.25rem; margin: 0; padding: 1rem;
   background: var(--paper); border: 1px solid var(--edge); border-radius: 0 var(--radius) var(--radius);
 }
 .folder::before {
@@ -50,7 +50,8 @@ textarea.reference { min-height: 8rem; font-weight: 400 }
 }
 .folder h2 { font-size: 1.15rem; overflow-wrap: anywhere }
 .folder button:not(.ghost) { background: var(--card); border: 1px solid var(--edge) }
-.folder .buttons { margin-top: 0.75rem }
+.folder q { font-style: italic }
+.folder .buttons { margin-top: auto; padding-top: 0.75rem }
 
 /* The turn */
 .waiting > div { display: grid; gap: 0.25rem }

@@ -83,6 +83,13 @@ pub fn State.own_open_files(self, user: User) -> List<(Text, File)> {
   @files.all_with_key(it => it.open, user.id).to_list()
 }
 
+// Why this file was reopened, if that's the last thing that happened to it and this user may know.
+pub fn State.why_reopened(self, user: User, key: Str) -> Text? {
+  number = try @entries.all_with_key(it => it.file, key).reversed().limit(1).keys().first()
+  reason = try @reason(user, number)
+  if @entries.get(number)?.event is some(:file(_, :reopened(_))) { reason } else { none }
+}
+
 // The entries at which a file left their desk, oldest first.
 pub fn State.own_past(self, user: User) -> List<(Int, Entry)> {
   claim if succeeds {

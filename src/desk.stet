@@ -10,7 +10,8 @@ import ./state { State }
 pub type Presence = state.Presence
 pub type Reason = state.Reason
 
-pub data OpenFile { key key: Text, reference: Text, dealt_at: Moment }
+// `since` is when they were dealt it, or when it was reopened if there's a `why_reopened`.
+pub data OpenFile { key key: Text, reference: Text, since: Moment, why_reopened: Text? }
 
 // `reason` is why the supervisor marked them away or retired them. `open` is oldest first.
 pub data Desk { presence: Presence, reason: Text?, count: Int, credit: Int, open: List<OpenFile> }
@@ -24,13 +25,14 @@ export query mine(user: User, db: State) -> Desk {
     count: officer.count,
     credit: officer.credit,
     open: open.map(((key, file)) => {
-      OpenFile { key, reference: file.reference, dealt_at: file.changed_at }
+      why_reopened = db.why_reopened(user, key)
+      OpenFile { key, reference: file.reference, since: file.changed_at, why_reopened }
     }),
   }
 }
 
-// A file that was handed over may come back, and leave again. So the key is `position`, which
-// counts only this officer's past.
+// A file that was finished or handed over may come back, and leave again. So the key is `position`,
+// which counts only this officer's past.
 pub data PastFile { position: Int, reference: Text, outcome: Outcome, at: Moment, reason: Text? }
 
 pub PastFile is fields.Fields

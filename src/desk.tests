@@ -140,6 +140,7 @@ test "an officer sees files arrive, finishes one and steps aside from another"
     expect becomes_true(15s, () => folders(tab) == ["HA-2", "HA-5", "HA-8", "HA-11"])
 
     tab.click("Finish HA-5")
+    expect tab.is_visible("It stays in your count, and only a supervisor can reopen it.")
     tab.click("Mark finished")
     expect folders(tab) == ["HA-2", "HA-8", "HA-11"] and figures(tab) == ["3", "1", "4", "0"]
 
@@ -259,5 +260,41 @@ test "an officer sees a file that was handed over, with the reason, each time th
 
     tab.visit("/past?filter=outcome:handed_over")
     expect tab.texts(css("td .badge")) == ["Handed over"]
+  })
+}
+
+test "a reopened file is marked on its officer's desk, with the latest time and reason"
+    with scenarios, test_tabs {
+  play(() => {
+    office = open_office()
+    office.register(1, 4)
+    office.zoe.send(Server.desk.finish("HA-1"))
+    wait(5h)
+    office.reopen("HA-1", "New payslips")
+    wait(121m)
+    tab = office.zoe.open_tab("/desk")
+    expect folders(tab) == ["HA-4", "HA-1"]
+    expect tab.texts(css(".folder small")) == ["Dealt 7 hours ago", "Reopened 2 hours ago"]
+    expect tab.texts(css(".folder q")) == ["New payslips"]
+
+    tab.click("Finish HA-1")
+    tab.click("Mark finished")
+    expect folders(tab) == ["HA-4"]
+    office.reopen("HA-1", "New address")
+    expect becomes_true(15s, () => tab.texts(css(".folder q")) == ["New address"])
+  })
+}
+
+test "a reopened file is an ordinary one to the officer who is dealt it next"
+    with scenarios, test_tabs {
+  play(() => {
+    office = open_office()
+    office.register(1, 1)
+    office.zoe.send(Server.desk.finish("HA-1"))
+    office.reopen("HA-1", "New payslips")
+    office.zoe.send(Server.desk.step_aside("HA-1", "My employer signed them"))
+    wait(121m)
+    tab = office.ann.open_tab("/desk")
+    expect tab.texts(css(".folder small")) == ["Dealt 2 hours ago"] and tab.count(css("q")) == 0
   })
 }

@@ -21,7 +21,7 @@ view DeskScreen(edit search: Text = "") at "/desk" in Shell {
   var giving_up: OpenFile? = none
 
   fn finish(file: OpenFile) {
-    detail = "It stays in your count, and can't be reopened."
+    detail = "It stays in your count, and only a supervisor can reopen it."
     if await dialog.confirm("Finish {file.reference}?", detail: detail, accept: "Mark finished") {
       await Server.desk.finish(file.key)
       toasts.show("{file.reference} is finished.", kind: :success)
@@ -102,7 +102,15 @@ view Absence(mine: Desk) {
 view Folder(file: OpenFile, on.finish, on.step_aside) {
   <li class="folder">
     <h2 class="reference">{file.reference}</h2>
-    <small class="muted">"Dealt " <RelativeTime at={file.dealt_at} is_past={true}/></small>
+    <small class="muted">
+      if file.why_reopened is none {
+        "Dealt "
+      } else {
+        <span class="badge warning">"Reopened"</span> " "
+      }
+      <RelativeTime at={file.since} is_past={true}/>
+    </small>
+    if file.why_reopened is some(reason) { <q class="reason">{reason}</q> }
     <div class="row buttons">
       <button aria-label="Finish {file.reference}" on.click={await on.finish()}>
         <Icon name={icons.check}/>"Finish"

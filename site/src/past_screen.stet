@@ -57,7 +57,7 @@ view PastScreen(
     <hgroup>
       <h1>"Your past files"</h1>
       <p>
-        "Those that you finished stay in your count. The others don't, but each that was handed over added one to your credit."
+        "A file is listed each time that it left your desk. Those that you finished count once each, unless they're reopened and then passed on. The others don't count, but each that was handed over added one to your credit."
       </p>
     </hgroup>
   </header>
