@@ -1,7 +1,7 @@
 // Reopening a finished file, through the real server.
 import tasks
 import test_tabs { css }
-import server/scenarios { move_clock, wait }
+import server/scenarios { becomes_true, move_clock, wait }
 import ./desk
 import ./files
 import ./history
@@ -224,5 +224,67 @@ test "a reopening races with another, and with retiring the file's officer" with
         == [if statuses[0] == 200 { "New payslips" } else { "New address" }]
       expect open_files(office.ann) == ["HA-1"] and office.counts() == [1, 0]
     })
+  })
+}
+
+// ## Through the page
+
+test "a finished file's page offers to reopen it, and asks why" with scenarios, test_tabs {
+  play(() => {
+    office = open_office()
+    office.register(1, 2)
+    tab = office.sara.open_tab("/files/HA-1")
+    expect not tab.is_visible("Reopen")
+    office.zoe.send(Server.desk.finish("HA-1"))
+    expect becomes_true(15s, () => tab.is_visible("Reopen"))
+
+    tab.click("Reopen")
+    expect tab.has_text(css("dialog p"), "It goes back to Zoe, who finished it. It's already in")
+    tab.type("Reason", "...")
+    tab.click("Reopen file")
+    expect tab.is_visible("Give a reason, in words.") and open_files(office.zoe).is_empty()
+
+    tab.type("Reason", "Income was misread")
+    tab.set_network(each(:ok, :lost_request(1), :lost_reply(1), :repeat(5s)))
+    tab.click("Reopen file")
+    wait(45s)
+    expect tab.count(css("dialog")) == 0 and not tab.is_visible("Reopen")
+    expect tab.texts(css(".whereabouts .badge")) == ["With an officer"]
+    expect tab.texts(css("q")) == ["Income was misread"]
+  })
+}
+
+test "the question before reopening says if the officer is away or has retired"
+    with scenarios, test_tabs {
+  play(() => {
+    office = open_office()
+    office.register(1, 1)
+    office.zoe.send(Server.desk.finish("HA-1"))
+    office.mark_away(["Zoe"])
+    tab = office.sara.open_tab("/files/HA-1")
+    tab.click("Reopen")
+    expect tab.has_text(css("dialog p"), "It goes back to Zoe, who finished it. They're away")
+    office.retire("Zoe")
+    expect becomes_true(
+      15s,
+      () => tab.has_text(css("dialog p"), "Zoe, who finished it, has retired"),
+    )
+  })
+}
+
+test "a supervisor is told if the file was reopened while they were typing"
+    with scenarios, test_tabs {
+  play(() => {
+    office = open_office()
+    office.register(1, 1)
+    office.zoe.send(Server.desk.finish("HA-1"))
+    tab = office.sara.open_tab("/files/HA-1")
+    tab.click("Reopen")
+    tab.type("Reason", "New address")
+    office.reopen("HA-1", "New payslips")
+    expect becomes_true(15s, () => tab.is_visible("It has already been reopened."))
+    tab.click("Reopen file")
+    expect tab.is_visible("HA-1 is open, and only a finished file can be reopened.")
+    expect tab.texts(css("q")) == ["New payslips"]
   })
 }

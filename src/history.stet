@@ -43,7 +43,16 @@ pub StandingLine is fields.Fields
 // `standings` is in the fixed order, and is empty unless this is a deal or a wait.
 pub data Chapter { happening: Happening, standings: List<StandingLine> }
 
-pub data Story { reference: Text, status: Status, officer: Text?, chapters: List<Chapter> }
+pub type Presence = state.Presence
+
+// `officer` is whose count it's in, and `presence` is theirs now.
+pub data Story {
+  reference: Text,
+  status: Status,
+  officer: Text?,
+  presence: Presence?,
+  chapters: List<Chapter>,
+}
 
 export query story(staff: Staff, db: State, key: Text) -> Story {
   file = db.any_file(staff, key)
@@ -51,6 +60,7 @@ export query story(staff: Staff, db: State, key: Text) -> Story {
     reference: file.reference,
     status: file.stage.status(),
     officer: file.holder().map(id => db.name_of(id)),
+    presence: if file.holder() is some(id) { db.presence_of(staff, id) } else { none },
     chapters: db.file_entries(staff, key).map(((number, entry)) => Chapter {
       happening: describe(staff, db, number, entry),
       standings: standing_lines(staff, db, number, entry),

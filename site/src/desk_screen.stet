@@ -106,7 +106,7 @@ view Folder(file: OpenFile, on.finish, on.step_aside) {
       if file.why_reopened is none {
         "Dealt "
       } else {
-        <span class="badge warning">"Reopened"</span> " "
+        <span class="badge primary">"Reopened"</span> " "
       }
       <RelativeTime at={file.since} is_past={true}/>
     </small>

@@ -2,13 +2,16 @@
 import icons { Icon }
 import extra/data_table
 import ../../src/explain { Verdict }
-import ../../src/history { StandingLine }
+import ../../src/files
+import ../../src/history { Presence, StandingLine, Story }
 import ./happening { HappeningItem }
 import ./parts { StatusBadge }
+import ./reason_dialog { ReasonDialog }
 import ./shell { Shell }
 
 view StoryScreen(key: Text) at "/files/{key}" in Shell {
   live story = await Server.history.story(key)
+  var is_reopening = false
 
   <title>{@story.reference}</title>
   <header>
@@ -19,9 +22,14 @@ view StoryScreen(key: Text) at "/files/{key}" in Shell {
         if @story.officer is some(name) { "In {name}'s count" } else { "In nobody's count" }
       </p>
     </hgroup>
-    <button class="no-print wide-only" on.click={Window.print()}>
-      <Icon name={icons.printer}/>"Print"
-    </button>
+    <div class="row buttons no-print">
+      if @story.status is :finished {
+        <button on.click={@is_reopening = true}><Icon name={icons.folder_open}/>"Reopen"</button>
+      }
+      <button class="wide-only" on.click={Window.print()}>
+        <Icon name={icons.printer}/>"Print"
+      </button>
+    </div>
   </header>
   <ol class="timeline">
     for chapter in @story.chapters key chapter.happening.number {
@@ -30,6 +38,35 @@ view StoryScreen(key: Text) at "/files/{key}" in Shell {
       </HappeningItem>
     }
   </ol>
+
+  if @is_reopening {
+    <ReopenDialog file_key={key} story={@story} on.close={@is_reopening = false}/>
+  }
+}
+
+view ReopenDialog(file_key: Str, story: Story, on.close) {
+  <ReasonDialog
+    title="Reopen {story.reference}?"
+    hint="This goes on the record. Only the officer who finished it and the supervisors can read it."
+    accept="Reopen file"
+    on.confirm={await Server.files.reopen(file_key, value)}
+    on.close={on.close()}
+  >
+    <p>
+      match (story.status, story.officer, story.presence) {
+        (:finished, some(name), some(presence)) => "{what_follows(name, presence)}"
+        else => "It has already been reopened."
+      }
+    </p>
+  </ReasonDialog>
+}
+
+fn what_follows(name: Str, presence: Presence) -> Text {
+  match presence {
+    :available => "It goes back to {name}, who finished it. It's already in their count, so it doesn't use up a turn."
+    :away => "It goes back to {name}, who finished it. They're away, and keep it until their files are handed over."
+    :retired => "{name}, who finished it, has retired. It comes off their count and is dealt again, to someone who won't be shown your reason."
+  }
 }
 
 view Standings(lines: List<StandingLine>) {
