@@ -4,6 +4,7 @@ import server/two_worlds
 import ./account { signed_in }
 import ./main { Office, open_office, play }
 import ./people { id_of, invited }
+import ./files
 import ./intake
 import ./officers
 import ./desk
@@ -109,6 +110,41 @@ test "the clerk can't tell that files were handed over" with scenarios {
       outsiders: [office.cleo],
       () => office.sara.post_call(Server.officers.hand_over(zoe, "In hospital")),
       () => office.sara.post_call(Server.people.set_disabled(zoe, false)),  // This changes nothing.
+    )
+  })
+}
+
+test "nobody else can tell why a file was reopened, even its earlier and later officers"
+    with scenarios {
+  set_time_limit(5m)
+  afterward = each("kept", "stepped aside", "retired first")
+  two_worlds.run(play, worlds => {
+    office = open_office()
+    office.register(1, 1)
+    office.zoe.send(Server.desk.step_aside("HA-1", "My sister"))
+    office.ann.send(Server.desk.finish("HA-1"))
+    if afterward == "retired first" { office.retire("Ann") }
+    _ = worlds.secretly_either(
+      owner: office.sara,
+      outsiders: [office.zoe, office.bo, office.cleo],
+      () => office.sara.post_call(Server.files.reopen("HA-1", "Income was misread")),
+      () => office.sara.post_call(Server.files.reopen("HA-1", "The applicant complained")),
+    )
+
+    if afterward == "stepped aside" { office.ann.send(Server.desk.step_aside("HA-1", "My aunt")) }
+  })
+}
+
+test "another officer can't tell that a file was reopened" with scenarios {
+  set_time_limit(5m)
+  two_worlds.run(play, worlds => {
+    office = open_office()
+    office.register(1, 2)
+    office.zoe.send(Server.desk.finish("HA-1"))
+    _ = worlds.secretly(
+      owner: office.zoe,
+      outsiders: [office.ann],
+      () => office.sara.post_call(Server.files.reopen("HA-1", "Income was misread")),
     )
   })
 }

@@ -147,6 +147,24 @@ test "reopening needs a finished file, a reason and a supervisor" with scenarios
   })
 }
 
+test "the clerk sees only that a reopened file is with an officer again" with scenarios, test_tabs {
+  play(() => {
+    office = open_office()
+    office.register(1, 2)
+    (clerks, anns) = (office.cleo.open_tab("/register"), office.ann.open_tab("/desk"))
+    screens = (clerks.screen(), anns.screen())
+    office.zoe.send(Server.desk.finish("HA-1"))
+    expect becomes_true(15s, () => clerks.texts(css(".stats dd")) == ["2", "1", "1", "0"])
+
+    office.reopen("HA-1", "Income was misread")
+    expect becomes_true(15s, () => clerks.texts(css(".stats dd")) == ["2", "2", "0", "0"])
+    expect clerks.texts(css("td .badge")) == ["With an officer", "With an officer"]
+    expect (clerks.screen(), anns.screen()) == screens
+    expect office.zoe.open_tab("/desk").texts(css("q")) == ["Income was misread"]
+    expect office.sara.open_tab("/files/HA-1").texts(css("q")) == ["Income was misread"]
+  })
+}
+
 // ## After its officer has retired
 
 test "a retired officer's file is dealt in turn when it's reopened, and their others stay"
