@@ -6,6 +6,7 @@ import tasks
 import server/scenarios { TestClient, move_clock }
 import ./account { signed_in }
 import ./desk
+import ./files
 import ./history
 import ./main { Office, open_files, open_office, play }
 import ./officers
@@ -29,9 +30,11 @@ data ModelOfficer {
 // What the supervisor is told of one thing that happened to a file.
 data Told { headline: Text, why: Text? = none, reason: Text? = none, standings: List<Text> = [] }
 
+// `reopened` is the reason that its officer is shown, if they got it back that way.
 data ModelFile {
   officer: Int? = none,
   is_finished: Bool = false,
+  reopened: Text? = none,
   declined: List<Int> = [],
   story: List<Told> = [Told { headline: "Registered by Cleo" }],
 }
@@ -46,6 +49,10 @@ fn Model.total(self, officer: Int) -> Int { @count(officer) + @officers[officer]
 fn Model.open(self, officer: Int) -> List<Int> {
   positions = List.filled_by(@files.size, i => Int(i))
   positions.filter(i => @files[i].officer == officer and not @files[i].is_finished)
+}
+
+fn Model.finished(self) -> List<Int> {
+  List.filled_by(@files.size, i => Int(i)).filter(i => @files[i].is_finished)
 }
 
 fn Model.serving(self) -> List<Int> {
@@ -69,6 +76,7 @@ fn Model.deal_what_waits(edit self) {
     }
 
     @files[i].officer = best
+    @files[i].reopened = none
     while best is some(winner) and @total(winner) > @mark {
       @mark += 1
       for edit officer in @officers {
@@ -135,13 +143,14 @@ fn Day.take_step(edit self, edit rng: random.Rng) {
   who = rng.below(@desks.size)
   ModelOfficer { is_retired, is_disabled, .. } = @model.officers[who]
   open = if is_disabled { [] } else { @model.open(who) }
-  match rng.below(90) {
+  finished = @model.finished()
+  match rng.below(104) {
     0..=14 => {
       batch = 1 + rng.below(3)
       @office.register(@model.files.size, @model.files.size + batch - 1)
       @model.files.grow_by(batch, ModelFile {})
     }
-    15..=23 if not open.is_empty() => @finish(who, open[rng.below(open.size)])
+    15..=23 | 90..=95 if not open.is_empty() => @finish(who, open[rng.below(open.size)])
     24..=40 if not open.is_empty() => @step_aside(who, open[rng.below(open.size)])
     41 if not is_retired => @retire(who)
     42..=44 if @desks.size < officer_names.size => @hire()
@@ -153,6 +162,8 @@ fn Day.take_step(edit self, edit rng: random.Rng) {
       @try_hand_over(who)
     }
     63..=70 => @try_hand_over(who)
+    96..=97 => @try_reopen(rng.below(@model.files.size + 1))
+    98..=103 if not finished.is_empty() => @try_reopen(finished[rng.below(finished.size)])
     else => if not is_retired { @change_availability(who, is_alone: rng.below(2) == 0) }
   }
 
@@ -165,6 +176,34 @@ fn Day.finish(edit self, who: Int, i: Int) {
   @desks[who].send(Server.desk.finish("HA-{i}"))
   @model.files[i].is_finished = true
   @model.files[i].story.push(Told { headline: "Finished by {officer_names[who]}" })
+}
+
+fn Day.try_reopen(edit self, i: Int) {
+  some(ModelFile { is_finished: true, officer: some(who), .. }) = @model.files.get(i) else {
+    expect @office.reopen("HA-{i}", "New papers") fails e and e.kind is :invalid | :not_found
+    return
+  }
+
+  reason: Text = "New papers after step {@model.files[i].story.size} of file {i}"
+  @office.sara.send(Server.files.reopen("HA-{i}", reason))
+  edit file = @model.files[i]
+  file.is_finished = false
+  file.reopened = reason
+  file.story.push(Told { headline: "Reopened by Sara Lindqvist", reason })
+  if @model.officers[who].is_retired {
+    file.officer = none
+    file.story.push(Told { headline: "Taken back, since {officer_names[who]} had retired" })
+  }
+}
+
+// Chance seldom brings this about, so each run ends with it.
+fn Day.reopen_after_retiring(edit self) {
+  i = @model.finished().first() else return
+  who = @model.files[i].officer else panic("someone finished it")
+  if not @model.officers[who].is_retired { @retire(who) }
+  @model.deal_what_waits()
+  @try_reopen(i)
+  @model.deal_what_waits()
 }
 
 fn Day.step_aside(edit self, who: Int, i: Int) {
@@ -284,6 +323,10 @@ fn Day.compare_officers(self) {
       mine = desk.send(Server.desk.mine())
       expect (mine.count, mine.credit) == (@model.count(who), @model.officers[who].credit)
       expect open_files(desk).sorted() == @model.open(who).map(i => "HA-{i}").sorted()
+      for i in @model.open(who) {
+        expect mine.open.first_where(it => it.key == "HA-{i}")?.why_reopened
+          == @model.files[i].reopened
+      }
     }
   }
 }
@@ -313,13 +356,16 @@ test "the office deals and explains as the model does" with scenarios {
     desks = [office.zoe, office.ann, office.bo]
     var day = Day { office, desks, model: Model { officers: List.filled(3, ModelOfficer {}) } }
     var rng = random.new(u64(seed))
-    for _ in 0..110 {
+    for _ in 0..130 {
       day.take_step(edit rng)
       day.compare_officers()
     }
 
+    day.reopen_after_retiring()
+    day.compare_officers()
     day.compare_stories()
     expect day.model.files.any(file => file.story.any(it => it.reason == "Long sick leave"))
+    expect day.model.files.any(file => file.story.any(it => it.headline.starts_with("Reopened")))
   })
 }
 
