@@ -5,6 +5,7 @@ import tempfile
 from office import PASSWORD, Person, Server, signed_in
 
 OFFICERS, FILES, BATCH = 20, 20_000, 100
+LONGEST_REASON = "𐐷" * 500
 
 
 def hire(server, supervisor):
@@ -31,8 +32,11 @@ def deal_everything(server):
         clerk.call("intake/register", typed="\n".join(f"HA-{n}" for n in range(first, first + BATCH)))
     assert counts(supervisor) == [1000] * 20
 
-    # This is the largest single change, since it deals 1,000 files again.
+    signed_in("officer0@example.com").call("desk/finish", key="HA-19980")
+
+    # This is the largest single change, since it deals 999 files again.
     supervisor.call("officers/retire", id=ids[0], reason="Left the office")
+    supervisor.call("files/reopen", key="HA-19980", reason=LONGEST_REASON)
 
 
 def check_what_was_saved():
@@ -42,6 +46,8 @@ def check_what_was_saved():
     page = supervisor.call("files/list", query=query)
     assert (page["total"], page["rows"][0]["reference"]) == (FILES, "HA-19999")
     assert supervisor.call("history/story", key="HA-0")["officer"] == "officer1"
+    story = supervisor.call("history/story", key="HA-19980")
+    assert (story["officer"], story["chapters"][3]["happening"]["reason"]) == ("officer12", LONGEST_REASON)
 
 
 with tempfile.TemporaryDirectory() as folder:
