@@ -88,6 +88,22 @@ pub fn State.step_aside(edit self, tx: Tx, key: Str, reason: Reason) {
 
 // The file never left its officer's count, so giving it back to them uses no turn.
 pub fn State.reopen(edit self, staff: Staff, tx: Tx, key: Str, reason: Reason) {
+  // Any finished file can be reopened, however old, and a refusal changes nothing.
+  claim succeeds == (old @files.row(key)?.stage is some(:finished(_)))
+  claim if fails { identical(self, old self) }
+  claim every other: Text { other == key or @files.row(other) == old @files.row(other) }
+
+  // Unless they've retired, whoever finished it has it open, and nobody's turn has moved.
+  claim if old @files.row(key)?.stage is some(:finished(finisher)) {
+    if old @officers.row(finisher)?.presence == :retired {
+      @files.row(key)?.stage is some(:waiting | :open(_)) and @files.row(key)?.holder() != finisher
+    } else {
+      @files.row(key)?.stage == Stage.open(finisher)
+        and identical(@officers, old @officers)
+        and @mark == old @mark
+    }
+  }
+
   claim if succeeds { @follows(old self, tx) }
 
   file = @any_file(staff, key)
@@ -97,6 +113,7 @@ pub fn State.reopen(edit self, staff: Staff, tx: Tx, key: Str, reason: Reason) {
 
   @files.put(key, File { ..file, stage: :open(id), changed_at: tx.now })
   @record_with_reason(tx, :file(key, :reopened(id)), id, reason)
+  prove @is_step_from(old self, tx)
 
   // Someone who has retired would never work on it, so it goes the way of their other open files.
   if @is_retired(id) {

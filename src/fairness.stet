@@ -60,6 +60,32 @@ pub proof fn nobody_is_ruled_out_unseen(
   }
 }
 
+// No finished file is opened or moved unless the record has a new entry that reopens it, with a
+// reason that belongs to the officer who had finished it.
+pub proof fn no_file_is_reopened_unseen(
+  before: State,
+  after: State,
+  by: Text,
+  at: Moment,
+  key: Text,
+  id: Text,
+) {
+  require has_steps(before, after, by, at)
+  require before.is_finished_by(key, id), not after.is_finished_by(key, id)
+  decreases after.entries.size()
+  claim after.has_reopening_since(before, key, id)
+
+  prove every last: State {
+    if is_last_stop(before, last, after, by, at) { after.has_reopening_since(before, key, id) }
+  } by {
+    if last.is_finished_by(key, id) {
+      prove after.is_reopening_with_reason(last.entries.size() + 1, key, id)
+    } else {
+      no_file_is_reopened_unseen(before, last, by, at, key, id)
+    }
+  }
+}
+
 spec fn State.is_held_by(self, key: Str, id: Str) -> Bool {
   @files.row(key)?.stage is some(:open(holder) | :finished(holder)) and holder == id
 }
@@ -84,6 +110,23 @@ spec fn State.has_reason_since(self, before: State, key: Str, id: Str) -> Bool {
 
 spec fn State.is_reason(self, number: Int, key: Str, id: Str) -> Bool {
   @entries.row(number)?.event is some(:file(file_key, :stepped_aside(who)))
+    and file_key == key
+    and who == id
+    and @reasons.row(number)?.owner == id
+}
+
+spec fn State.is_finished_by(self, key: Str, id: Str) -> Bool {
+  @files.row(key)?.stage == Stage.finished(id)
+}
+
+spec fn State.has_reopening_since(self, before: State, key: Str, id: Str) -> Bool {
+  any number in before.entries.size() + 1..=@entries.size() {
+    @is_reopening_with_reason(number, key, id)
+  }
+}
+
+spec fn State.is_reopening_with_reason(self, number: Int, key: Str, id: Str) -> Bool {
+  @entries.row(number)?.event is some(:file(file_key, :reopened(who)))
     and file_key == key
     and who == id
     and @reasons.row(number)?.owner == id
