@@ -27,7 +27,7 @@ An officer's *count* is their open and finished files, and their *total* is thei
 - A file never returns to someone who stepped aside from it, as long as they keep their account.
 - Nobody steps aside, is marked away, has their files handed over or is retired without a reason, and only they and the supervisors can read it.
 - Stepping aside takes that file off the officer's count. Finishing it leaves the count as it was, and so does getting it back when it's reopened.
-- A file leaves its officer only when they step aside, are retired, or are away and have been for seven full days (168 hours) without a break.
+- A file leaves its officer only when they step aside, have been retired, or are away and have been for seven full days (168 hours) without a break.
 - No file is open with someone who has retired.
 - A finished file stays finished until a supervisor reopens it, which needs a reason. Only the supervisors and the officer who had finished it can read that.
 - No file is registered twice, and none is lost or renamed.

@@ -1,6 +1,6 @@
 # Files Dealt in Turn
 
-A housing office's case dealer. The **clerk** registers applications by reference number, and each goes to the available **officer** with the lowest total, which is the files that they've been dealt and a credit for time away. An officer finishes it, or steps aside with a reason and is dealt another in its place. The **supervisor** says who is available, hands over the files of anyone who has been away for a week, and can open any file to see why it went where it did.
+A housing office's case dealer. The **clerk** registers applications by reference number, and each goes to the available **officer** with the lowest total, which is the files that they've been dealt and a credit for time away. An officer finishes it, or steps aside with a reason and is dealt another in its place. The **supervisor** says who is available, hands over the files of anyone who has been away for a week, reopens finished files, and can look at any file to see why it went where it did.
 
 [NOTES.md](NOTES.md) has the rules.
 
@@ -19,19 +19,20 @@ To check it, run `stet prove --thorough` and `stet test --thorough --scripts`, w
 These take the store's own code on trust, and say nothing of a call that panics, which saves nothing. They're about accounts, and can't tell if one person has two.
 
 **Of every mutation,** including any that's added later (src/rules.stet, src/steps.stet):
-- A file only gets an officer by being dealt, and goes to whoever's turn it is at that moment. That's the available officer who hasn't stepped aside from it, with the lowest total and then the earliest place.
+- A file only joins an officer's count by being dealt, and goes to whoever's turn it is at that moment. That's the available officer who hasn't stepped aside from it, with the lowest total and then the earliest place.
 - No two officers share a place, so it's never the turn of two. Nobody's place changes.
 - An officer's count is exactly their open and finished files.
 - A credit changes in just two ways. Making someone available adds what the mark has risen by since they were marked away, or the whole mark the first time. Handing over a file of theirs adds one.
 - The mark only moves when a deal takes someone's total past it. Nobody is ever ahead of it, and neither it nor a credit ever falls (src/fairness.stet).
 - An officer comes back exactly as far behind the mark as they left, plus one for each file that they stepped aside from meanwhile, whatever else happened.
-- A file stays with its officer until they finish it, step aside or are retired, or a supervisor takes it after 168 hours of one absence, by the server's clock. A finished file stays finished.
+- An open file stays with its officer until they finish it, step aside or are retired, or a supervisor takes it after 168 hours of one absence, by the server's clock.
+- A file that was finished is still finished after any change, by the same officer, unless a supervisor made the change. It's then open with that officer, or dealt again if they've retired. Every reopening saves a reason.
 - Only a file's own officer can step aside from it, which saves a reason. Nobody is dropped from the list of those who have.
 - No file is left waiting while someone could take it, or open with someone who has retired.
 - Only a clerk adds a file, and no file is lost or renamed.
 - Only a supervisor changes who is available.
 - Whatever happens to a file, or to an officer's availability or credit, adds an entry to the record, and each entry is true: who did it, when, who got the file, how every officer stood, how much was credited, and how many open files a handover found. Other changes to accounts aren't recorded.
-- A reason's owner is the officer who stepped aside, was marked away, had their files handed over or was retired.
+- A reason's owner is the officer who stepped aside, was marked away, had their files handed over, was retired, or had finished the file that was reopened.
 - No entry or reason in the record is ever changed or removed, and nor is anyone's name.
 
 Those are about changes, and a new office starts out sound. Of data that another release saved, a start only checks the counts and the places. What's said of credit and the mark also relies on the opening of data from before credits, which is checked and tested, and not proved.
@@ -39,6 +40,7 @@ Those are about changes, and a new office starts out sound. Of data that another
 **Of the functions that do the work:**
 - The dealer gives a file out whenever someone is available who hasn't stepped aside from it (src/dealing.stet).
 - An officer can finish or step aside from any open file of theirs. Stepping aside lowers their count by one and puts them on that file's list. Finishing changes nobody's count (src/casework.stet).
+- A supervisor's reopening is accepted exactly when the file is finished, and changes no other file. Unless its officer has retired, they then have it open, and no count, credit or mark has moved. One that's refused changes nothing (src/casework.stet).
 - A supervisor's handover is accepted exactly when the officer has been away for 168 hours and has an open file. It then takes all of their open files, and changes no other file. One that's refused changes nothing (src/roster.stet).
 - A registration passes its check exactly when a clerk brings a reference that isn't the same as any earlier one. Deciding which spellings are the same is only tested, as is that every file of a batch is then saved, in order of reference.
 
@@ -51,7 +53,8 @@ Those are about changes, and a new office starts out sound. Of data that another
 ## What's checked on every change
 These aren't proved of every mutation, but a change that breaks one saves nothing.
 - When one change deals several files, they go in turn from the oldest to the youngest (src/audit.stet).
-- A change that takes one file from an officer, without their stepping aside, takes all of their open ones.
+- A change that takes one open file from an officer, without their stepping aside, takes all of their open ones.
+- Only a supervisor's change records a reopening, even if it goes on to finish the file again.
 - Opening data from before credits happens once, sets the mark to the highest count, and changes no count, credit, file or entry.
 - No new file is another spelling of an earlier one.
 - Nobody with a place in the turn has another role, and nobody is available whose account is disabled or only invited.
@@ -60,11 +63,12 @@ These aren't proved of every mutation, but a change that breaks one saves nothin
 The rules that are proved of every mutation are checked too. src/audit.stet and src/replay.stet work out the turn and the record again, with code of their own.
 
 ## What's only tested
-- That the clerk isn't told who has a file, and that an officer isn't told another's files, figures or reasons, or the mark. Scenes are played twice with different secrets, and the replies compared. The turn is predictable, though, so either can often work out who is next. An officer's own credit also tells them how much the mark rose while they were away, and a newcomer's is the mark itself.
+- That the clerk isn't told who has a file, and that an officer isn't told another's files, figures or reasons, or the mark. Scenes are played twice with different secrets, and the replies compared. The turn is predictable, though, so either can often work out who is next.
 - That marking an officer away, making them available or retiring them takes effect.
 - That an absence in data from before credits is dated from the record, and earns credit only from the opening. A script opens data that the earlier program saved.
+- That a file which was finished before there was reopening can be reopened. Another script does that to data that was saved then.
 - That a saved reason is the one that was typed, that it has a letter or a digit, how the record is put into words, and the figures and lists on each screen. Nothing about the page is proved.
-- Random days at the office against a plain model, with newcomers, disabled accounts, credits, handovers and every file's explanation.
+- Random days at the office against a plain model, with newcomers, disabled accounts, credits, handovers, reopenings and every file's explanation.
 - Lost replies, crashes, and people acting at once.
 - 20,000 files among 20 officers, through the built server. Measured by hand, that takes about 70 MB of memory.
 
@@ -76,7 +80,11 @@ The office has chosen to live with these. Nobody can name a file's officer, but 
 - **A mistyped reference can't be corrected or withdrawn,** since either would be a way to swap files or try again. The clerk confirms each reference first. If one still slips through, its officer finishes it and it stays in their count.
 - **References have no fixed format.** `HA-1-2` and `HA-12` are taken for the same file, so whichever comes second is refused. `12 Mill Lane`, or `HA-50 HA-51` on one line, is taken for a reference, and a clerk could get a file dealt afresh by adding a letter.
 - **Someone who was retired can only come back as a newcomer,** under a new address and a name that differs. They can then be dealt a file that they stepped aside from before, and would have to step aside again. For a long absence, mark them away and hand over their files instead.
+- **An officer's own credit hints at the mark.** It tells them how much the mark rose while they were away, and a newcomer's is the mark itself.
+- **Time away lightens an officer's load for good,** since the files that they missed aren't made up.
 - **Waiting files are all dealt in one change, which has a size limit.** 60,000 were dealt among 20 officers, but with 25 the change was refused, and so nobody could be made available. More officers lower the limit. A handover has the same one: 20,000 files were handed over among 20 officers in under a second. Make the officers available before registering a backlog.
+
+Reopening adds one that the office hasn't yet decided on, which is question 2 in NOTES.md. A supervisor chooses when to reopen the file of an officer who has retired or is long away, and can see who would then be dealt it.
 
 ## Finding your way
 | Where | What |
@@ -92,7 +100,7 @@ The page uses Stet's look, data tables, dialogs, toasts, tabs and tooltips. It l
 ## Putting it online
 Stet's pages are experimental, and `stet doc KNOWN.pages` lists their known bugs.
 
-Back up the data before the first start of a release that has credits, since an earlier release refuses it from then on.
+Back up the data before the first start of a release that has credits, since an earlier release refuses it from then on. A release from before reopening likewise refuses data in which a file has been reopened.
 
 For a hosting service, run `stet release --verify --target x86_64-linux-gnu` and then `stet deploy docker`, which adds a Dockerfile and out/backup. Ship everything in out/, and give it these settings. `stet doc DEPLOY BACKUPS` has the rest.
 - HOST=0.0.0.0 serves other machines, and PORT is 8080 by default. HOSTS lists the names that people call it by, separated by commas, such as files.example.com. The server refuses any other, apart from an address or a local name such as localhost.
