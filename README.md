@@ -16,51 +16,54 @@ It needs Stet, and Node 22.15 or later.
 To check it, run `stet prove --thorough` and `stet test --thorough --scripts`, which needs Chromium and Python 3.
 
 ## What's proved
-These take the store's own code on trust, and say nothing of a call that panics, which saves nothing. They're about accounts, and can't tell if one person has two.
+An officer's *count* is their open and finished files, and their *total* is that plus their *credit* for time away. The *mark* is the highest total that any officer has ever had. Their *place* is where they come in the fixed order.
 
-**Of every mutation,** including any that's added later (src/rules.stet, src/steps.stet):
-- A file only joins an officer's count by being dealt, and goes to whoever's turn it is at that moment. That's the available officer who hasn't stepped aside from it, with the lowest total and then the earliest place.
-- No two officers share a place, so it's never the turn of two. Nobody's place changes.
+The proofs are about accounts, so they can't tell if one person has two, or if two names look alike. Nor do they stop someone from steering a file by picking their moment (see "Limits"). They take Stet's store on trust, and say nothing of a call that panics, which saves nothing.
+
+**Of every change that a user can make,** including any that's added later (src/rules.stet, src/steps.stet, src/fairness.stet):
+- A file only joins an officer's count by being dealt. It goes to the available officer with the lowest total who hasn't stepped aside from it, and a tie goes to the earliest place.
+- No two officers share a place, and nobody's place changes.
 - An officer's count is exactly their open and finished files.
 - A credit changes in just two ways. Making someone available adds what the mark has risen by since they were marked away, or the whole mark the first time. Handing over a file of theirs adds one.
-- The mark only moves when a deal takes someone's total past it. Nobody is ever ahead of it, and neither it nor a credit ever falls (src/fairness.stet).
-- An officer comes back exactly as far behind the mark as they left, plus one for each file that they stepped aside from meanwhile, whatever else happened.
-- An open file stays with its officer until they finish it, step aside or are retired, or a supervisor takes it after 168 hours of one absence, by the server's clock.
-- A file that was finished is still finished after any change, by the same officer, unless a supervisor made the change. It's then open with that officer, or dealt again if they've retired. Every reopening saves a reason.
-- Only a file's own officer can step aside from it, which saves a reason. Nobody is dropped from the list of those who have.
+- The mark only moves when a deal takes someone's total past it. Nobody is ever ahead of it, and neither it nor a credit ever falls.
+- An officer comes back exactly as far behind the mark as they left, plus one for each file that they stepped aside from meanwhile.
+- An open file stays with its officer until they finish it, step aside or are retired, or a supervisor takes it once they've been away for seven full days without a break, by the server's clock.
+- Only a supervisor reopens a finished file, and that always saves a reason. It goes back to the officer who finished it. If they've retired, it's dealt again or waits.
+- Only a file's own officer can step aside from it, and that always saves a reason. The file never returns to them.
 - No file is left waiting while someone could take it, or open with someone who has retired.
 - Only a clerk adds a file, and no file is lost or renamed.
 - Only a supervisor changes who is available.
-- Whatever happens to a file, or to an officer's availability or credit, adds an entry to the record, and each entry is true: who did it, when, who got the file, how every officer stood, how much was credited, and how many open files a handover found. Other changes to accounts aren't recorded.
-- A reason's owner is the officer who stepped aside, was marked away, had their files handed over, was retired, or had finished the file that was reopened.
+- Whatever happens to a file, or to an officer's availability or credit, is recorded truly: which account did it, when, who got the file, how every officer stood, how much was credited, and how many open files a handover found. Other changes to accounts aren't recorded.
+- Each reason belongs to the officer that it's about. For a reopening, that's the one who had finished the file.
 - No entry or reason in the record is ever changed or removed, and nor is anyone's name.
 
-Those are about changes, and a new office starts out sound. Of data that another release saved, a start only checks the counts and the places. What's said of credit and the mark also relies on the opening of data from before credits, which is checked and tested, and not proved.
+Those have two gaps. "Only a supervisor" is proved by comparing the office before and after a change, so it misses one that undoes itself, such as by reopening a file and finishing it again. And they assume that the data was sound to begin with, which is proved only of a new office. In data from an earlier release, a start checks just the counts and the places. Giving that data its first mark is checked and tested, but not proved.
 
-**Of the functions that do the work:**
-- The dealer gives a file out whenever someone is available who hasn't stepped aside from it (src/dealing.stet).
-- An officer can finish or step aside from any open file of theirs. Stepping aside lowers their count by one and puts them on that file's list. Finishing changes nobody's count (src/casework.stet).
-- A supervisor's reopening is accepted exactly when the file is finished, and changes no other file. Unless its officer has retired, they then have it open, and no count, credit or mark has moved. One that's refused changes nothing (src/casework.stet).
-- A supervisor's handover is accepted exactly when the officer has been away for 168 hours and has an open file. It then takes all of their open files, and changes no other file. One that's refused changes nothing (src/roster.stet).
-- A registration passes its check exactly when a clerk brings a reference that isn't the same as any earlier one. Deciding which spellings are the same is only tested, as is that every file of a batch is then saved, in order of reference.
+**Of what each action does** (src/dealing.stet, src/casework.stet, src/roster.stet). These are about the function behind each action. A change that it accepts must still pass the checks in the next section and the size limit under "Limits", so it's only tested that the action then goes through.
+- A file is dealt whenever someone is available who hasn't stepped aside from it.
+- An officer can finish or step aside from any open file of theirs. Stepping aside lowers their count by one, and finishing changes nobody's.
+- A supervisor can reopen any finished file, and no other. That changes only that file, and moves no count, credit or mark unless its officer has retired.
+- A supervisor can hand over an officer's files exactly when the officer has been away for seven full days and has an open file. That takes all of their open files, and changes no other file.
+- A reopening or a handover that's refused changes nothing.
+- A reference passes the check for registering exactly when it's new and a clerk brings it. Which spellings count as the same is only tested, and so is saving a whole batch in order of reference.
 
-**Of who sees what** (src/access.stet). These stop at the rows that a query is given. What it then sends is only tested.
-- One function alone can read a saved reason, and it does so just for the reason's owner or a supervisor.
+**Of who sees what** (src/access.stet). These are about the functions that fetch data for the screens. What a screen is then sent is only tested.
+- Only one function can open a saved reason, and it answers only a supervisor or the officer that the reason belongs to. That it gives the right text is only tested.
 - An officer is given their own count, all of their open files and no others, and only past files that were theirs.
-- Someone who tries to finish or step aside from a file is refused as if it didn't exist, unless they hold it or have stepped aside from it.
-- The clerk's row for a file doesn't depend on who has it, or who has stepped aside.
+- Someone who tries to finish or step aside from a file is refused as if it didn't exist, unless it's in their count or they've stepped aside from it.
+- The clerk's row for a file says whether it's waiting, with an officer or finished, and nothing of who has it or who has stepped aside.
 
 ## What's checked on every change
-These aren't proved of every mutation, but a change that breaks one saves nothing.
+These aren't proved, but a change that breaks one saves nothing.
 - When one change deals several files, they go in turn from the oldest to the youngest (src/audit.stet).
 - A change that takes one open file from an officer, without their stepping aside, takes all of their open ones.
 - Only a supervisor's change records a reopening, even if it goes on to finish the file again.
 - Opening data from before credits happens once, sets the mark to the highest count, and changes no count, credit, file or entry.
 - No new file is another spelling of an earlier one.
 - Nobody with a place in the turn has another role, and nobody is available whose account is disabled or only invited.
-- Only a supervisor gives someone else their name, and nobody is given one that another account has. Lookalike letters from another alphabet aren't noticed.
+- Only a supervisor gives someone else their name, and nobody is given one that another account has. A name that only looks the same on the screen isn't noticed, as with `CIeo` for `Cleo`, a letter from another alphabet, or unseen characters that reverse its letters.
 
-The rules that are proved of every mutation are checked too. src/audit.stet and src/replay.stet work out the turn and the record again, with code of their own.
+The rules that are proved of every change are checked too. src/audit.stet and src/replay.stet work out the turn and the record again, with code of their own.
 
 ## What's only tested
 - That the clerk isn't told who has a file, and that an officer isn't told another's files, figures or reasons, or the mark. Scenes are played twice with different secrets, and the replies compared. The turn is predictable, though, so either can often work out who is next.
