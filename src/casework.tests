@@ -2,6 +2,7 @@
 import tasks
 import test_tabs { css }
 import server/scenarios { becomes_true, move_clock, wait }
+import ./account { signed_in }
 import ./desk
 import ./files
 import ./history
@@ -162,6 +163,51 @@ test "the clerk sees only that a reopened file is with an officer again" with sc
     expect (clerks.screen(), anns.screen()) == screens
     expect office.zoe.open_tab("/desk").texts(css("q")) == ["Income was misread"]
     expect office.sara.open_tab("/files/HA-1").texts(css("q")) == ["Income was misread"]
+  })
+}
+
+// ## While its officer is away
+
+const zoe_is_away =
+  "Zoe, who finished it, is away. It can be reopened once they're back or retired."
+
+test "a file isn't reopened while its officer is away, however long, and is once they're back"
+    with scenarios {
+  play(() => {
+    office = open_office()
+    office.register(1, 6)
+    for key in ["HA-1", "HA-4"] { office.zoe.send(Server.desk.finish(key)) }
+    office.mark_away(["Zoe"])
+    for time in [0h, 144h, 24h] {
+      move_clock(time)
+      expect office.reopen("HA-4", "New payslips") fails e and e.message == zoe_is_away
+    }
+
+    expect office.hand_over("Zoe") fails e and e.message == "Zoe has no open files."
+    expect headlines(office, "HA-4")[2..] == ["Finished by Zoe"]
+    expect ["Zoe", "Ann", "Bo"].all(it => office.figures(it) == (2, 0, 2))
+
+    office.make_available(["Zoe"])
+    office.reopen("HA-4", "New payslips")
+    expect open_files(office.zoe) == ["HA-4"]
+    expect ["Zoe", "Ann", "Bo"].all(it => office.figures(it) == (2, 0, 2))
+  })
+}
+
+test "a file isn't reopened for an officer whose account is disabled, until they're retired"
+    with scenarios {
+  play(() => {
+    office = open_office()
+    office.register(1, 3)
+    office.zoe.send(Server.desk.finish("HA-1"))
+    office.sara.send(Server.people.set_disabled(id_of(office.sara, "Zoe"), true))
+    expect office.reopen("HA-1", "New payslips") fails e and e.message == zoe_is_away
+
+    office.retire("Zoe")
+    office.reopen("HA-1", "New payslips")
+    expect office.holders(1, 3) == "Ann Ann Bo" and office.counts() == [2, 1]
+    office.sara.send(Server.people.set_disabled(id_of(office.sara, "Zoe"), false))
+    expect signed_in("Zoe").send(Server.desk.mine()).count == 0
   })
 }
 
