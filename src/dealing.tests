@@ -184,6 +184,11 @@ fn Day.try_reopen(edit self, i: Int) {
     return
   }
 
+  if @model.officers[who].absence is not none and not @model.officers[who].is_retired {
+    expect @office.reopen("HA-{i}", "New papers") fails e and e.kind is :invalid
+    return
+  }
+
   reason: Text = "New papers after step {@model.files[i].story.size} of file {i}"
   @office.sara.send(Server.files.reopen("HA-{i}", reason))
   edit file = @model.files[i]

@@ -86,6 +86,14 @@ pub proof fn no_file_is_reopened_unseen(
   }
 }
 
+// Nobody can add to the open files of an officer who is away, and so choose what a handover takes.
+pub proof fn nothing_is_opened_for_someone_away(before: State, after: State, key: Text, id: Text) {
+  require is_any_step(before, after), before.officers.row(id)?.presence == :away
+  claim if after.files.row(key)?.stage == Stage.open(id) {
+    before.files.row(key)?.stage == Stage.open(id)
+  }
+}
+
 spec fn State.is_held_by(self, key: Str, id: Str) -> Bool {
   @files.row(key)?.stage is some(:open(holder) | :finished(holder)) and holder == id
 }

@@ -114,7 +114,7 @@ fn replay_step(
     :reopened(id) => {
       if file.stage != :finished(id) { return false }
       file.stage = :open(id)
-      true
+      officers.get(id)?.presence != :away
     }
     :handed_over(id, _) => {
       edit officer = officers.get(id) else return false

@@ -502,6 +502,16 @@ test "only a supervisor reopens a file, and only for the officer who finished it
     == if role == :supervisor and id == "ann" { "" } else { stays_with_officer }
 }
 
+test "no file is reopened for an officer who is away, however briefly" {
+  saved = office_without_ann(each(0h, 168h))
+  expect broken_in(
+    saved,
+    "sara",
+    :supervisor,
+    db => db.force_reopen("0", "ann", told: "ann", owner: "ann"),
+  ) == untrue
+}
+
 test "an officer can't hide a reopening by finishing the file again" {
   expect broken_by("ann", :officer, db => {
     db.force_reopen("0", "ann", told: "ann", owner: "ann")

@@ -177,6 +177,7 @@ spec fn is_file_step(
       and identical(after.officers, before.officers)
     :reopened(id) => was.stage == :finished(id)
       and file.stage == :open(id)
+      and before.officers.row(id)?.presence != :away
       and identical(after.officers, before.officers)
   }
 }
