@@ -30,6 +30,7 @@ An officer's *count* is their open and finished files, and their *total* is thei
 - A file leaves its officer only when they step aside, have been retired, or are away and have been for seven full days (168 hours) without a break.
 - No file is open with someone who has retired.
 - A finished file stays finished until a supervisor reopens it, which needs a reason. Only the supervisors and the officer who had finished it can read that.
+- No file is reopened for an officer who is away.
 - No file is registered twice, and none is lost or renamed.
 - No file waits while someone could take it.
 - Whatever happens to a file, or to someone's availability or credit, is recorded as it happened, and the record is never changed. Nor is anyone's name, since the record shows it.
@@ -47,7 +48,8 @@ An officer's *count* is their open and finished files, and their *total* is thei
 - A handover takes all of an officer's open files. Each comes off their count and adds one to their credit, and they're then dealt again, oldest first. The supervisor sees from when it's allowed, and how many files it will move.
 - After a handover the officer is still away, and keeps their place and their finished files. They haven't stepped aside, so a file may reach them again in turn, and is then listed among their past files each time that it leaves them.
 - A handover is refused for an officer who is available, retired, not yet away for seven full days, or without open files.
-- A reopened file is open again with the officer who finished it, even if they're away, and uses no turn. It's then like any other open file, so it can be handed over as soon as their absence is seven days old.
+- A reopened file is open again with the officer who finished it, and uses no turn. It's then like any other open file, so a later absence can see it handed over.
+- While that officer is away, however briefly, the file's page offers no Reopen, and says that it can be reopened once they're back or retired.
 - If that officer has retired, the reopened file is at once taken back from them and dealt in turn, or waits.
 - A file can be finished and reopened any number of times, with no time limit. Reopening is refused for a file that's open, waiting or unknown.
 - An officer's open files are in the order in which they were dealt or reopened. A reopened one says when and why, until it's finished or leaves them. Whoever is dealt it after that sees an ordinary file.

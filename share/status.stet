@@ -1,9 +1,14 @@
-// What the screens say of a file, without saying who has it.
+// What the screens say of a file. A Status doesn't say who has it.
 
 pub table Status | label: Str        | tone: Literal {
   waiting        | "Waiting"         | "warning"
   open           | "With an officer" | "primary"
   finished       | "Finished"        | "success"
+}
+
+// Why a finished file can't be reopened now.
+pub fn reopening_waits_for(name: Str) -> Text {
+  "{name}, who finished it, is away. It can be reopened once they're back or retired."
 }
 
 pub data Totals { waiting: Int, open: Int, finished: Int }

@@ -221,6 +221,13 @@ fn set_up_users(name: Str) -> Customer {
   expect signed_out.post("/_calls/sign_out", "").status() == 204
   (clerk, _) = invited("clerk-{name}", :clerk)
 
+  // Everyone else ends up away, so only the file of someone who has retired can be reopened.
+  (retiree, retiree_id) = invited("retired-{name}")
+  supervisor.send(Server.officers.make_available([copy retiree_id]))
+  clerk.send(Server.intake.register("{name}-0"))
+  retiree.send(Server.desk.finish(retiree.send(Server.desk.mine()).open[0].key))
+  supervisor.send(Server.officers.retire(retiree_id, "Left the office"))
+
   // They're the only one available, so these files are theirs.
   supervisor.send(Server.officers.make_available([copy officer_id]))
   clerk.send(Server.intake.register("{name}-1\n{name}-2\n{name}-3"))

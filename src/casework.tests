@@ -95,15 +95,15 @@ test "a file that changed hands is reopened for the officer who finished it" wit
   })
 }
 
-test "an officer who is away gets their file back, and a handover takes it with the rest"
+test "a handover takes a file that was reopened before the absence, along with the rest"
     with scenarios {
   play(() => {
     office = open_office()
     office.register(1, 4)
     office.zoe.send(Server.desk.finish("HA-1"))
+    office.reopen("HA-1", "New payslips")
     office.mark_away(["Zoe"])
     move_clock(168h)
-    office.reopen("HA-1", "New payslips")
     expect open_files(office.zoe) == ["HA-4", "HA-1"] and office.figures("Zoe") == (2, 0, 2)
     office.hand_over("Zoe")
     expect office.holders(1, 4) == "Ann Ann Bo Bo" and office.figures("Zoe") == (0, 2, 2)
@@ -141,6 +141,7 @@ test "reopening needs a finished file, a reason and a supervisor" with scenarios
     expect office.sara.send(Server.history.recent(:everything, "")) == record
     expect open_files(office.zoe).is_empty()
 
+    office.make_available(["Zoe"])
     office.reopen("HA-1", "New payslips")
     expect office.reopen("HA-1", "New address") fails again
       and again.message == "HA-1 is open, and only a finished file can be reopened."
@@ -208,6 +209,30 @@ test "a file isn't reopened for an officer whose account is disabled, until they
     expect office.holders(1, 3) == "Ann Ann Bo" and office.counts() == [2, 1]
     office.sara.send(Server.people.set_disabled(id_of(office.sara, "Zoe"), false))
     expect signed_in("Zoe").send(Server.desk.mine()).count == 0
+  })
+}
+
+test "a reopening races with marking the file's officer away, and never comes second"
+    with scenarios {
+  set_time_limit(2m)
+  play(() => {
+    office = open_office()
+    office.register(1, 1)
+    office.zoe.send(Server.desk.finish("HA-1"))
+    requests = [
+      office.sara.new_call(Server.files.reopen("HA-1", "New payslips")),
+      office.sara.new_call(Server.officers.mark_away(id_of(office.sara, "Zoe"), "On leave")),
+    ]
+
+    simulate(only: [], () => {
+      statuses = tasks.map_index(requests.size, i => requests[i].send().status())
+      expect statuses is [200 | 400, 200]
+      record = office.sara.send(Server.history.recent(:everything, ""))
+      expect record.lines[..2].map(it => it.happening.headline) == [
+        "Sara Lindqvist marked Zoe away",
+        if statuses[0] == 200 { "Reopened by Sara Lindqvist" } else { "Finished by Zoe" },
+      ]
+    })
   })
 }
 
@@ -318,7 +343,29 @@ test "a finished file's page offers to reopen it, and asks why" with scenarios, 
   })
 }
 
-test "the question before reopening says if the officer is away or has retired"
+test "a file's page says that its officer is away, and a dialog from before that is refused"
+    with scenarios, test_tabs {
+  play(() => {
+    office = open_office()
+    office.register(1, 4)
+    office.zoe.send(Server.desk.finish("HA-4"))
+    tab = office.sara.open_tab("/files/HA-4")
+    expect tab.count(css("main > .alert")) == 0
+    tab.click("Reopen")
+    tab.type("Reason", "New payslips")
+    office.mark_away(["Zoe"])
+    expect becomes_true(15s, () => tab.has_text(css("dialog h2 + p"), zoe_is_away))
+    tab.click("Reopen file")
+    expect tab.has_text(css("dialog [role=alert]"), zoe_is_away)
+    expect headlines(office, "HA-4")[2..] == ["Finished by Zoe"]
+
+    tab.click("Cancel")
+    expect tab.texts(css("main > .alert")) == [zoe_is_away] and not tab.is_visible("Reopen")
+    expect office.sara.open_tab("/files/HA-1").count(css("main > .alert")) == 0
+  })
+}
+
+test "Reopen is offered again once the officer is back or retired, and says where the file goes"
     with scenarios, test_tabs {
   play(() => {
     office = open_office()
@@ -326,12 +373,13 @@ test "the question before reopening says if the officer is away or has retired"
     office.zoe.send(Server.desk.finish("HA-1"))
     office.mark_away(["Zoe"])
     tab = office.sara.open_tab("/files/HA-1")
+    is_back = each(true, false)
+    if is_back { office.make_available(["Zoe"]) } else { office.retire("Zoe") }
+    expect becomes_true(15s, () => tab.is_visible("Reopen")) and not tab.is_visible(zoe_is_away)
     tab.click("Reopen")
-    expect tab.has_text(css("dialog p"), "It goes back to Zoe, who finished it. They're away")
-    office.retire("Zoe")
-    expect becomes_true(
-      15s,
-      () => tab.has_text(css("dialog p"), "Zoe, who finished it, has retired"),
+    expect tab.has_text(
+      css("dialog p"),
+      if is_back { "It goes back to Zoe" } else { "Zoe, who finished it, has retired" },
     )
   })
 }

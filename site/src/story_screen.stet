@@ -1,6 +1,7 @@
 // One file's story, which shows the supervisor why it went where it did.
 import icons { Icon }
 import extra/data_table
+import ../../share/status
 import ../../src/explain { Verdict }
 import ../../src/files
 import ../../src/history { Presence, StandingLine, Story }
@@ -23,7 +24,7 @@ view StoryScreen(key: Text) at "/files/{key}" in Shell {
       </p>
     </hgroup>
     <div class="row buttons no-print">
-      if @story.status is :finished {
+      if @story.status is :finished and @story.presence != :away {
         <button on.click={@is_reopening = true}><Icon name={icons.folder_open}/>"Reopen"</button>
       }
       <button class="wide-only" on.click={Window.print()}>
@@ -31,6 +32,9 @@ view StoryScreen(key: Text) at "/files/{key}" in Shell {
       </button>
     </div>
   </header>
+  if (@story.status, @story.officer, @story.presence) is (:finished, some(name), some(:away)) {
+    <p class="alert no-print" role="status">{status.reopening_waits_for(name)}</p>
+  }
   <ol class="timeline">
     for chapter in @story.chapters key chapter.happening.number {
       <HappeningItem happening={chapter.happening}>
@@ -64,7 +68,7 @@ view ReopenDialog(file_key: Str, story: Story, on.close) {
 fn what_follows(name: Str, presence: Presence) -> Text {
   match presence {
     :available => "It goes back to {name}, who finished it. It's already in their count, so it doesn't use up a turn."
-    :away => "It goes back to {name}, who finished it. They're away, and keep it until their files are handed over."
+    :away => status.reopening_waits_for(name)
     :retired => "{name}, who finished it, has retired. It comes off their count and is dealt again, to someone who won't be shown your reason."
   }
 }
