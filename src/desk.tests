@@ -1,7 +1,8 @@
 import tasks
 import test_tabs { BrowserTab, css }
-import server/scenarios { becomes_true, wait }
-import ./main { open_files, open_office, play }
+import server/scenarios { TestClient, becomes_true, wait }
+import ./history
+import ./main { Office, open_files, open_office, play }
 import ./people { id_of, invited }
 import ./intake
 import ./officers
@@ -296,5 +297,46 @@ test "a reopened file is an ordinary one to the officer who is dealt it next"
     wait(121m)
     tab = office.ann.open_tab("/desk")
     expect tab.texts(css(".folder small")) == ["Dealt 2 hours ago"] and tab.count(css("q")) == 0
+  })
+}
+
+// ## A screen that's behind
+
+const was_reopened = "HA-1 has been reopened. Look at it again before you finish it."
+
+fn press_finish(tab: BrowserTab) {
+  tab.click("Finish HA-1")
+  tab.click("Mark finished")
+}
+
+fn finish_elsewhere(officer: TestClient) { officer.send(Server.desk.finish("HA-1")) }
+
+fn times(office: Office, kind: history.Kind) -> Int {
+  office.sara.send(Server.history.story("HA-1")).chapters.count(it => it.happening.kind == kind)
+}
+
+test "Finish on a tablet that missed a reopening is refused, and the tablet then shows it"
+    with scenarios, test_tabs {
+  play(() => {
+    office = open_office()
+    office.register(1, 1)
+    tablet = office.zoe.open_tab("/desk")
+    reasons: List<Reason> = ["New payslips", "New address"]
+    for earlier, reason in reasons {
+      tablet.set_network(:offline)
+      finish_elsewhere(office.zoe)
+      office.reopen("HA-1", reason)
+      expect tablet.texts(css(".folder q")) == reasons[..earlier].map(it => Text(it))
+      press_finish(tablet)
+      wait(2s)
+      tablet.set_network(:ok)
+      wait(15s)
+      expect times(office, :finished) == earlier + 1
+      expect tablet.is_visible(was_reopened) and tablet.texts(css(".folder q")) == [Text(reason)]
+    }
+
+    press_finish(tablet)
+    expect folders(tablet).is_empty() and tablet.is_visible("HA-1 is finished.")
+    expect times(office, :finished) == 3 and times(office, :reopened) == 2
   })
 }
