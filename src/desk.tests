@@ -1,6 +1,6 @@
 import tasks
 import test_tabs { BrowserTab, css }
-import server/scenarios { TestClient, becomes_true, wait }
+import server/scenarios { TestClient, becomes_true, move_clock, wait }
 import ./history
 import ./main { Office, open_files, open_office, play }
 import ./people { id_of, invited }
@@ -247,7 +247,7 @@ test "an officer sees a file that was handed over, with the reason, each time th
     office = open_office()
     office.register(1, 1)
     office.mark_away(["Zoe", "Ann", "Bo"])
-    scenarios.move_clock(168h)
+    move_clock(168h)
     office.hand_over("Zoe")
     tab = office.zoe.open_tab("/desk")
     expect figures(tab) == ["0", "0", "0", "1"] and tab.texts(css("q")) == ["On leave"]
@@ -338,5 +338,97 @@ test "Finish on a tablet that missed a reopening is refused, and the tablet then
     press_finish(tablet)
     expect folders(tablet).is_empty() and tablet.is_visible("HA-1 is finished.")
     expect times(office, :finished) == 3 and times(office, :reopened) == 2
+  })
+}
+
+test "Finish is refused if the file is reopened while the question is open, or the call on its way"
+    with scenarios, test_tabs {
+  play(() => {
+    office = open_office()
+    office.register(1, 1)
+    tablet = office.zoe.open_tab("/desk")
+    is_sent = each(false, true)
+    tablet.click("Finish HA-1")
+    tablet.set_network(if is_sent { :late_request(10s) } else { :offline })
+    if is_sent { tablet.click("Mark finished") }
+    take_detour(office, :reopened, turn: 1)
+    if not is_sent {
+      tablet.set_network(:ok)
+      expect becomes_true(15s, () => tablet.texts(css(".folder q")) == ["New payslips"])
+      tablet.click("Mark finished")
+    }
+
+    wait(15s)
+    expect open_files(office.zoe) == ["HA-1"] and tablet.is_visible(was_reopened)
+  })
+}
+
+// Things that can happen to Zoe's open HA-1 or beside it, each of which leaves it open with her.
+type Detour = nothing | other_file_reopened | handed_back | reopened | reopened_for_another
+
+// `turn` tells this detour from the test's others. Every reopening has the same reason.
+fn take_detour(office: Office, detour: Detour, turn: Int) {
+  match detour {
+    :nothing => {}
+    :other_file_reopened => {
+      office.register(turn + 1, turn + 1)
+      office.zoe.send(Server.desk.finish("HA-{turn + 1}"))
+      office.reopen("HA-{turn + 1}", "New payslips")
+    }
+    :handed_back => {
+      hand_over_zoes_files(office)
+      office.make_available(["Zoe"])
+    }
+    :reopened => {
+      finish_elsewhere(office.zoe)
+      office.reopen("HA-1", "New payslips")
+    }
+    :reopened_for_another => {
+      name: Text = "Di{turn}"
+      (di, _) = invited(name)
+      hand_over_zoes_files(office)
+      office.make_available([name])
+      finish_elsewhere(di)
+      office.retire(name)
+      office.reopen("HA-1", "New payslips")
+      office.make_available(["Zoe"])
+    }
+  }
+}
+
+fn hand_over_zoes_files(office: Office) {
+  office.mark_away(["Zoe"])
+  move_clock(168h)
+  office.hand_over("Zoe")
+}
+
+test "Finish goes through exactly when the file hasn't been reopened since the screen showed it" (
+  before: Detour,
+  meanwhile: (Detour, Detour),
+  is_offline: Bool,
+  is_clock_set_back: Bool,
+) with scenarios, test_tabs {
+  set_time_limit(3m)
+  play(() => {
+    office = open_office()
+    office.mark_away(["Ann", "Bo"])
+    office.register(1, 1)
+    take_detour(office, before, turn: 1)
+    tablet = office.zoe.open_tab("/desk")
+    tablet.set_network(if is_offline { :offline } else { :hold_streams })
+    if is_clock_set_back { move_clock(-1h) }
+    take_detour(office, meanwhile.0, turn: 2)
+    take_detour(office, meanwhile.1, turn: 3)
+    press_finish(tablet)
+    if is_offline { tablet.set_network(:ok) }
+    wait(15s)
+
+    has_missed = [meanwhile.0, meanwhile.1].any(it => it is :reopened | :reopened_for_another)
+    expect open_files(office.zoe).has("HA-1") == has_missed
+    if has_missed {
+      expect tablet.is_visible(was_reopened)
+      press_finish(tablet)
+      expect not open_files(office.zoe).has("HA-1")
+    }
   })
 }
