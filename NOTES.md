@@ -31,6 +31,7 @@ An officer's *count* is their open and finished files, and their *total* is thei
 - No file is open with someone who has retired.
 - A finished file stays finished until a supervisor reopens it, which needs a reason. Only the supervisors and the officer who had finished it can read that.
 - No file is reopened for an officer who is away.
+- No Finish closes a reopening that its screen hadn't shown. It's refused if the file has been reopened since that screen was drawn, even for another officer.
 - No file is registered twice, and none is lost or renamed.
 - No file waits while someone could take it.
 - Whatever happens to a file, or to someone's availability or credit, is recorded as it happened, and the record is never changed. Nor is anyone's name, since the record shows it.
@@ -53,6 +54,7 @@ An officer's *count* is their open and finished files, and their *total* is thei
 - If that officer has retired, the reopened file is at once taken back from them and dealt in turn, or waits.
 - A file can be finished and reopened any number of times, with no time limit. Reopening is refused for a file that's open, waiting or unknown.
 - An officer's open files are in the order in which they were dealt or reopened. A reopened one says when and why, until it's finished or leaves them. Whoever is dealt it after that sees an ordinary file.
+- An officer whose Finish missed a reopening is told so, and shown the file as it now stands. Stepping aside goes through from any screen.
 - An officer's past files list a file each time that they finished it.
 - Disabling an officer's account marks them away, and enabling it doesn't bring them back. If they're already away, it's still the same absence. Withdrawing their invitation retires them.
 - Supervisors can demote or disable each other, but nobody can change their own account's role.

@@ -90,6 +90,10 @@ pub fn State.why_reopened(self, user: User, key: Str) -> Text? {
   if @entries.get(number)?.event is some(:file(_, :reopened(_))) { reason } else { none }
 }
 
+pub fn State.own_times_left(self, user: User, key: Str) -> TimesLeft {
+  freshness.times_left(@moves(key, user.id))
+}
+
 // The entries at which a file left their desk, oldest first.
 pub fn State.own_past(self, user: User) -> List<(Int, Entry)> {
   claim if succeeds {
@@ -131,6 +135,7 @@ pub fn refusal_hides_others_files(
   tx: Tx,
   key: Str,
   reason: Reason?,
+  shown: TimesLeft,
 ) -> ProofOnly<Bool> fails nothing {
   claim result
 
@@ -139,18 +144,24 @@ pub fn refusal_hides_others_files(
   }
 
   var empty = State {}
-  here = refusal_of(edit db, tx, key, reason)
+  here = refusal_of(edit db, tx, key, reason, shown)
 
   // allow(lost-edit): only the refusal is wanted
-  in_empty_office = refusal_of(edit empty, tx, key, reason)
+  in_empty_office = refusal_of(edit empty, tx, key, reason, shown)
   proof_only(here is not none and identical(here, in_empty_office))
 }
 
 // Steps aside if there's a reason, and otherwise finishes the file.
-fn refusal_of(edit db: State, tx: Tx, key: Str, reason: Reason?) -> calls.CallError? {
+fn refusal_of(
+  edit db: State,
+  tx: Tx,
+  key: Str,
+  reason: Reason?,
+  shown: TimesLeft,
+) -> calls.CallError? {
   match reason {
     some(why) => db.step_aside(tx, key, why) catch refusal { return refusal }
-    none => db.finish(tx, key) catch refusal { return refusal }
+    none => db.finish(tx, key, shown) catch refusal { return refusal }
   }
 
   none

@@ -149,6 +149,29 @@ test "another officer can't tell that a file was reopened" with scenarios {
   })
 }
 
+test "a file's next officer can't tell that it was reopened, even by finishing it" with scenarios {
+  set_time_limit(5m)
+  two_worlds.run(play, worlds => {
+    office = open_office()
+    office.register(1, 1)
+    _ = worlds.secretly_either(
+      owner: office.zoe,
+      outsiders: [office.ann],
+      () => {
+        office.zoe.send(Server.desk.finish("HA-1"))
+        office.sara.post_call(Server.files.reopen("HA-1", "Income was misread"))
+      },
+      () => {
+        _ = office.zoe.send(Server.desk.mine())
+        office.sara.post_call(Server.officers.board())
+      },
+    )
+
+    office.zoe.send(Server.desk.step_aside("HA-1", "My sister"))
+    expect office.ann.post("/_calls/desk/finish", `{"key":"HA-1","times_left":-1}`).status() == 400
+  })
+}
+
 // Ann has HA-1 and is away, so the files that follow can't change what she's dealt. Zoe is next.
 fn office_with_ann_away() -> Office {
   office = open_office()

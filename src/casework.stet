@@ -52,14 +52,22 @@ fn already_registered(file: File) -> calls.CallError {
   calls.invalid("{file.reference} is already registered.", field: "typed")
 }
 
-pub fn State.finish(edit self, tx: Tx, key: Str) {
-  // An officer can finish any open file of theirs, and that changes nobody's count.
-  claim succeeds == (old @files.row(key)?.stage == Stage.open(tx.user_id))
+// `shown` is how many times the file had left their desk when their screen was drawn.
+pub fn State.finish(edit self, tx: Tx, key: Str, shown: TimesLeft) {
+  // An officer can finish any open file of theirs, unless their screen has missed a reopening. That
+  // changes nobody's count.
+  claim succeeds
+    == (old @files.row(key)?.stage == Stage.open(tx.user_id)
+      and not freshness.has_missed_reopening((old self).moves(key, tx.user_id), shown))
   claim if succeeds { @files.row(key)?.stage == Stage.finished(tx.user_id) }
   claim identical(@officers, old @officers)
   claim if succeeds { @is_step_from(old self, tx) }
 
   file = @own_open_file(tx.user_id, key)
+  if freshness.has_missed_reopening(@moves(key, tx.user_id), shown) {
+    fail calls.invalid("{file.reference} has been reopened. Look at it again before you finish it.")
+  }
+
   @files.put(key, File { ..file, stage: :finished(tx.user_id), changed_at: tx.now })
   _ = @record(tx, :file(key, :finished(tx.user_id)))
 }

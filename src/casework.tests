@@ -6,7 +6,7 @@ import ./account { signed_in }
 import ./desk
 import ./files
 import ./history
-import ./main { Office, open_files, open_office, play }
+import ./main { Office, finish_file, open_files, open_office, play }
 import ./officers
 import ./people { id_of }
 
@@ -38,10 +38,10 @@ test "a file is reopened twice, and each finishing and reopening stays on the re
     office.zoe.send(Server.desk.finish("HA-1"))
     wait(1h)
     office.reopen("HA-1", "New payslips")
-    office.zoe.send(Server.desk.finish("HA-1"))
+    finish_file(office.zoe, "HA-1")
     wait(1h)
     office.reopen("HA-1", "New address")
-    office.zoe.send(Server.desk.finish("HA-1"))
+    finish_file(office.zoe, "HA-1")
     expect office.counts() == [1, 0, 0]
 
     tab = office.sara.open_tab("/files/HA-1")

@@ -8,7 +8,7 @@ import ./account { signed_in }
 import ./desk
 import ./files
 import ./history
-import ./main { Office, open_files, open_office, play }
+import ./main { Office, finish_file, open_files, open_office, play }
 import ./officers
 import ./people { id_of, invited }
 import ./intake
@@ -173,7 +173,7 @@ fn Day.take_step(edit self, edit rng: random.Rng) {
 fn Day.id(self, who: Int) -> Text { id_of(@office.sara, officer_names[who]) }
 
 fn Day.finish(edit self, who: Int, i: Int) {
-  @desks[who].send(Server.desk.finish("HA-{i}"))
+  finish_file(@desks[who], "HA-{i}")
   @model.files[i].is_finished = true
   @model.files[i].story.push(Told { headline: "Finished by {officer_names[who]}" })
 }

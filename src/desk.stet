@@ -5,13 +5,21 @@ import extra/data_table { Query, ServerPage }
 import server/backend { Tx, User }
 import ../share/references
 import ../share/status { Outcome }
+import ./freshness { TimesLeft }
 import ./state { State }
 
 pub type Presence = state.Presence
 pub type Reason = state.Reason
 
 // `since` is when they were dealt it, or when it was reopened if there's a `why_reopened`.
-pub data OpenFile { key key: Text, reference: Text, since: Moment, why_reopened: Text? }
+// `times_left` is how often it has left their desk, which Finish sends back.
+pub data OpenFile {
+  key key: Text,
+  reference: Text,
+  since: Moment,
+  why_reopened: Text?,
+  times_left: TimesLeft,
+}
 
 // `reason` is why the supervisor marked them away or retired them. `open` is oldest first.
 pub data Desk { presence: Presence, reason: Text?, count: Int, credit: Int, open: List<OpenFile> }
@@ -24,9 +32,12 @@ export query mine(user: User, db: State) -> Desk {
     reason: db.reason(user, last_change),
     count: officer.count,
     credit: officer.credit,
-    open: open.map(((key, file)) => {
-      why_reopened = db.why_reopened(user, key)
-      OpenFile { key, reference: file.reference, since: file.changed_at, why_reopened }
+    open: open.map(((key, file)) => OpenFile {
+      key,
+      reference: file.reference,
+      since: file.changed_at,
+      why_reopened: db.why_reopened(user, key),
+      times_left: db.own_times_left(user, key),
     }),
   }
 }
@@ -59,7 +70,10 @@ export query past(user: User, db: State, query: Query) -> ServerPage<PastFile> {
   query.page_of(found)
 }
 
-export mutation finish(_: User, edit db: State, edit tx: Tx, key: Text) { db.finish(tx, key) }
+// A tab that's still on an earlier release sends no `times_left`, and counts as the oldest screen.
+export mutation finish(_: User, edit db: State, edit tx: Tx, key: Text, times_left: TimesLeft = 0) {
+  db.finish(tx, key, shown: times_left)
+}
 
 export mutation step_aside(_: User, edit db: State, edit tx: Tx, key: Text, reason: Reason) {
   db.step_aside(tx, key, reason)

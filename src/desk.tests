@@ -1,8 +1,8 @@
 import tasks
 import test_tabs { BrowserTab, css }
-import server/scenarios { TestClient, becomes_true, move_clock, wait }
+import server/scenarios { becomes_true, move_clock, wait }
 import ./history
-import ./main { Office, open_files, open_office, play }
+import ./main { Office, finish_file, open_files, open_office, play }
 import ./people { id_of, invited }
 import ./intake
 import ./officers
@@ -309,8 +309,6 @@ fn press_finish(tab: BrowserTab) {
   tab.click("Mark finished")
 }
 
-fn finish_elsewhere(officer: TestClient) { officer.send(Server.desk.finish("HA-1")) }
-
 fn times(office: Office, kind: history.Kind) -> Int {
   office.sara.send(Server.history.story("HA-1")).chapters.count(it => it.happening.kind == kind)
 }
@@ -324,7 +322,7 @@ test "Finish on a tablet that missed a reopening is refused, and the tablet then
     reasons: List<Reason> = ["New payslips", "New address"]
     for earlier, reason in reasons {
       tablet.set_network(:offline)
-      finish_elsewhere(office.zoe)
+      finish_file(office.zoe, "HA-1")
       office.reopen("HA-1", reason)
       expect tablet.texts(css(".folder q")) == reasons[..earlier].map(it => Text(it))
       press_finish(tablet)
@@ -338,6 +336,16 @@ test "Finish on a tablet that missed a reopening is refused, and the tablet then
     press_finish(tablet)
     expect folders(tablet).is_empty() and tablet.is_visible("HA-1 is finished.")
     expect times(office, :finished) == 3 and times(office, :reopened) == 2
+  })
+}
+
+test "a Finish that doesn't say what its screen showed can't close a reopening" with scenarios {
+  play(() => {
+    office = open_office()
+    office.register(1, 1)
+    expect office.zoe.post("/_calls/desk/finish", `{"key":"HA-1"}`).status() == 200
+    office.reopen("HA-1", "New payslips")
+    expect office.zoe.post("/_calls/desk/finish", `{"key":"HA-1"}`).contains(was_reopened)
   })
 }
 
@@ -363,6 +371,21 @@ test "Finish is refused if the file is reopened while the question is open, or t
   })
 }
 
+test "stepping aside goes through from a screen that missed a reopening" with scenarios, test_tabs {
+  play(() => {
+    office = open_office()
+    office.register(1, 1)
+    tablet = office.zoe.open_tab("/desk")
+    tablet.set_network(:offline)
+    take_detour(office, :reopened, turn: 1)
+    tablet.click("Step aside from HA-1")
+    tablet.type("Reason", "My cousin")
+    tablet.click("Step aside")
+    tablet.set_network(:ok)
+    expect becomes_true(15s, () => open_files(office.ann) == ["HA-1"])
+  })
+}
+
 // Things that can happen to Zoe's open HA-1 or beside it, each of which leaves it open with her.
 type Detour = nothing | other_file_reopened | handed_back | reopened | reopened_for_another
 
@@ -380,7 +403,7 @@ fn take_detour(office: Office, detour: Detour, turn: Int) {
       office.make_available(["Zoe"])
     }
     :reopened => {
-      finish_elsewhere(office.zoe)
+      finish_file(office.zoe, "HA-1")
       office.reopen("HA-1", "New payslips")
     }
     :reopened_for_another => {
@@ -388,7 +411,7 @@ fn take_detour(office: Office, detour: Detour, turn: Int) {
       (di, _) = invited(name)
       hand_over_zoes_files(office)
       office.make_available([name])
-      finish_elsewhere(di)
+      finish_file(di, "HA-1")
       office.retire(name)
       office.reopen("HA-1", "New payslips")
       office.make_available(["Zoe"])
@@ -405,7 +428,6 @@ fn hand_over_zoes_files(office: Office) {
 test "Finish goes through exactly when the file hasn't been reopened since the screen showed it" (
   before: Detour,
   meanwhile: (Detour, Detour),
-  is_offline: Bool,
   is_clock_set_back: Bool,
 ) with scenarios, test_tabs {
   set_time_limit(3m)
@@ -415,12 +437,12 @@ test "Finish goes through exactly when the file hasn't been reopened since the s
     office.register(1, 1)
     take_detour(office, before, turn: 1)
     tablet = office.zoe.open_tab("/desk")
-    tablet.set_network(if is_offline { :offline } else { :hold_streams })
+    tablet.set_network(:offline)
     if is_clock_set_back { move_clock(-1h) }
     take_detour(office, meanwhile.0, turn: 2)
     take_detour(office, meanwhile.1, turn: 3)
     press_finish(tablet)
-    if is_offline { tablet.set_network(:ok) }
+    tablet.set_network(:ok)
     wait(15s)
 
     has_missed = [meanwhile.0, meanwhile.1].any(it => it is :reopened | :reopened_for_another)

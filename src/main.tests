@@ -95,6 +95,13 @@ pub fn Office.holders(self, first: Int, last: Int) -> Text {
   stories.map(story => story.officer else "nobody").join(" ")
 }
 
+// Finishes an open file from a screen that's up to date.
+pub fn finish_file(officer: TestClient, key: Str) {
+  file =
+    officer.send(Server.desk.mine()).open.first_where(it => it.key == key) else panic("not theirs")
+  officer.send(Server.desk.finish(key, times_left: file.times_left))
+}
+
 // The references of an officer's open files, oldest first.
 pub fn open_files(officer: TestClient) -> List<Text> {
   officer.send(Server.desk.mine()).open.map(file => file.reference)

@@ -91,6 +91,15 @@ fn State.record_with_reason(edit self, tx: Tx, take event: Event, officer_id: St
   @reasons.insert(@record(tx, event), Private(officer_id, reason))
 }
 
+// What each of a file's entries means to this officer, oldest first.
+fn State.moves(self, key: Str, officer_id: Str) -> List<Move> {
+  @entries.all_with_key(it => it.file, key).map(row => match row.value().event {
+    :file(_, :reopened(_)) => Move.reopened
+    :file(_, step) if step.outcome() is some((id, _)) and id == officer_id => Move.left_their_desk
+    else => Move.other
+  })
+}
+
 // The last entry about an officer's availability, or the last before a given one, with its number.
 fn State.last_roster_entry(self, id: Str, before: Int?) -> (Int, Entry) {
   latest = @entries.all_with_key(it => it.roster, id).before(before).reversed().limit(1).to_list()

@@ -515,7 +515,7 @@ test "no file is reopened for an officer who is away, however briefly" {
 test "an officer can't hide a reopening by finishing the file again" {
   expect broken_by("ann", :officer, db => {
     db.force_reopen("0", "ann", told: "ann", owner: "ann")
-    db.finish(tx_of("ann", :officer), "0")
+    db.finish(tx_of("ann", :officer), "0", shown: 1)
   }) == untrue
 }
 

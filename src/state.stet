@@ -22,6 +22,7 @@ import ../share/references { Reference }
 import ../share/roles { Role }
 import ../share/status { Outcome, Status, Totals }
 import ../share/wording
+import ./freshness { Move, TimesLeft }
 import ./turn { Eligibility, Standing }
 
 // A form shows the message that follows each `where`.

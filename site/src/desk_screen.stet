@@ -23,7 +23,7 @@ view DeskScreen(edit search: Text = "") at "/desk" in Shell {
   fn finish(file: OpenFile) {
     detail = "It stays in your count, and only a supervisor can reopen it."
     if await dialog.confirm("Finish {file.reference}?", detail: detail, accept: "Mark finished") {
-      await Server.desk.finish(file.key)
+      await Server.desk.finish(file.key, times_left: file.times_left)
       toasts.show("{file.reference} is finished.", kind: :success)
     }
   }
