@@ -79,6 +79,50 @@ test "a story and the record say who handed a file over, when and why" with scen
   })
 }
 
+const left_out = "Reasons are left out of this printout."
+
+test "a printed story has no reason, says so, and keeps the steps and the figures"
+    with scenarios, test_tabs {
+  play(() => {
+    office = open_office()
+    bo = id_of(office.sara, "Bo")
+    office.sara.send(Server.officers.mark_away(bo, "In hospital for chemotherapy"))
+    office.register(1, 1)
+    office.zoe.send(Server.desk.step_aside("HA-1", "My sister's application"))
+    office.ann.send(Server.desk.finish("HA-1"))
+    office.reopen("HA-1", "Income was misread")
+    reasons = ["In hospital for chemotherapy", "My sister's application", "Income was misread"]
+
+    tab = office.sara.open_tab("/files/HA-1")
+    on_screen = tab.screen()
+    expect reasons.all(it => on_screen.contains(it)) and not tab.is_visible(left_out)
+
+    tab.set_printing(true)
+    expect reasons.filter(it => tab.screen().contains(it)).is_empty()
+    expect tab.is_visible(left_out)
+    expect tab.texts(css(".headline")) == [
+      "Registered by Cleo",
+      "Dealt to Zoe",
+      "Zoe stepped aside",
+      "Dealt to Ann",
+      "Finished by Ann",
+      "Reopened by Sara Lindqvist",
+    ]
+    expect tab.texts(css(".why")) == [
+      "Zoe tied with Ann for the lowest total, 0, and is earlier in the fixed order. Bo was away.",
+      "Ann was the only officer who could take it. Bo was away. Zoe had stepped aside from it.",
+    ]
+    expect tab.texts(css(".standings td:nth-child(n+2):nth-child(-n+4)")) == List.filled(18, "0")
+    expect tab.texts(css(".verdict")) == [
+      "Dealt the file", "Tied, but later in the order", "Away",
+      "Had stepped aside", "Dealt the file", "Away",
+    ]
+
+    tab.set_printing(false)
+    expect tab.screen() == on_screen
+  })
+}
+
 test "only a supervisor can read a story, and only of a file that exists"
     with scenarios, test_tabs {
   play(() => {
