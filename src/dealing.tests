@@ -3,6 +3,7 @@
 // counts, and shares no code.
 import random
 import tasks
+import test_tabs { css }
 import server/scenarios { TestClient, move_clock }
 import ./account { signed_in }
 import ./desk
@@ -138,6 +139,12 @@ fn listed(officers: [Int]) -> Text {
 // The real office and the model, side by side. `desks` has each officer's client.
 data Day { office: Office, desks: List<TestClient>, model: Model }
 
+fn new_day() -> Day {
+  office = open_office()
+  desks = [office.zoe, office.ann, office.bo]
+  Day { office, desks, model: Model { officers: List.filled(3, ModelOfficer {}) } }
+}
+
 // Does one thing at random, both at the office and in the model.
 fn Day.take_step(edit self, edit rng: random.Rng) {
   who = rng.below(@desks.size)
@@ -221,7 +228,7 @@ fn Day.step_aside(edit self, who: Int, i: Int) {
 }
 
 fn Day.retire(edit self, who: Int) {
-  @office.sara.send(Server.officers.retire(@id(who), "Left"))
+  @office.sara.send(Server.officers.retire(@id(who), "Left the office"))
   @model.officers[who].is_retired = true
   headline: Text = "Taken back when Sara Lindqvist retired {officer_names[who]}"
   for i in @model.open(who) {
@@ -357,10 +364,7 @@ test "the office deals and explains as the model does" with scenarios {
   set_time_limit(3m)
   seed = each(0..12)
   play(() => {
-    office = open_office()
-    desks = [office.zoe, office.ann, office.bo]
-    var day = Day { office, desks, model: Model { officers: List.filled(3, ModelOfficer {}) } }
-    var rng = random.new(u64(seed))
+    var day = new_day(), rng = random.new(u64(seed))
     for _ in 0..130 {
       day.take_step(edit rng)
       day.compare_officers()
@@ -371,6 +375,41 @@ test "the office deals and explains as the model does" with scenarios {
     day.compare_stories()
     expect day.model.files.any(file => file.story.any(it => it.reason == "Long sick leave"))
     expect day.model.files.any(file => file.story.any(it => it.headline.starts_with("Reopened")))
+  })
+}
+
+// Every reason that anyone has given, of whatever kind.
+fn all_reasons(office: Office) -> List<Text> {
+  var reasons = List<Text>(), cursor = ""
+  loop {
+    page = office.sara.send(Server.history.recent(:everything, cursor))
+    reasons += page.lines.filter_map(it => it.happening.reason)
+    cursor = page.next else return reasons
+  }
+}
+
+test "no file's printout has anyone's reason, and each has the rest of its story"
+    with scenarios, test_tabs {
+  set_time_limit(3m)
+  seed = each(0..2)
+  play(() => {
+    var day = new_day(), rng = random.new(u64(seed))
+    for _ in 0..130 { day.take_step(edit rng) }
+    day.reopen_after_retiring()
+
+    (reasons, tab) = (all_reasons(day.office), day.office.sara.open_tab("/files"))
+    for i, file in day.model.files {
+      tab.visit("/files/HA-{i}")
+      figures = tab.texts(css(".standings td:not(:has(.verdict)), .verdict"))
+      tab.set_printing(true)
+      paper = tab.screen()
+      expect reasons.filter(it => paper.contains(it)).is_empty()
+      expect paper.contains("Reasons are left out")
+      expect tab.texts(css(".headline")) == file.story.map(it => it.headline)
+      expect tab.texts(css(".why")) == file.story.filter_map(it => it.why)
+      expect tab.texts(css(".standings td:not(:has(.verdict)), .verdict")) == figures
+      tab.set_printing(false)
+    }
   })
 }
 

@@ -123,6 +123,22 @@ test "a printed story has no reason, says so, and keeps the steps and the figure
   })
 }
 
+// A browser prints an open dialog in place of the page.
+test "a reason that's still being typed isn't printed either" with scenarios, test_tabs {
+  play(() => {
+    office = open_office()
+    office.register(1, 1)
+    office.zoe.send(Server.desk.finish("HA-1"))
+    tab = office.sara.open_tab("/files/HA-1")
+    tab.click("Reopen")
+    tab.type("Reason", "Income was misread")
+    tab.set_printing(true)
+    expect not tab.screen().contains("Income was misread") and tab.is_visible(left_out)
+    tab.set_printing(false)
+    expect tab.value("Reason") == "Income was misread"
+  })
+}
+
 test "only a supervisor can read a story, and only of a file that exists"
     with scenarios, test_tabs {
   play(() => {
