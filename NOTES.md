@@ -32,6 +32,7 @@ An officer's *count* is their open and finished files, and their *total* is thei
 - A finished file stays finished until a supervisor reopens it, which needs a reason. Only the supervisors and the officer who had finished it can read that.
 - No file is reopened for an officer who is away.
 - No Finish closes a reopening that its screen hadn't shown. It's refused if the file has been reopened since that screen was drawn, even for another officer.
+- No typed reason is on a file's printed explanation.
 - No file is registered twice, and none is lost or renamed.
 - No file waits while someone could take it.
 - Whatever happens to a file, or to someone's availability or credit, is recorded as it happened, and the record is never changed. Nor is anyone's name, since the record shows it.
@@ -56,6 +57,7 @@ An officer's *count* is their open and finished files, and their *total* is thei
 - An officer's open files are in the order in which they were dealt or reopened. A reopened one says when and why, until it's finished or leaves them. Whoever is dealt it after that sees an ordinary file.
 - An officer whose Finish missed a reopening is told so, and shown the file as it now stands. Stepping aside goes through from any screen.
 - An officer's past files list a file each time that they finished it.
+- A file's printout says that reasons are left out, stock ones too. It keeps every step, who was away and who marked them so, who stepped aside, and the figures. The record and an officer's own screens print with their reasons.
 - Disabling an officer's account marks them away, and enabling it doesn't bring them back. If they're already away, it's still the same absence. Withdrawing their invitation retires them.
 - Supervisors can demote or disable each other, but nobody can change their own account's role.
 - Retiring an officer is for good. Their open files come off their count and are dealt again. An officer has to be retired before they're given another role.

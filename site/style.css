@@ -104,4 +104,7 @@ textarea.reference { min-height: 8rem; font-weight: 400 }
 .standings tr:has(.chosen) { --row-background: color-mix(in srgb, var(--primary) 10%, var(--background)); font-weight: 600 }
 @media (max-width: 48rem) { .standings :is(th, td) { min-width: 0; padding-inline: 0.375rem } }
 .absence { display: block }
-@media print { .no-print { display: none } }
+
+/* On paper */
+@media print { .no-print, .story .reason { display: none } }
+@media not print { .print-only { display: none } }

@@ -353,7 +353,13 @@ fn Day.compare_stories(self) {
       reason: chapter.happening.reason,
       standings: chapter.standings.map(line => {
         sum: Text = "{line.count}+{line.credit}={line.total}"
-        Text("{line.name} {sum} {line.verdict.name} {line.absence else ""}".trim())
+        absence: Text = match (line.marked_away_by, line.reason) {
+          (some(name), some(reason)) => " {name}: “{reason}”"
+          (none, none) => if line.verdict is :away { " Not started yet" } else { "" }
+          else => panic("an absence has both or neither")
+        }
+
+        "{line.name} {sum} {line.verdict.name}{absence}"
       }),
     })
   }

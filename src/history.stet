@@ -27,7 +27,8 @@ pub data Happening {
   reason: Text?,
 }
 
-// `absence` says who marked them away and why, if that's what kept the file from them.
+// `marked_away_by` and `reason` tell of their absence, if that's what kept the file from them. One
+// who hadn't started yet has neither.
 pub data StandingLine {
   id: Text,
   name: Text,
@@ -35,7 +36,8 @@ pub data StandingLine {
   credit: Int,
   total: Int,
   verdict: Verdict,
-  absence: Text?,
+  marked_away_by: Text?,
+  reason: Text?,
 }
 
 pub StandingLine is fields.Fields
@@ -170,6 +172,7 @@ fn standing_lines(staff: Staff, db: State, number: Int, entry: Entry) -> List<St
   officers.map(officer => {
     id = officer.standing.officer_id
     verdict = explain.verdict(officer.standing, chosen?.standing)
+    away = if verdict is :away { absence(staff, db, id, before: number) } else { none }
     StandingLine {
       id,
       name: officer.name,
@@ -177,13 +180,14 @@ fn standing_lines(staff: Staff, db: State, number: Int, entry: Entry) -> List<St
       credit: officer.standing.credit,
       total: officer.standing.total(),
       verdict,
-      absence: if verdict is :away { absence(staff, db, id, before: number) } else { none },
+      marked_away_by: away?.0,
+      reason: away?.1,
     }
   })
 }
 
-fn absence(staff: Staff, db: State, id: Str, before: Int) -> Text {
+// Who marked them away, and why.
+fn absence(staff: Staff, db: State, id: Str, before: Int) -> (Text, Text)? {
   (number, entry) = db.last_roster_change(staff, id, before: before)
-  reason = db.reason(User.of_staff(staff), number) else return "Not started yet"
-  "{db.name_of(entry.by)}: “{reason}”"
+  (db.name_of(entry.by), try db.reason(User.of_staff(staff), number))
 }

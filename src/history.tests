@@ -3,7 +3,7 @@ import server/scenarios { wait }
 import ./desk
 import ./main { open_office, play }
 import ./officers
-import ./people { id_of }
+import ./people { id_of, invited }
 
 test "a file's story explains each deal by how things stood then" with scenarios, test_tabs {
   play(() => {
@@ -45,11 +45,13 @@ test "a story says why a file was taken back and had to wait" with scenarios, te
     office = open_office()
     office.register(1, 1)
     office.mark_away(["Ann", "Bo"])
+    _ = invited("Di")
     office.sara.send(Server.officers.retire(id_of(office.sara, "Zoe"), "Left the office"))
     tab = office.sara.open_tab("/files/HA-1")
     expect tab.texts(css(".headline"))[2..]
       == ["Taken back when Sara Lindqvist retired Zoe", "Left waiting"]
-    expect tab.texts(css(".why"))[1] == "Nobody could take it. Ann and Bo were away."
+    expect tab.texts(css(".why"))[1] == "Nobody could take it. Ann, Bo and Di were away."
+    expect tab.texts(css(".absence"))[1..] == ["Sara Lindqvist: “On leave”", "Not started yet"]
     expect tab.has_text(css(".whereabouts"), "In nobody's count")
   })
 }
@@ -117,6 +119,8 @@ test "a printed story has no reason, says so, and keeps the steps and the figure
       "Dealt the file", "Tied, but later in the order", "Away",
       "Had stepped aside", "Dealt the file", "Away",
     ]
+
+    expect tab.texts(css(".absence")) == List.filled(2, "Marked away by Sara Lindqvist")
 
     tab.set_printing(false)
     expect tab.screen() == on_screen

@@ -25,7 +25,9 @@ pub view ReasonDialog(
     >
       <h2>{title}</h2>
       children()
-      <div><label>"Reason" <textarea name="reason" autofocus></textarea></label></div>
+      <div class="no-print">
+        <label>"Reason" <textarea name="reason" autofocus></textarea></label>
+      </div>
       <small class="muted">{hint}</small>
       <footer>
         <button type="button" on.click={on.close()}>"Cancel"</button>

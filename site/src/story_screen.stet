@@ -1,4 +1,5 @@
-// One file's story, which shows the supervisor why it went where it did.
+// One file's story, which shows the supervisor why it went where it did. A printout may reach the
+// applicant, so style.css leaves out whatever in the story has the class `reason`.
 import icons { Icon }
 import extra/data_table
 import ../../share/status
@@ -35,7 +36,8 @@ view StoryScreen(key: Text) at "/files/{key}" in Shell {
   if (@story.status, @story.officer, @story.presence) is (:finished, some(name), some(:away)) {
     <p class="alert no-print" role="status">{status.reopening_waits_for(name)}</p>
   }
-  <ol class="timeline">
+  <ReasonsLeftOut/>
+  <ol class="timeline story">
     for chapter in @story.chapters key chapter.happening.number {
       <HappeningItem happening={chapter.happening}>
         if not chapter.standings.is_empty() { <Standings lines={chapter.standings}/> }
@@ -48,6 +50,11 @@ view StoryScreen(key: Text) at "/files/{key}" in Shell {
   }
 }
 
+view ReasonsLeftOut() {
+  <p class="print-only muted">"Reasons are left out of this printout."</p>
+}
+
+// While this is open, a browser prints it in place of the story.
 view ReopenDialog(file_key: Str, story: Story, on.close) {
   <ReasonDialog
     title="Reopen {story.reference}?"
@@ -62,6 +69,7 @@ view ReopenDialog(file_key: Str, story: Story, on.close) {
         else => "It has already been reopened."
       }
     </p>
+    <ReasonsLeftOut/>
   </ReasonDialog>
 }
 
@@ -88,12 +96,23 @@ view Standings(lines: List<StandingLine>) {
       match field {
         "verdict" => {
           <span class="verdict {line.verdict.name}">{describe(line.verdict)}</span>
-          if line.absence is some(absence) { <small class="muted reason absence">{absence}</small> }
+          if line.verdict is :away { <Absence line={line}/> }
         }
         else => "{@table.cell_text(line, field)}"
       }
     }
   </data_table.Table>
+}
+
+view Absence(line: StandingLine) {
+  <small class="muted absence">
+    if (line.marked_away_by, line.reason) is (some(name), some(reason)) {
+      <span class="reason">"{name}: “{reason}”"</span>
+      <span class="print-only">"Marked away by {name}"</span>
+    } else {
+      "Not started yet"
+    }
+  </small>
 }
 
 table describe(verdict: Verdict) -> Str {
