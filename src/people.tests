@@ -1,5 +1,5 @@
 import test_tabs { css, open_tab }
-import server/scenarios { TestClient, anonymous, checkpoint, kill, start }
+import server/scenarios { TestClient, anonymous, checkpoint, kill, start, wait }
 import ./account { email_of, mailed_code, signed_in }
 import ./main { play }
 import ./history
@@ -105,6 +105,37 @@ test "nobody is invited under a name that can't be seen" with scenarios {
   play(() => {
     invitation = `{"name":"\u200e","email":"ann@example.com","role":"clerk"}`
     expect signed_in("admin").post("/_calls/people/invite", invitation).contains("Enter a name")
+  })
+}
+
+const type_it_afresh =
+  "This name has an unseen character that sets the direction of text. Type it afresh."
+
+test "nobody is invited under a name with an unseen character that sets its direction"
+    with scenarios, test_tabs {
+  play(() => {
+    (supervisor, since) = (signed_in("admin"), checkpoint())
+    name = each("\u{202e}tsivqdniL araS\u{202c}", "\u{2067}Eva\u{2069}")
+    invitation: Text = "\{\"name\":\"{name}\",\"email\":\"x@example.com\",\"role\":\"supervisor\"}"
+    expect supervisor.post("/_calls/people/invite", invitation).contains(type_it_afresh)
+
+    tab = supervisor.open_tab("/people")
+    tab.type("Their name", name)
+    tab.type("Their email", "x@example.com")
+    tab.click("Invite")
+    expect tab.is_visible(type_it_afresh)
+    wait(1m)
+    expect supervisor.send(Server.people.list()).size == 1
+    expect since.outgoing_calls("MAIL x@example.com").is_empty()
+  })
+}
+
+test "a name in a right-to-left script is welcome, even with an unseen character between letters"
+    with scenarios {
+  play(() => {
+    (supervisor, name) = (signed_in("admin"), each("مريم", "דוד", "علی\u{200c}رضا"))
+    supervisor.send(Server.people.invite(name, "x@example.com", :officer))
+    expect fixed_order(supervisor) == ["1 {name}"]
   })
 }
 
