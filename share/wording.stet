@@ -8,6 +8,14 @@ pub fn says_something(text: Str) -> Bool {
   })
 }
 
+// Whether it has an unseen character that sets the direction of text, which can make one name read
+// as another.
+pub fn sets_direction(text: Str) -> Bool {
+  text.chars.any(c => {
+    c is '\u{61c}' | '\u{200e}' | '\u{200f}' | '\u{202a}'..='\u{202e}' | '\u{2066}'..='\u{2069}'
+  })
+}
+
 // Whether two names differ in no more than case, spacing, punctuation and what can't be seen.
 pub fn read_alike(name: Str, other: Str) -> Bool { key_of(name) == key_of(other) }
 

@@ -23,6 +23,15 @@ pub State is saved_state.Stored {
 
     tx.guard_rule("no two people go by one name", gives_own_names(before, after, tx))
 
+    kept_direction = tx.keeps_rule(
+      "no new name sets the direction of text",
+      names.all_changes(
+        before.names,
+        (_, _, name) => name is not some(it) or not wording.sets_direction(it),
+      ),
+    )
+    proved require kept_direction
+
     kept_order = tx.keeps_rule("the fixed order never changes", keeps_order(before, after))
     proved require kept_order
 

@@ -117,6 +117,18 @@ test "no two people go by one name" {
     == if is_allowed { none } else { some("no two people go by one name") }
 }
 
+test "no new name sets the direction of text, though a saved one may" {
+  expect broken_by(
+    "sara",
+    :supervisor,
+    db => db.names.insert("ed", each("\u{202e}dE", "Ed\u{200f}")),
+  ) == "no new name sets the direction of text"
+
+  var saved = office()
+  saved.names.insert("ed", "\u{202e}dE")
+  expect broken_in(saved, "sara", :supervisor, db => db.give_name("ann", "Ann")) == ""
+}
+
 test "the fixed order never changes" {
   rule = "the fixed order never changes"
   expect broken_by("sara", :supervisor, db => db.give_place(tx_of("sara", :supervisor), "ed")) == ""
