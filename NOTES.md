@@ -37,12 +37,14 @@ An officer's *count* is their open and finished files, and their *total* is thei
 - No file waits while someone could take it.
 - Whatever happens to a file, or to someone's availability or credit, is recorded as it happened, and the record is never changed. Nor is anyone's name, since the record shows it.
 - Nobody is given a name that another account has, even a disabled one. Case, spacing and punctuation don't make it another name.
+- Nobody is given a name with an unseen character that sets the direction of text. One that was saved earlier stays as it is.
 
 ## Other rules
 - The fixed order is the order in which people were made officers.
 - A new officer starts as away, and can't be made available until they've accepted their invitation.
 - Inviting an address again sends a new link, and is refused under another name. To correct a name before it's accepted, withdraw the invitation and invite them afresh.
 - An invitation under someone else's name is refused, so a namesake needs an initial or the like. A supervisor who is added by the settings gets a number instead, as in `Sara Lindqvist (2)`.
+- The characters that set a direction are the twelve that Unicode calls Bidi_Control, and the refusal says to type the name afresh. If ADMIN_NAME has one, that supervisor isn't added, and the server's log says why.
 - A reason has up to 500 characters, and a name up to 100. Each needs a letter or a digit, in any script.
 - A file that nobody can take waits. Waiting files are dealt as soon as someone can take them, oldest first. Officers who come back together share them.
 - An officer who is made available is credited as much as the mark has risen since they were marked away, or the whole mark if it's their first time. Everyone who comes back together is credited before any waiting file is dealt. The supervisor sees each credit before confirming.

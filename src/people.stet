@@ -4,11 +4,13 @@
 // Nothing here sets a password or an address, since whoever can do that can sign in as anyone.
 // People choose their own passwords, by a link that's mailed to them.
 import calls
+import error
 import settings
 import server/backend { After, Staff, Tx }
 import server/members
 import server/password_reset
 import ../share/roles { Role }
+import ../share/wording
 import ./account_mail
 import ./state { database, State }
 
@@ -17,13 +19,22 @@ pub type UserName = state.UserName
 // If the role went to whoever came first, a stranger could take over a new server. If no supervisor
 // can sign in, a new ADMIN_EMAIL adds another, who can then disable the old ones.
 pub fn add_first_supervisor() {
-  name: UserName = UserName.of("{settings.text("ADMIN_NAME") else ""}") else "Supervisor"
+  typed: Text = "{settings.text("ADMIN_NAME") else ""}"
+  name: UserName = UserName.of(typed) else "Supervisor"
   members.add_admin_from_env_with(
     "ADMIN_EMAIL",
     "ADMIN_PASSWORD",
     database,
     Role.supervisor.rank,
     (draft, supervisor) => {
+      // A name is for good, so they mustn't become "Supervisor" over something that they can't see.
+      if wording.sets_direction(typed) {
+        fail error.new(
+          500,
+          "ADMIN_NAME has an unseen character that sets the direction of text. Type it afresh.",
+        )
+      }
+
       draft.state.give_name(supervisor.id, unused_name(draft.state, draft.tx, supervisor.id, name))
     },
   )

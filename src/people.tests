@@ -151,6 +151,23 @@ test "a supervisor who is added by the settings doesn't take an earlier one's na
   })
 }
 
+test "the settings can't add a supervisor whose name sets a direction, but may name an earlier one"
+    with scenarios {
+  play(() => {
+    (since, pasted) = (checkpoint(), "ADMIN_NAME=\u{202a}Bea\u{202c}")
+    kill()
+    start(["ADMIN_EMAIL=bea@example.com", pasted])
+    expect since.was_logged("Type it afresh.")
+    expect signed_in("admin").send(Server.people.list()).map(it => it.name) == ["Sara Lindqvist"]
+
+    later = checkpoint()
+    start(["ADMIN_EMAIL=admin@example.com", pasted])
+    expect not later.was_logged("Type it afresh.")
+    start(["ADMIN_EMAIL=bea@example.com", "ADMIN_NAME=Bea"])
+    expect signed_in("bea").send(Server.account.me()).name == "Bea"
+  })
+}
+
 test "an officer is only offered another role once they've retired" with scenarios, test_tabs {
   play(() => {
     (supervisor, (_, ann_id)) = (signed_in("admin"), invited("Ann"))

@@ -11,12 +11,14 @@ fn chars_with(property: Str) -> List<Char> {
   chars
 }
 
-test "no character that's unseen or says nothing makes a reason or a name, or spoils one" {
+test "no character that says nothing makes a reason or a name, and only a direction spoils a name" {
+  directions = chars_with("Bidi_Control")
   property = each("Default_Ignorable_Code_Point", "Cc", "Cf", "Z", "M", "P", "So")
   for c in chars_with(property) {
     for text in ["{c}", " {c}{c} "] {
       expect Reason.of(text) is none and UserName.of(text) is none
-      expect Reason.of("{text}Al") is not none and UserName.of("Al{text}") is not none
+      expect Reason.of("{text}Al") is not none
+      expect (UserName.of("Al{text}") is none) == directions.has(c)
     }
   }
 }

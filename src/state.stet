@@ -27,7 +27,9 @@ import ./turn { Eligibility, Standing }
 
 // A form shows the message that follows each `where`.
 pub type UserName = SavedName
-  where wording.says_something(it), "Enter a name, with a letter or a digit."
+  where wording.says_something(it), "Enter a name, with a letter or a digit.",
+    not wording.sets_direction(it),
+    "This name has an unseen character that sets the direction of text. Type it afresh."
 
 // A type that's saved can't be narrowed, since older rows have to fit it.
 pub type SavedName = Text
