@@ -1,7 +1,7 @@
 import test_tabs { css, open_tab }
 import server/scenarios { TestClient, anonymous, checkpoint, kill, start, wait }
 import ./account { email_of, mailed_code, signed_in }
-import ./main { play }
+import ./main { open_office, play }
 import ./history
 import ./officers
 import ./people
@@ -67,6 +67,32 @@ test "a second invitation keeps someone's place, and withdrawing it ends it" wit
     supervisor.send(Server.people.withdraw(id_of(supervisor, "Ann")))
     _ = invited("Ann")
     expect fixed_order(supervisor) == ["2 Bo", "3 Ann"]
+  })
+}
+
+test "an invitation is sent again under a name that differs in case, spacing or punctuation"
+    with scenarios {
+  play(() => {
+    (supervisor, start_of_day) = (open_office().sara, checkpoint())
+    supervisor.send(Server.people.invite("Di Berg ", "di@example.com", :officer))
+    supervisor.send(Server.people.invite("Eva", "eva@example.com", :officer))
+    var codes: List<Text> = [mailed_code("Di", start_of_day)]
+    record = supervisor.send(Server.history.recent(:everything, ""))
+    for name in ["Di Berg", "di berg", "Di-Berg"] {
+      since = checkpoint()
+      supervisor.send(Server.people.invite(name, "di@example.com", :officer))
+      code = mailed_code("Di", since)
+      expect not codes.has(code)
+      codes.push(code)
+    }
+
+    expect supervisor.send(Server.people.invite("Di Borg", "di@example.com", :officer)) fails e
+      and e.message.starts_with("That address was invited as Di Berg")
+    expect fixed_order(supervisor)[3..] == ["4 Di Berg ", "5 Eva"]
+    expect supervisor.send(Server.history.recent(:everything, "")) == record
+
+    anonymous().send(Server.reset.set_password(codes[3], "a-password"))
+    expect signed_in("Di").send(Server.account.me()).name == "Di Berg "
   })
 }
 
