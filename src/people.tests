@@ -96,6 +96,23 @@ test "an invitation is sent again under a name that differs in case, spacing or 
   })
 }
 
+test "one name sends a new link to its own address and is refused for another, however it's spelled"
+    with scenarios {
+  (gap, surname) = (each("", " ", "  ", "\u{a0}", "-", ". ", "’"), each("Berg", "BERG", "Borg"))
+  respelled: UserName = "åsa{gap}{surname}{gap}"
+  names: List<UserName> = each(["Åsa Berg", respelled], [respelled, "Åsa Berg"])
+  play(() => {
+    supervisor = signed_in("admin")
+    supervisor.send(Server.people.invite(names[0], "asa@example.com", :officer))
+    again = supervisor.post_call(Server.people.invite(names[1], "asa@example.com", :officer))
+    expect fixed_order(supervisor) == ["1 {names[0]}"]
+
+    other = supervisor.post_call(Server.people.invite(names[1], "other@example.com", :officer))
+    expect (again.status(), other.status())
+      == if surname == "Borg" { (400, 200) } else { (200, 400) }
+  })
+}
+
 test "a second invitation can't change whom the record names" with scenarios {
   play(() => {
     supervisor = signed_in("admin")
