@@ -42,7 +42,7 @@ An officer's *count* is their open and finished files, and their *total* is thei
 ## Other rules
 - The fixed order is the order in which people were made officers.
 - A new officer starts as away, and can't be made available until they've accepted their invitation.
-- Inviting an address again sends a new link, and is refused under another name. To correct a name before it's accepted, withdraw the invitation and invite them afresh.
+- Inviting an address again sends a new link, and is refused under another name. If it differs only in case, spacing or punctuation, the saved name and the place stay as they were. To correct a name before it's accepted, withdraw the invitation and invite them afresh.
 - An invitation under someone else's name is refused, so a namesake needs an initial or the like. A supervisor who is added by the settings gets a number instead, as in `Sara Lindqvist (2)`.
 - The characters that set a direction are the twelve that Unicode calls Bidi_Control, and the refusal says to type the name afresh. If ADMIN_NAME has one, that supervisor isn't added, and the server's log says why.
 - A reason has up to 500 characters, and a name up to 100. Each needs a letter or a digit, in any script.

@@ -100,7 +100,7 @@ Invitation is backend.Change {
     member = password_reset.invite(edit tx, @email, members.as_staff(staff), database)
     db.give_name(member.id, @name)
     name = db.name_of(member.id)
-    if name != @name {
+    if not wording.read_alike(name, @name) {
       fail calls.invalid(
         "That address was invited as {name}. To change the name, withdraw that invitation first.",
         field: "name",
