@@ -1,6 +1,6 @@
 # Files Dealt in Turn
 
-A housing office's case dealer. The **clerk** registers applications by reference number, and each goes to the available **officer** with the lowest total, which is the files that they've been dealt and a credit for time away. An officer finishes it, or steps aside with a reason and is dealt another in its place. The **supervisor** says who is available, hands over the files of anyone who has been away for a week, reopens finished files, and can look at any file to see why it went where it did.
+A housing office's case dealer. The **clerk** registers applications by reference number, and each goes to the available **officer** with the lowest total, which is the files that they've been dealt and a credit for time away. An officer finishes it, or steps aside with a reason and is dealt another in its place. The **supervisor** says who is available, hands over the files of anyone who has been away for a week, reopens finished files, and can look at any file to see why it went where it did, or print that without anyone's reasons.
 
 [NOTES.md](NOTES.md) has the rules.
 
@@ -29,6 +29,7 @@ The proofs are about accounts, so they can't tell if one person has two, or if t
 - An officer comes back exactly as far behind the mark as they left, plus one for each file that they stepped aside from meanwhile.
 - An open file stays with its officer until they finish it, step aside or are retired, or a supervisor takes it once they've been away for seven full days without a break, by the server's clock.
 - Only a supervisor reopens a finished file, and that always saves a reason. It goes back to the officer who finished it. If they've retired, it's dealt again or waits.
+- No file is reopened for an officer who is away, and nothing else adds to their open files.
 - Only a file's own officer can step aside from it, and that always saves a reason. The file never returns to them.
 - No file is left waiting while someone could take it, or open with someone who has retired.
 - Only a clerk adds a file, and no file is lost or renamed.
@@ -36,13 +37,15 @@ The proofs are about accounts, so they can't tell if one person has two, or if t
 - Whatever happens to a file, or to an officer's availability or credit, is recorded truly: which account did it, when, who got the file, how every officer stood, how much was credited, and how many open files a handover found. Other changes to accounts aren't recorded.
 - Each reason belongs to the officer that it's about. For a reopening, that's the one who had finished the file.
 - No entry or reason in the record is ever changed or removed, and nor is anyone's name.
+- No new name has an unseen character that sets the direction of text. That those are the ones in Unicode's list is tested, for every character.
 
 Those have two gaps. "Only a supervisor" is proved by comparing the office before and after a change, so it misses one that undoes itself, such as by reopening a file and finishing it again. And they assume that the data was sound to begin with, which is proved only of a new office. In data from an earlier release, a start checks just the counts and the places. Giving that data its first mark is checked and tested, but not proved.
 
 **Of what each action does** (src/dealing.stet, src/casework.stet, src/roster.stet). These are about the function behind each action. A change that it accepts must still pass the checks in the next section and the size limit under "Limits", so it's only tested that the action then goes through.
 - A file is dealt whenever someone is available who hasn't stepped aside from it.
-- An officer can finish or step aside from any open file of theirs. Stepping aside lowers their count by one, and finishing changes nobody's.
-- A supervisor can reopen any finished file, and no other. That changes only that file, and moves no count, credit or mark unless its officer has retired.
+- An officer can step aside from any open file of theirs, which lowers their count by one.
+- They can finish one exactly when it passes the check for a missed reopening, and that changes nobody's count. Given a file's steps, that check refuses exactly the screens that are older than its latest reopening (src/freshness.stet). Reading those steps from the record is only tested, and so is that the page says truly what it showed.
+- A supervisor can reopen any finished file whose officer isn't away, and no other. That changes only that file, and moves no count, credit or mark unless its officer has retired.
 - A supervisor can hand over an officer's files exactly when the officer has been away for seven full days and has an open file. That takes all of their open files, and changes no other file.
 - A reopening or a handover that's refused changes nothing.
 - A reference passes the check for registering exactly when it's new and a clerk brings it. Which spellings count as the same is only tested, and so is saving a whole batch in order of reference.
@@ -61,7 +64,7 @@ These aren't proved, but a change that breaks one saves nothing.
 - Opening data from before credits happens once, sets the mark to the highest count, and changes no count, credit, file or entry.
 - No new file is another spelling of an earlier one.
 - Nobody with a place in the turn has another role, and nobody is available whose account is disabled or only invited.
-- Only a supervisor gives someone else their name, and nobody is given one that another account has. A name that only looks the same on the screen isn't noticed, as with `CIeo` for `Cleo`, a letter from another alphabet, or unseen characters that reverse its letters.
+- Only a supervisor gives someone else their name, and nobody is given one that another account has. One that only looks the same isn't noticed (see "Limits").
 
 The rules that are proved of every change are checked too. src/audit.stet and src/replay.stet work out the turn and the record again, with code of their own.
 
@@ -69,25 +72,34 @@ The rules that are proved of every change are checked too. src/audit.stet and sr
 - That the clerk isn't told who has a file, and that an officer isn't told another's files, figures or reasons, or the mark. Scenes are played twice with different secrets, and the replies compared. The turn is predictable, though, so either can often work out who is next.
 - That marking an officer away, making them available or retiring them takes effect.
 - That an absence in data from before credits is dated from the record, and earns credit only from the opening. A script opens data that the earlier program saved.
-- That a file which was finished before there was reopening can be reopened. Another script does that to data that was saved then.
+- That a file which was finished before there was reopening can be reopened. Another script does that to data that was saved then, and a third opens data with a reopening and a name that would now be refused.
+- That a file's printout has no reason on it, and keeps its steps and figures. Chromium shows every file of two random days with its print styles.
+- That Finish is refused from a tablet that missed a reopening, whatever else happened to the file meanwhile.
+- That inviting again sends a new link under any spelling of the same name.
 - That a saved reason is the one that was typed, that it has a letter or a digit, how the record is put into words, and the figures and lists on each screen. Nothing about the page is proved.
 - Random days at the office against a plain model, with newcomers, disabled accounts, credits, handovers, reopenings and every file's explanation.
 - Lost replies, crashes, and people acting at once.
 - 20,000 files among 20 officers, through the built server. Measured by hand, that takes about 70 MB of memory.
 
 ## Limits
-The office has chosen to live with these. Nobody can name a file's officer, but the first three are ways to steer a file.
+The office has chosen to live with these. Nobody can name a file's officer, but the first four are ways to steer a file.
 - **A clerk can usually work out who is next,** from the fixed order and the number of files registered, and hold a file back until that's a friend. With five officers, a few absences and some stepping aside, that guess was right for 342 files of 400, before there were credits.
 - **An officer can make themselves next,** by stepping aside from other files just before a friend's is registered. The supervisor sees each reason and how often they've stepped aside, but nothing stops it.
 - **A supervisor who marks everyone else away** sends the next file, a waiting one or those of a handover to whoever is left. That's recorded for good, with a reason. But only supervisors read the record, an officer isn't shown the absence once they're back, and disabling an account gives a stock reason. A supervisor could also invite a second address of their own as a clerk. Other supervisors would see it under People, but the record doesn't say who invited a clerk or a supervisor, or who changed a role.
+- **A supervisor picks the moment to reopen a retired officer's file,** and can see who would then be dealt it.
 - **A mistyped reference can't be corrected or withdrawn,** since either would be a way to swap files or try again. The clerk confirms each reference first. If one still slips through, its officer finishes it and it stays in their count.
 - **References have no fixed format.** `HA-1-2` and `HA-12` are taken for the same file, so whichever comes second is refused. `12 Mill Lane`, or `HA-50 HA-51` on one line, is taken for a reference, and a clerk could get a file dealt afresh by adding a letter.
 - **Someone who was retired can only come back as a newcomer,** under a new address and a name that differs. They can then be dealt a file that they stepped aside from before, and would have to step aside again. For a long absence, mark them away and hand over their files instead.
 - **An officer's own credit hints at the mark.** It tells them how much the mark rose while they were away, and a newcomer's is the mark itself.
 - **Time away lightens an officer's load for good,** since the files that they missed aren't made up.
 - **Waiting files are all dealt in one change, which has a size limit.** 60,000 were dealt among 20 officers, but with 25 the change was refused, and so nobody could be made available. More officers lower the limit. A handover has the same one: 20,000 files were handed over among 20 officers in under a second. Make the officers available before registering a backlog.
-
-Reopening adds one that the office hasn't yet decided on, which is question 2 in NOTES.md. A supervisor chooses when to reopen the file of an officer who has retired or is long away, and can see who would then be dealt it.
+- **A file can't be reopened while the officer who finished it is away,** so it waits until they're back or retired. One that was reopened before the absence is handed over like any other.
+- **Whoever is next dealt a reopened file isn't told of the reopening,** and the officer who finished it may never see the reason.
+- **An officer who left far behind the mark still makes that up,** and a moment away can earn a round's credit.
+- **Look-alike names count as different,** such as `CIeo` and `Cleo`, and so do Turkish ones in another case, such as `Işık` and `IŞIK`.
+- **Inviting someone again can change their role,** and a disabled supervisor's invitations still work.
+- **Respelling a reference can reorder a batch,** and setting the server's clock back can reorder a desk.
+- **An outdated screen may show the wrong credit due.** The right one is given.
 
 ## Finding your way
 | Where | What |
@@ -95,6 +107,7 @@ Reopening adds one that the office hasn't yet decided on, which is question 2 in
 | src/turn.stet | Whose turn it is. Start here |
 | src/state.stet and its parts | The data, who may see it (access), how it changes (dealing, casework, roster, record, and opening for older data), the rules (rules, audit, replay), and what's proved of every change (steps, fairness) |
 | src/intake, desk, officers, files, history and people.stet | What the screens call |
+| src/freshness.stet | Whether a screen has missed a reopening |
 | site/src/ | The screens, starting from app.stet |
 | share/ | Roles, statuses, reference numbers and the checks on names and reasons, which both sides may use |
 
@@ -104,6 +117,8 @@ The page uses Stet's look, data tables, dialogs, toasts, tabs and tooltips. It l
 Stet's pages are experimental, and `stet doc KNOWN.pages` lists their known bugs.
 
 Back up the data before the first start of a release that has credits, since an earlier release refuses it from then on. A release from before reopening likewise refuses data in which a file has been reopened.
+
+A name that was saved with unseen direction characters stays as it is, so look under People for two that read the same. A tab that was left open on an earlier release has to be reloaded before it can finish a reopened file.
 
 For a hosting service, run `stet release --verify --target x86_64-linux-gnu` and then `stet deploy docker`, which adds a Dockerfile and out/backup. Ship everything in out/, and give it these settings. `stet doc DEPLOY BACKUPS` has the rest.
 - HOST=0.0.0.0 serves other machines, and PORT is 8080 by default. HOSTS lists the names that people call it by, separated by commas, such as files.example.com. The server refuses any other, apart from an address or a local name such as localhost.

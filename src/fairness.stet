@@ -144,7 +144,7 @@ spec fn State.is_reopening_with_reason(self, number: Int, key: Str, id: Str) -> 
 
 // `office` is how it stood before an officer was marked away, and then after each step, by anyone
 // and at any time, up to the one that brought them back.
-pub proof fn nobody_catches_up_on_an_absence(office: [State], id: Text) {
+pub proof fn comes_back_as_far_behind_the_mark(office: [State], id: Text) {
   require office.size >= 3, is_history(office)
   require office[0].is_available(id), office[office.size - 1].is_available(id)
   require every i in 1..office.size - 1 { office[i].officers.row(id)?.presence == :away }

@@ -12,7 +12,7 @@ pub view AwayDialog(officer: OfficerLine, on.close) {
     on.close={on.close()}
   >
     <p>
-      "They keep their open files, which you can hand over after seven full days. When they're back, they're credited for the time away, so they don't have to catch up."
+      "They keep their open files, which you can hand over after seven full days. When they're back, they're credited as much as the mark has risen meanwhile."
     </p>
   </ReasonDialog>
 }

@@ -58,7 +58,7 @@ view ReasonsLeftOut() {
 view ReopenDialog(file_key: Str, story: Story, on.close) {
   <ReasonDialog
     title="Reopen {story.reference}?"
-    hint="This goes on the record. Only the officer who finished it and the supervisors can read it."
+    hint="This goes on the record. Besides the supervisors, only the officer who finished it may be shown it."
     accept="Reopen file"
     on.confirm={await Server.files.reopen(file_key, value)}
     on.close={on.close()}
