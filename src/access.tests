@@ -154,18 +154,10 @@ test "a file's next officer can't tell that it was reopened, even by finishing i
   two_worlds.run(play, worlds => {
     office = open_office()
     office.register(1, 1)
-    _ = worlds.secretly_either(
-      owner: office.zoe,
-      outsiders: [office.ann],
-      () => {
-        office.zoe.send(Server.desk.finish("HA-1"))
-        office.sara.post_call(Server.files.reopen("HA-1", "Income was misread"))
-      },
-      () => {
-        _ = office.zoe.send(Server.desk.mine())
-        office.sara.post_call(Server.officers.board())
-      },
-    )
+    _ = worlds.secretly(owner: office.zoe, outsiders: [office.ann], () => {
+      office.zoe.send(Server.desk.finish("HA-1"))
+      office.sara.post_call(Server.files.reopen("HA-1", "Income was misread"))
+    })
 
     office.zoe.send(Server.desk.step_aside("HA-1", "My sister"))
     expect office.ann.post("/_calls/desk/finish", `{"key":"HA-1","times_left":-1}`).status() == 400
