@@ -82,7 +82,7 @@ The rules that are proved of every change are checked too. src/audit.stet and sr
 - 20,000 files among 20 officers, through the built server. Measured by hand, that takes about 70 MB of memory.
 
 ## Limits
-The office has chosen to live with these. Nobody can name a file's officer, but the first four are ways to steer a file.
+The office has chosen to live with these, and wants to go on being told of them. Nobody can name a file's officer, but the first four are ways to steer a file.
 - **A clerk can usually work out who is next,** from the fixed order and the number of files registered, and hold a file back until that's a friend. With five officers, a few absences and some stepping aside, that guess was right for 342 files of 400, before there were credits.
 - **An officer can make themselves next,** by stepping aside from other files just before a friend's is registered. The supervisor sees each reason and how often they've stepped aside, but nothing stops it.
 - **A supervisor who marks everyone else away** sends the next file, a waiting one or those of a handover to whoever is left. That's recorded for good, with a reason. But only supervisors read the record, an officer isn't shown the absence once they're back, and disabling an account gives a stock reason. A supervisor could also invite a second address of their own as a clerk. Other supervisors would see it under People, but the record doesn't say who invited a clerk or a supervisor, or who changed a role.
