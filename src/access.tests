@@ -2,7 +2,7 @@ import server/access_test { Customer }
 import server/scenarios { anonymous, move_clock }
 import server/two_worlds
 import ./account { signed_in }
-import ./main { Office, open_office, play }
+import ./main { Office, finish_file, open_office, play }
 import ./people { id_of, invited }
 import ./files
 import ./intake
@@ -103,8 +103,6 @@ test "the clerk can't tell that files were handed over" with scenarios {
     office.register(1, 4)
     office.mark_away(["Zoe"])
     move_clock(168h)
-
-    // for the server's upkeep, whose random numbers would differ between the worlds
     _ = worlds.secretly_either(
       owner: office.zoe,
       outsiders: [office.cleo],
@@ -122,7 +120,7 @@ test "nobody else can tell why a file was reopened, even its earlier and later o
     office = open_office()
     office.register(1, 1)
     office.zoe.send(Server.desk.step_aside("HA-1", "My sister"))
-    office.ann.send(Server.desk.finish("HA-1"))
+    finish_file(office.ann, "HA-1")
     if afterward == "retired first" { office.retire("Ann") }
     _ = worlds.secretly_either(
       owner: office.sara,
@@ -140,7 +138,7 @@ test "another officer can't tell that a file was reopened" with scenarios {
   two_worlds.run(play, worlds => {
     office = open_office()
     office.register(1, 2)
-    office.zoe.send(Server.desk.finish("HA-1"))
+    finish_file(office.zoe, "HA-1")
     _ = worlds.secretly(
       owner: office.zoe,
       outsiders: [office.ann],
@@ -155,7 +153,7 @@ test "a file's next officer can't tell that it was reopened, even by finishing i
     office = open_office()
     office.register(1, 1)
     _ = worlds.secretly(owner: office.zoe, outsiders: [office.ann], () => {
-      office.zoe.send(Server.desk.finish("HA-1"))
+      finish_file(office.zoe, "HA-1")
       office.sara.post_call(Server.files.reopen("HA-1", "Income was misread"))
     })
 
@@ -186,7 +184,7 @@ test "an officer can't tell which files the others are dealt, their counts or th
     )
 
     // Someone else's file has to be refused in the same words as one that doesn't exist.
-    expect office.ann.post_call(Server.desk.finish("HA-2")).status() == 404
+    expect office.ann.post_call(Server.desk.finish("HA-2", times_left: 0)).status() == 404
     expect office.ann.post_call(Server.desk.step_aside("HA-3", "My aunt")).status() == 404
   })
 }
@@ -199,11 +197,11 @@ test "an officer can't tell whether another finished a file or stepped aside" wi
     _ = worlds.secretly_either(
       owner: office.zoe,
       outsiders: [office.ann],
-      () => office.zoe.post_call(Server.desk.finish("HA-2")),
+      () => office.zoe.post_call(Server.desk.finish("HA-2", times_left: 0)),
       () => office.zoe.post_call(Server.desk.step_aside("HA-2", "My sister")),
     )
 
-    expect office.ann.post_call(Server.desk.finish("HA-2")).status() == 404
+    expect office.ann.post_call(Server.desk.finish("HA-2", times_left: 0)).status() == 404
   })
 }
 
@@ -222,7 +220,8 @@ test "neither an officer nor the clerk can tell who has a file that the officer 
     )
 
     office.zoe.send(Server.desk.step_aside("HA-1", "My sister"))
-    expect office.zoe.post_call(Server.desk.finish("HA-1")).contains("You've stepped aside")
+    expect office.zoe.post_call(Server.desk.finish("HA-1", times_left: 0))
+      .contains("You've stepped aside")
   })
 }
 
@@ -240,14 +239,14 @@ fn set_up_users(name: Str) -> Customer {
   (retiree, retiree_id) = invited("retired-{name}")
   supervisor.send(Server.officers.make_available([copy retiree_id]))
   clerk.send(Server.intake.register("{name}-0"))
-  retiree.send(Server.desk.finish(retiree.send(Server.desk.mine()).open[0].key))
+  finish_file(retiree, retiree.send(Server.desk.mine()).open[0].key)
   supervisor.send(Server.officers.retire(retiree_id, "Left the office"))
 
   // They're the only one available, so these files are theirs.
   supervisor.send(Server.officers.make_available([copy officer_id]))
   clerk.send(Server.intake.register("{name}-1\n{name}-2\n{name}-3"))
   supervisor.send(Server.officers.mark_away(officer_id, "{name} is on leave"))
-  officer.send(Server.desk.finish(officer.send(Server.desk.mine()).open[0].key))
+  finish_file(officer, officer.send(Server.desk.mine()).open[0].key)
 
   pair = [invited("first-{name}").1, invited("second-{name}").1]
   supervisor.send(Server.officers.make_available(pair))

@@ -19,7 +19,7 @@ test "a file that was finished by mistake goes back to its officer, and uses no 
   play(() => {
     office = open_office()
     office.register(1, 4)
-    office.zoe.send(Server.desk.finish("HA-1"))
+    finish_file(office.zoe, "HA-1")
     office.reopen("HA-1", "Finished by mistake")
     expect open_files(office.zoe) == ["HA-4", "HA-1"]
     expect office.zoe.open_tab("/desk").texts(css(".stats dd")) == ["2", "0", "2", "0"]
@@ -35,7 +35,7 @@ test "a file is reopened twice, and each finishing and reopening stays on the re
   play(() => {
     office = open_office()
     office.register(1, 1)
-    office.zoe.send(Server.desk.finish("HA-1"))
+    finish_file(office.zoe, "HA-1")
     wait(1h)
     office.reopen("HA-1", "New payslips")
     finish_file(office.zoe, "HA-1")
@@ -71,7 +71,7 @@ test "an officer can step aside from a reopened file, which still avoids those w
     office = open_office()
     office.register(1, 3)
     office.zoe.send(Server.desk.step_aside("HA-1", "My aunt"))
-    office.ann.send(Server.desk.finish("HA-1"))
+    finish_file(office.ann, "HA-1")
     office.reopen("HA-1", "New payslips")
     expect open_files(office.ann) == ["HA-2", "HA-1"]
     office.ann.send(Server.desk.step_aside("HA-1", "My employer signed them"))
@@ -88,7 +88,7 @@ test "a file that changed hands is reopened for the officer who finished it" wit
     move_clock(168h)
     office.hand_over("Bo")
     office.make_available(["Bo"])
-    office.zoe.send(Server.desk.finish("HA-3"))
+    finish_file(office.zoe, "HA-3")
     office.reopen("HA-3", "New payslips")
     expect open_files(office.zoe) == ["HA-1", "HA-3"]
     expect office.figures("Zoe") == (2, 0, 2) and office.figures("Bo") == (0, 2, 2)
@@ -100,7 +100,7 @@ test "a handover takes a file that was reopened before the absence, along with t
   play(() => {
     office = open_office()
     office.register(1, 4)
-    office.zoe.send(Server.desk.finish("HA-1"))
+    finish_file(office.zoe, "HA-1")
     office.reopen("HA-1", "New payslips")
     office.mark_away(["Zoe"])
     move_clock(168h)
@@ -114,7 +114,7 @@ test "reopening needs a finished file, a reason and a supervisor" with scenarios
   play(() => {
     office = open_office()
     office.register(1, 2)
-    office.zoe.send(Server.desk.finish("HA-1"))
+    finish_file(office.zoe, "HA-1")
     office.mark_away(["Zoe", "Ann", "Bo"])
     office.register(3, 3)
     record = office.sara.send(Server.history.recent(:everything, ""))
@@ -155,7 +155,7 @@ test "the clerk sees only that a reopened file is with an officer again" with sc
     office.register(1, 2)
     (clerks, anns) = (office.cleo.open_tab("/register"), office.ann.open_tab("/desk"))
     screens = (clerks.screen(), anns.screen())
-    office.zoe.send(Server.desk.finish("HA-1"))
+    finish_file(office.zoe, "HA-1")
     expect becomes_true(15s, () => clerks.texts(css(".stats dd")) == ["2", "1", "1", "0"])
 
     office.reopen("HA-1", "Income was misread")
@@ -177,7 +177,7 @@ test "a file isn't reopened while its officer is away, however long, and is once
   play(() => {
     office = open_office()
     office.register(1, 6)
-    for key in ["HA-1", "HA-4"] { office.zoe.send(Server.desk.finish(key)) }
+    for key in ["HA-1", "HA-4"] { finish_file(office.zoe, key) }
     office.mark_away(["Zoe"])
     for time in [0h, 144h, 24h] {
       move_clock(time)
@@ -200,7 +200,7 @@ test "a file isn't reopened for an officer whose account is disabled, until they
   play(() => {
     office = open_office()
     office.register(1, 3)
-    office.zoe.send(Server.desk.finish("HA-1"))
+    finish_file(office.zoe, "HA-1")
     office.sara.send(Server.people.set_disabled(id_of(office.sara, "Zoe"), true))
     expect office.reopen("HA-1", "New payslips") fails e and e.message == zoe_is_away
 
@@ -218,7 +218,7 @@ test "a reopening races with marking the file's officer away, and never comes se
   play(() => {
     office = open_office()
     office.register(1, 1)
-    office.zoe.send(Server.desk.finish("HA-1"))
+    finish_file(office.zoe, "HA-1")
     requests = [
       office.sara.new_call(Server.files.reopen("HA-1", "New payslips")),
       office.sara.new_call(Server.officers.mark_away(id_of(office.sara, "Zoe"), "On leave")),
@@ -243,7 +243,7 @@ test "a retired officer's file is dealt in turn when it's reopened, and their ot
   play(() => {
     office = open_office()
     office.register(1, 5)
-    for key in ["HA-1", "HA-4"] { office.zoe.send(Server.desk.finish(key)) }
+    for key in ["HA-1", "HA-4"] { finish_file(office.zoe, key) }
     office.retire("Zoe")
     office.reopen("HA-1", "New payslips")
     expect headlines(office, "HA-1")[2..] == [
@@ -267,7 +267,7 @@ test "a retired officer's reopened file waits, and doesn't return to someone who
     office = open_office()
     office.register(1, 1)
     office.zoe.send(Server.desk.step_aside("HA-1", "My aunt"))
-    office.ann.send(Server.desk.finish("HA-1"))
+    finish_file(office.ann, "HA-1")
     office.retire("Ann")
     office.mark_away(["Bo"])
     office.reopen("HA-1", "New payslips")
@@ -282,7 +282,7 @@ test "a file that's reopened just before its officer is retired is taken back by
   play(() => {
     office = open_office()
     office.register(1, 1)
-    office.zoe.send(Server.desk.finish("HA-1"))
+    finish_file(office.zoe, "HA-1")
     office.reopen("HA-1", "New payslips")
     office.retire("Zoe")
     expect headlines(office, "HA-1")[3..] == [
@@ -298,7 +298,7 @@ test "a reopening races with another, and with retiring the file's officer" with
   play(() => {
     office = open_office()
     office.register(1, 1)
-    office.zoe.send(Server.desk.finish("HA-1"))
+    finish_file(office.zoe, "HA-1")
     requests = [
       office.sara.new_call(Server.files.reopen("HA-1", "New payslips")),
       office.sara.new_call(Server.files.reopen("HA-1", "New address")),
@@ -324,7 +324,7 @@ test "a finished file's page offers to reopen it, and asks why" with scenarios, 
     office.register(1, 2)
     tab = office.sara.open_tab("/files/HA-1")
     expect not tab.is_visible("Reopen")
-    office.zoe.send(Server.desk.finish("HA-1"))
+    finish_file(office.zoe, "HA-1")
     expect becomes_true(15s, () => tab.is_visible("Reopen"))
 
     tab.click("Reopen")
@@ -348,7 +348,7 @@ test "a file's page says that its officer is away, and a dialog from before that
   play(() => {
     office = open_office()
     office.register(1, 4)
-    office.zoe.send(Server.desk.finish("HA-4"))
+    finish_file(office.zoe, "HA-4")
     tab = office.sara.open_tab("/files/HA-4")
     expect tab.count(css("main > .alert")) == 0
     tab.click("Reopen")
@@ -370,7 +370,7 @@ test "Reopen is offered again once the officer is back or retired, and says wher
   play(() => {
     office = open_office()
     office.register(1, 1)
-    office.zoe.send(Server.desk.finish("HA-1"))
+    finish_file(office.zoe, "HA-1")
     office.mark_away(["Zoe"])
     tab = office.sara.open_tab("/files/HA-1")
     is_back = each(true, false)
@@ -389,7 +389,7 @@ test "a supervisor is told if the file was reopened while they were typing"
   play(() => {
     office = open_office()
     office.register(1, 1)
-    office.zoe.send(Server.desk.finish("HA-1"))
+    finish_file(office.zoe, "HA-1")
     tab = office.sara.open_tab("/files/HA-1")
     tab.click("Reopen")
     tab.type("Reason", "New address")

@@ -428,7 +428,7 @@ test "the whole office acts at once, and every file ends up with one officer" wi
     requests = [
       office.zoe.new_call(Server.desk.step_aside("HA-1", "My aunt")),
       office.ann.new_call(Server.desk.step_aside("HA-2", "My uncle")),
-      office.bo.new_call(Server.desk.finish("HA-3")),
+      office.bo.new_call(Server.desk.finish("HA-3", times_left: 0)),
       office.cleo.new_call(Server.intake.register("HA-4\nHA-5")),
       office.sara.new_call(Server.officers.mark_away(id_of(office.sara, "Bo"), "Ill")),
     ]

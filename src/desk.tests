@@ -21,7 +21,7 @@ test "finishing a file leaves the count as it was, so it doesn't bring the next 
   play(() => {
     office = open_office()
     office.register(1, 3)
-    office.bo.send(Server.desk.finish("HA-3"))
+    finish_file(office.bo, "HA-3")
     expect office.counts() == [1, 1, 1]
     office.register(4, 4)
     expect open_files(office.bo).is_empty() and open_files(office.zoe) == ["HA-1", "HA-4"]
@@ -33,13 +33,13 @@ test "a file is finished once, and only by its officer, even while they're away"
     office = open_office()
     office.register(1, 1)
     for other in [copy office.ann, copy office.sara, copy office.cleo] {
-      expect other.send(Server.desk.finish(each("HA-1", "HA-2"))) fails e
+      expect other.send(Server.desk.finish(each("HA-1", "HA-2"), times_left: 0)) fails e
         and e.message == "That isn't one of your open files."
     }
 
     office.mark_away(["Zoe"])
-    office.zoe.send(Server.desk.finish("HA-1"))
-    expect office.zoe.send(Server.desk.finish("HA-1")) fails again
+    finish_file(office.zoe, "HA-1")
+    expect office.zoe.send(Server.desk.finish("HA-1", times_left: 0)) fails again
       and again.message == "You've already finished HA-1."
   })
 }
@@ -85,7 +85,7 @@ test "nobody steps aside twice, without a reason, or from a file that's finished
     expect office.zoe.send(Server.desk.step_aside("HA-2", "My aunt")) fails theirs
       and theirs.message == "That isn't one of your open files."
 
-    office.ann.send(Server.desk.finish("HA-2"))
+    finish_file(office.ann, "HA-2")
     expect office.ann.send(Server.desk.step_aside("HA-2", "My aunt")) fails finished
       and finished.message == "You've already finished HA-2."
 
@@ -117,7 +117,7 @@ test "if an officer finishes and steps aside at once, just one of them happens" 
   play(() => {
     office = open_office()
     office.register(1, 1)
-    both = [Server.desk.finish("HA-1"), Server.desk.step_aside("HA-1", "My aunt")]
+    both = [Server.desk.finish("HA-1", times_left: 0), Server.desk.step_aside("HA-1", "My aunt")]
     simulate(only: [], () => {
       worked = tasks.map_index(2, i => office.zoe.post_call(both[i]).status() == 200)
       expect worked[0] != worked[1]
@@ -200,7 +200,7 @@ test "stepping aside is refused if the file was finished on another device meanw
     tab = office.zoe.open_tab("/desk")
     tab.click("Step aside from HA-1")
     tab.type("Reason", "My cousin")
-    office.zoe.send(Server.desk.finish("HA-1"))
+    finish_file(office.zoe, "HA-1")
     tab.click("Step aside")
     expect tab.is_visible("You've already finished HA-1.") and office.counts() == [1, 0, 0]
   })
@@ -227,7 +227,7 @@ test "an officer's past files are just theirs, newest first, with their own reas
     tab = office.zoe.open_tab("/past")
     expect tab.is_visible("No file has left your desk yet.")
     office.register(1, 7)
-    office.zoe.send(Server.desk.finish("HA-4"))
+    finish_file(office.zoe, "HA-4")
     office.zoe.send(Server.desk.step_aside("HA-1", "My cousin"))
     office.ann.send(Server.desk.step_aside("HA-1", "My tenant"))
     office.sara.send(Server.officers.retire(id_of(office.sara, "Zoe"), "Moved to planning"))
@@ -253,7 +253,7 @@ test "an officer sees a file that was handed over, with the reason, each time th
     expect figures(tab) == ["0", "0", "0", "1"] and tab.texts(css("q")) == ["On leave"]
 
     office.make_available(["Zoe"])
-    office.zoe.send(Server.desk.finish("HA-1"))
+    finish_file(office.zoe, "HA-1")
     tab.visit("/past")
     expect tab.texts(css("td.reference")) == ["HA-1", "HA-1"]
     expect tab.texts(css("td .badge")) == ["Finished", "Handed over"]
@@ -269,7 +269,7 @@ test "a reopened file is marked on its officer's desk, with the latest time and 
   play(() => {
     office = open_office()
     office.register(1, 4)
-    office.zoe.send(Server.desk.finish("HA-1"))
+    finish_file(office.zoe, "HA-1")
     wait(5h)
     office.reopen("HA-1", "New payslips")
     wait(121m)
@@ -291,7 +291,7 @@ test "a reopened file is an ordinary one to the officer who is dealt it next"
   play(() => {
     office = open_office()
     office.register(1, 1)
-    office.zoe.send(Server.desk.finish("HA-1"))
+    finish_file(office.zoe, "HA-1")
     office.reopen("HA-1", "New payslips")
     office.zoe.send(Server.desk.step_aside("HA-1", "My employer signed them"))
     wait(121m)
@@ -395,7 +395,7 @@ fn take_detour(office: Office, detour: Detour, turn: Int) {
     :nothing => {}
     :other_file_reopened => {
       office.register(turn + 1, turn + 1)
-      office.zoe.send(Server.desk.finish("HA-{turn + 1}"))
+      finish_file(office.zoe, "HA-{turn + 1}")
       office.reopen("HA-{turn + 1}", "New payslips")
     }
     :handed_back => {

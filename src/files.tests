@@ -1,7 +1,7 @@
 import test_tabs { BrowserTab, css }
 import server/scenarios
 import ./desk
-import ./main { open_office, play }
+import ./main { finish_file, open_office, play }
 import ./people { id_of }
 
 fn listed(tab: BrowserTab) -> List<Text> { tab.texts(css("td.reference")) }
@@ -14,7 +14,7 @@ test "the supervisor's table says who has each file, and leads to its story"
     scenarios.wait(24h)
     office.zoe.send(Server.desk.step_aside("HA-1", "My cousin"))
     office.ann.send(Server.desk.step_aside("HA-1", "My tenant"))
-    office.bo.send(Server.desk.finish("HA-3"))
+    finish_file(office.bo, "HA-3")
 
     tab = office.sara.open_tab("/files")
     expect listed(tab) == ["HA-3", "HA-2", "HA-1"]

@@ -1,7 +1,7 @@
 import test_tabs { css }
 import server/scenarios { wait }
 import ./desk
-import ./main { open_office, play }
+import ./main { finish_file, open_office, play }
 import ./officers
 import ./people { id_of, invited }
 
@@ -12,7 +12,7 @@ test "a file's story explains each deal by how things stood then" with scenarios
     office.mark_away(["Bo"])
     office.ann.send(Server.desk.step_aside("HA-2", "My landlord"))
     wait(2h)
-    office.zoe.send(Server.desk.finish("HA-2"))
+    finish_file(office.zoe, "HA-2")
 
     // None of this may change what the story says.
     office.make_available(["Bo"])
@@ -91,7 +91,7 @@ test "a printed story has no reason, says so, and keeps the steps and the figure
     office.sara.send(Server.officers.mark_away(bo, "In hospital for chemotherapy"))
     office.register(1, 1)
     office.zoe.send(Server.desk.step_aside("HA-1", "My sister's application"))
-    office.ann.send(Server.desk.finish("HA-1"))
+    finish_file(office.ann, "HA-1")
     office.reopen("HA-1", "Income was misread")
     reasons = ["In hospital for chemotherapy", "My sister's application", "Income was misread"]
 
@@ -132,7 +132,7 @@ test "a reason that's still being typed isn't printed either" with scenarios, te
   play(() => {
     office = open_office()
     office.register(1, 1)
-    office.zoe.send(Server.desk.finish("HA-1"))
+    finish_file(office.zoe, "HA-1")
     tab = office.sara.open_tab("/files/HA-1")
     tab.click("Reopen")
     tab.type("Reason", "Income was misread")

@@ -1,8 +1,7 @@
 import tasks
 import test_tabs { BrowserTab, css }
 import server/scenarios { kill, start, wait }
-import ./desk
-import ./main { open_files, open_office, play }
+import ./main { finish_file, open_files, open_office, play }
 import ./people { invited }
 
 test "files go round in the fixed order" with scenarios {
@@ -175,7 +174,7 @@ test "the clerk's totals and table follow each file" with scenarios, test_tabs {
     office = open_office()
     office.register(9, 11)
     wait(24h)
-    office.zoe.send(Server.desk.finish("HA-9"))
+    finish_file(office.zoe, "HA-9")
     office.mark_away(["Zoe", "Ann", "Bo"])
     office.register(1, 3)
     tab = office.cleo.open_tab("/register")

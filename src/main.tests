@@ -95,7 +95,8 @@ pub fn Office.holders(self, first: Int, last: Int) -> Text {
   stories.map(story => story.officer else "nobody").join(" ")
 }
 
-// Finishes an open file from a screen that's up to date.
+// Finishes an open file from a screen that's up to date. A test of a refusal or a race makes the
+// call itself, and gives its `times_left`, since the default is only for an outdated tab.
 pub fn finish_file(officer: TestClient, key: Str) {
   file =
     officer.send(Server.desk.mine()).open.first_where(it => it.key == key) else panic("not theirs")

@@ -2,7 +2,7 @@ import test_tabs { BrowserTab, css }
 import server/scenarios { TestClient, becomes_true, wait }
 import ./account { signed_in }
 import ./desk
-import ./main { open_files, open_office, play }
+import ./main { finish_file, open_files, open_office, play }
 import ./people { id_of, invited }
 
 fn presences(supervisor: TestClient) -> List<Text> {
@@ -58,7 +58,7 @@ test "a retired officer's open files are dealt again, oldest first, and finished
   play(() => {
     office = open_office()
     office.register(4, 13)
-    office.zoe.send(Server.desk.finish("HA-4"))
+    finish_file(office.zoe, "HA-4")
     office.sara.send(Server.officers.retire(id_of(office.sara, "Zoe"), "Moved to planning"))
     expect open_files(office.ann) == ["HA-5", "HA-8", "HA-11", "HA-7", "HA-13"]
     expect open_files(office.bo) == ["HA-6", "HA-9", "HA-12", "HA-10"]
@@ -102,7 +102,7 @@ test "the turn shows each count, who is behind and who comes next" with scenario
     office.register(1, 6)
     office.mark_away(["Bo"])
     office.register(7, 10)
-    office.zoe.send(Server.desk.finish("HA-1"))
+    finish_file(office.zoe, "HA-1")
     office.ann.send(Server.desk.step_aside("HA-2", "My aunt"))
 
     tab = office.sara.open_tab("/")
@@ -220,8 +220,8 @@ test "a supervisor sees from when files can be handed over, and how many will be
   play(() => {
     office = open_office()
     office.register(1, 12)
-    for key in ["HA-2", "HA-5", "HA-8", "HA-11"] { office.ann.send(Server.desk.finish(key)) }
-    office.bo.send(Server.desk.finish("HA-3"))
+    for key in ["HA-2", "HA-5", "HA-8", "HA-11"] { finish_file(office.ann, key) }
+    finish_file(office.bo, "HA-3")
     office.mark_away(["Ann", "Bo"])
     scenarios.move_clock(167h + 59m)
     tab = office.sara.open_tab("/turn")
@@ -233,7 +233,7 @@ test "a supervisor sees from when files can be handed over, and how many will be
     wait(1s)
     tab.click("Hand over Bo's files")
     expect tab.texts(css("dialog strong")) == ["3 open files"]
-    office.bo.send(Server.desk.finish("HA-6"))
+    finish_file(office.bo, "HA-6")
     expect becomes_true(15s, () => tab.texts(css("dialog strong")) == ["2 open files"])
 
     tab.type("Reason", "In hospital")

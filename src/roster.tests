@@ -3,7 +3,7 @@ import tasks
 import test_tabs { css }
 import server/scenarios { move_clock }
 import ./desk
-import ./main { open_files, open_office, play }
+import ./main { finish_file, open_files, open_office, play }
 import ./officers
 import ./people { id_of, invited }
 import ./history
@@ -122,7 +122,7 @@ test "after seven full days, a handover deals an officer's open files again" wit
   play(() => {
     office = open_office()
     office.register(1, 9)
-    office.bo.send(Server.desk.finish("HA-3"))
+    finish_file(office.bo, "HA-3")
     office.mark_away(["Bo"])
     move_clock(167h + 59m)
     expect office.hand_over("Bo") fails early and early.message == too_soon
@@ -134,7 +134,7 @@ test "after seven full days, a handover deals an officer's open files again" wit
     expect office.sara.send(Server.history.story("HA-3")).status is :finished
     expect office.figures("Bo") == (1, 2, 3)
       and office.bo.send(Server.desk.mine()).presence is :away
-    expect office.bo.send(Server.desk.finish("HA-6")) fails e
+    expect office.bo.send(Server.desk.finish("HA-6", times_left: 0)) fails e
       and e.message == "That isn't one of your open files."
 
     office.make_available(["Bo"])
@@ -225,7 +225,7 @@ test "a handover races with another, with its officer and with their return" wit
     requests = [
       office.sara.new_call(Server.officers.hand_over(bo, "Ill")),
       office.sara.new_call(Server.officers.hand_over(bo, "Still ill")),
-      office.bo.new_call(Server.desk.finish("HA-3")),
+      office.bo.new_call(Server.desk.finish("HA-3", times_left: 0)),
       office.sara.new_call(Server.officers.make_available([copy bo])),
     ]
 

@@ -32,7 +32,7 @@ def deal_everything(server):
         clerk.call("intake/register", typed="\n".join(f"HA-{n}" for n in range(first, first + BATCH)))
     assert counts(supervisor) == [1000] * 20
 
-    signed_in("officer0@example.com").call("desk/finish", key="HA-19980")
+    signed_in("officer0@example.com").call("desk/finish", key="HA-19980", times_left=0)
 
     # This is the largest single change, since it deals 999 files again.
     supervisor.call("officers/retire", id=ids[0], reason="Left the office")
