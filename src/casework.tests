@@ -6,7 +6,7 @@ import ./account { signed_in }
 import ./desk
 import ./files
 import ./history
-import ./main { Office, finish_file, open_files, open_office, play }
+import ./main { Office, finish_file, listed, open_files, open_office, play, stats }
 import ./officers
 import ./people { id_of }
 
@@ -22,7 +22,7 @@ test "a file that was finished by mistake goes back to its officer, and uses no 
     finish_file(office.zoe, "HA-1")
     office.reopen("HA-1", "Finished by mistake")
     expect open_files(office.zoe) == ["HA-4", "HA-1"]
-    expect office.zoe.open_tab("/desk").texts(css(".stats dd")) == ["2", "0", "2", "0"]
+    expect stats(office.zoe.open_tab("/desk")) == ["2", "0", "2", "0"]
     expect ["Zoe", "Ann", "Bo"].map(it => office.figures(it)) == [(2, 0, 2), (1, 0, 1), (1, 0, 1)]
     expect office.mark() == 2
     office.register(5, 5)
@@ -60,7 +60,7 @@ test "a file is reopened twice, and each finishing and reopening stays on the re
     expect tab.texts(css(".reopened .when")) == times.reversed()
 
     past = office.zoe.open_tab("/past")
-    expect past.texts(css("td.reference")) == ["HA-1", "HA-1", "HA-1"]
+    expect listed(past) == ["HA-1", "HA-1", "HA-1"]
     expect past.texts(css("td .badge")) == ["Finished", "Finished", "Finished"]
   })
 }
@@ -156,10 +156,10 @@ test "the clerk sees only that a reopened file is with an officer again" with sc
     (clerks, anns) = (office.cleo.open_tab("/register"), office.ann.open_tab("/desk"))
     screens = (clerks.screen(), anns.screen())
     finish_file(office.zoe, "HA-1")
-    expect becomes_true(15s, () => clerks.texts(css(".stats dd")) == ["2", "1", "1", "0"])
+    expect becomes_true(15s, () => stats(clerks) == ["2", "1", "1", "0"])
 
     office.reopen("HA-1", "Income was misread")
-    expect becomes_true(15s, () => clerks.texts(css(".stats dd")) == ["2", "2", "0", "0"])
+    expect becomes_true(15s, () => stats(clerks) == ["2", "2", "0", "0"])
     expect clerks.texts(css("td .badge")) == ["With an officer", "With an officer"]
     expect (clerks.screen(), anns.screen()) == screens
     expect office.zoe.open_tab("/desk").texts(css("q")) == ["Income was misread"]
@@ -201,13 +201,13 @@ test "a file isn't reopened for an officer whose account is disabled, until they
     office = open_office()
     office.register(1, 3)
     finish_file(office.zoe, "HA-1")
-    office.sara.send(Server.people.set_disabled(id_of(office.sara, "Zoe"), true))
+    office.set_disabled("Zoe", true)
     expect office.reopen("HA-1", "New payslips") fails e and e.message == zoe_is_away
 
     office.retire("Zoe")
     office.reopen("HA-1", "New payslips")
     expect office.holders(1, 3) == "Ann Ann Bo" and office.counts() == [2, 1]
-    office.sara.send(Server.people.set_disabled(id_of(office.sara, "Zoe"), false))
+    office.set_disabled("Zoe", false)
     expect signed_in("Zoe").send(Server.desk.mine()).count == 0
   })
 }
@@ -254,7 +254,7 @@ test "a retired officer's file is dealt in turn when it's reopened, and their ot
     ]
 
     expect office.holders(1, 5) == "Bo Ann Bo Zoe Ann" and office.counts() == [2, 2]
-    expect office.zoe.open_tab("/desk").texts(css(".stats dd")) == ["0", "1", "1", "0"]
+    expect stats(office.zoe.open_tab("/desk")) == ["0", "1", "1", "0"]
     expect office.zoe.open_tab("/past").texts(css("td .badge"))
       == ["Taken back", "Finished", "Finished"]
     expect not office.bo.open_tab("/desk").screen().contains("New payslips")

@@ -7,7 +7,6 @@ import test_tabs { css }
 import server/scenarios { TestClient, move_clock }
 import ./account { signed_in }
 import ./desk
-import ./files
 import ./history
 import ./main { Office, finish_file, open_files, open_office, play }
 import ./officers
@@ -114,16 +113,16 @@ fn Model.explain(self, headline: Str, file: ModelFile, winner: Int?) -> Told {
     none => "Nobody could take it."
     some(it) if could_take == 1 => "{officer_names[it]} was the only officer who could take it."
     some(it) if tied.is_empty() => "{officer_names[it]} had the lowest total, {@total(it)}, of the {could_take} officers who could take it."
-    some(it) => "{officer_names[it]} tied with {listed(tied)} for the lowest total, {@total(it)}, and is earlier in the fixed order."
+    some(it) => "{officer_names[it]} tied with {names_in_words(tied)} for the lowest total, {@total(it)}, and is earlier in the fixed order."
   }
 
-  if away.size == 1 { why += " {listed(away)} was away." }
-  if away.size > 1 { why += " {listed(away)} were away." }
-  if aside.size > 0 { why += " {listed(aside)} had stepped aside from it." }
+  if away.size == 1 { why += " {names_in_words(away)} was away." }
+  if away.size > 1 { why += " {names_in_words(away)} were away." }
+  if aside.size > 0 { why += " {names_in_words(aside)} had stepped aside from it." }
   Told { headline, why, standings }
 }
 
-fn listed(officers: [Int]) -> Text {
+fn names_in_words(officers: [Int]) -> Text {
   var text = ""
   for i, officer in officers {
     if i > 0 {
@@ -177,8 +176,6 @@ fn Day.take_step(edit self, edit rng: random.Rng) {
   @model.deal_what_waits()
 }
 
-fn Day.id(self, who: Int) -> Text { id_of(@office.sara, officer_names[who]) }
-
 fn Day.finish(edit self, who: Int, i: Int) {
   finish_file(@desks[who], "HA-{i}")
   @model.files[i].is_finished = true
@@ -197,7 +194,7 @@ fn Day.try_reopen(edit self, i: Int) {
   }
 
   reason: Text = "New papers after step {@model.files[i].story.size} of file {i}"
-  @office.sara.send(Server.files.reopen("HA-{i}", reason))
+  @office.reopen("HA-{i}", reason)
   edit file = @model.files[i]
   file.is_finished = false
   file.reopened = reason
@@ -228,7 +225,7 @@ fn Day.step_aside(edit self, who: Int, i: Int) {
 }
 
 fn Day.retire(edit self, who: Int) {
-  @office.sara.send(Server.officers.retire(@id(who), "Left the office"))
+  @office.retire(officer_names[who])
   @model.officers[who].is_retired = true
   headline: Text = "Taken back when Sara Lindqvist retired {officer_names[who]}"
   for i in @model.open(who) {
@@ -270,7 +267,7 @@ fn Day.hire(edit self) {
 }
 
 fn Day.disable(edit self, who: Int) {
-  @office.sara.send(Server.people.set_disabled(@id(who), true))
+  @office.set_disabled(officer_names[who], true)
   edit officer = @model.officers[who]
   officer.is_disabled = true
   if officer.absence is none {
@@ -279,7 +276,7 @@ fn Day.disable(edit self, who: Int) {
 }
 
 fn Day.enable(edit self, who: Int) {
-  @office.sara.send(Server.people.set_disabled(@id(who), false))
+  @office.set_disabled(officer_names[who], false)
   @desks[who] = signed_in(officer_names[who])
   @model.officers[who].is_disabled = false
 }
@@ -287,7 +284,7 @@ fn Day.enable(edit self, who: Int) {
 fn Day.change_availability(edit self, who: Int, is_alone: Bool) {
   if @model.officers[who].absence is none {
     reason: Text = "On leave from file {@model.files.size}"
-    @office.sara.send(Server.officers.mark_away(@id(who), reason))
+    @office.mark_away([officer_names[who]], reason: reason)
     @model.officers[who].absence = "Sara Lindqvist: “{reason}”"
     return
   }
@@ -406,14 +403,14 @@ test "no file's printout has anyone's reason, and each has the rest of its story
     (reasons, tab) = (all_reasons(day.office), day.office.sara.open_tab("/files"))
     for i, file in day.model.files {
       tab.visit("/files/HA-{i}")
-      figures = tab.texts(css(".standings td:not(:has(.verdict)), .verdict"))
+      standings = tab.texts(css(".standings td:not(:has(.verdict)), .verdict"))
       tab.set_printing(true)
       paper = tab.screen()
       expect reasons.filter(it => paper.contains(it)).is_empty()
       expect paper.contains("Reasons are left out")
       expect tab.texts(css(".headline")) == file.story.map(it => it.headline)
       expect tab.texts(css(".why")) == file.story.filter_map(it => it.why)
-      expect tab.texts(css(".standings td:not(:has(.verdict)), .verdict")) == figures
+      expect tab.texts(css(".standings td:not(:has(.verdict)), .verdict")) == standings
       tab.set_printing(false)
     }
   })

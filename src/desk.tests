@@ -2,10 +2,9 @@ import tasks
 import test_tabs { BrowserTab, css }
 import server/scenarios { becomes_true, move_clock, wait }
 import ./history
-import ./main { Office, finish_file, open_files, open_office, play }
+import ./main { Office, finish_file, listed, open_files, open_office, play, stats }
 import ./people { id_of, invited }
 import ./intake
-import ./officers
 
 test "each officer sees their own files, dealt in order of reference" with scenarios {
   play(() => {
@@ -129,7 +128,6 @@ test "if an officer finishes and steps aside at once, just one of them happens" 
 // ## Through the page
 
 fn folders(tab: BrowserTab) -> List<Text> { tab.texts(css(".folder h2")) }
-fn figures(tab: BrowserTab) -> List<Text> { tab.texts(css(".stats dd")) }
 
 test "an officer sees files arrive, finishes one and steps aside from another"
     with scenarios, test_tabs {
@@ -143,14 +141,14 @@ test "an officer sees files arrive, finishes one and steps aside from another"
     tab.click("Finish HA-5")
     expect tab.is_visible("It stays in your count, and only a supervisor can reopen it.")
     tab.click("Mark finished")
-    expect folders(tab) == ["HA-2", "HA-8", "HA-11"] and figures(tab) == ["3", "1", "4", "0"]
+    expect folders(tab) == ["HA-2", "HA-8", "HA-11"] and stats(tab) == ["3", "1", "4", "0"]
 
     tab.click("Step aside from HA-8")
     tab.click("Step aside")
     expect tab.is_visible("Give a reason, in up to 500 characters.")
     tab.type("Reason", "My cousin")
     tab.click("Step aside")
-    expect folders(tab) == ["HA-2", "HA-11"] and figures(tab) == ["2", "1", "3", "0"]
+    expect folders(tab) == ["HA-2", "HA-11"] and stats(tab) == ["2", "1", "3", "0"]
     expect tab.is_visible("You've stepped aside from HA-8.") and tab.count(css("dialog")) == 0
   })
 }
@@ -161,7 +159,7 @@ test "an officer with many files finds one by its reference" with scenarios, tes
     office.register(1, 27)
     tab = office.zoe.open_tab("/desk")
     tab.type("Find a file", "ha 0025")
-    expect folders(tab) == ["HA-25"] and figures(tab) == ["9", "0", "9", "0"]
+    expect folders(tab) == ["HA-25"] and stats(tab) == ["9", "0", "9", "0"]
     tab.type("Find a file", "HA-26")
     expect tab.is_visible("None of your open files has that reference.")
   })
@@ -230,14 +228,14 @@ test "an officer's past files are just theirs, newest first, with their own reas
     finish_file(office.zoe, "HA-4")
     office.zoe.send(Server.desk.step_aside("HA-1", "My cousin"))
     office.ann.send(Server.desk.step_aside("HA-1", "My tenant"))
-    office.sara.send(Server.officers.retire(id_of(office.sara, "Zoe"), "Moved to planning"))
+    office.retire("Zoe", reason: "Moved to planning")
     tab.reload()
-    expect tab.texts(css("td.reference")) == ["HA-7", "HA-1", "HA-4"]
+    expect listed(tab) == ["HA-7", "HA-1", "HA-4"]
     expect tab.texts(css("td .badge")) == ["Taken back", "Stepped aside", "Finished"]
     expect tab.texts(css("td.wrap")) == ["", "My cousin", ""]
 
     tab.visit(each("/past?filter=outcome:finished", "/past?search=4"))
-    expect tab.texts(css("td.reference")) == ["HA-4"]
+    expect listed(tab) == ["HA-4"]
   })
 }
 
@@ -250,12 +248,12 @@ test "an officer sees a file that was handed over, with the reason, each time th
     move_clock(168h)
     office.hand_over("Zoe")
     tab = office.zoe.open_tab("/desk")
-    expect figures(tab) == ["0", "0", "0", "1"] and tab.texts(css("q")) == ["On leave"]
+    expect stats(tab) == ["0", "0", "0", "1"] and tab.texts(css("q")) == ["On leave"]
 
     office.make_available(["Zoe"])
     finish_file(office.zoe, "HA-1")
     tab.visit("/past")
-    expect tab.texts(css("td.reference")) == ["HA-1", "HA-1"]
+    expect listed(tab) == ["HA-1", "HA-1"]
     expect tab.texts(css("td .badge")) == ["Finished", "Handed over"]
     expect tab.texts(css("td.wrap")) == ["", "Long sick leave"]
 

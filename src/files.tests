@@ -1,10 +1,8 @@
 import test_tabs { BrowserTab, css }
 import server/scenarios
 import ./desk
-import ./main { finish_file, open_office, play }
+import ./main { finish_file, listed, open_office, play }
 import ./people { id_of }
-
-fn listed(tab: BrowserTab) -> List<Text> { tab.texts(css("td.reference")) }
 
 test "the supervisor's table says who has each file, and leads to its story"
     with scenarios, test_tabs {

@@ -2,7 +2,6 @@ import test_tabs { css }
 import server/scenarios { wait }
 import ./desk
 import ./main { finish_file, open_office, play }
-import ./officers
 import ./people { id_of, invited }
 
 test "a file's story explains each deal by how things stood then" with scenarios, test_tabs {
@@ -17,7 +16,7 @@ test "a file's story explains each deal by how things stood then" with scenarios
     // None of this may change what the story says.
     office.make_available(["Bo"])
     office.register(3, 9)
-    office.sara.send(Server.officers.mark_away(id_of(office.sara, "Bo"), "Jury service"))
+    office.mark_away(["Bo"], reason: "Jury service")
 
     tab = office.sara.open_tab("/files/HA-2")
     expect tab.texts(css(".headline")) == [
@@ -46,7 +45,7 @@ test "a story says why a file was taken back and had to wait" with scenarios, te
     office.register(1, 1)
     office.mark_away(["Ann", "Bo"])
     _ = invited("Di")
-    office.sara.send(Server.officers.retire(id_of(office.sara, "Zoe"), "Left the office"))
+    office.retire("Zoe")
     tab = office.sara.open_tab("/files/HA-1")
     expect tab.texts(css(".headline"))[2..]
       == ["Taken back when Sara Lindqvist retired Zoe", "Left waiting"]
@@ -87,8 +86,7 @@ test "a printed story has no reason, says so, and keeps the steps and the figure
     with scenarios, test_tabs {
   play(() => {
     office = open_office()
-    bo = id_of(office.sara, "Bo")
-    office.sara.send(Server.officers.mark_away(bo, "In hospital for chemotherapy"))
+    office.mark_away(["Bo"], reason: "In hospital for chemotherapy")
     office.register(1, 1)
     office.zoe.send(Server.desk.step_aside("HA-1", "My sister's application"))
     finish_file(office.ann, "HA-1")

@@ -1,7 +1,7 @@
 import tasks
 import test_tabs { BrowserTab, css }
 import server/scenarios { kill, start, wait }
-import ./main { finish_file, open_files, open_office, play }
+import ./main { finish_file, listed, open_files, open_office, play, stats }
 import ./people { invited }
 
 test "files go round in the fixed order" with scenarios {
@@ -125,8 +125,6 @@ fn register_by_form(tab: BrowserTab, typed: Str) {
   tab.click("Register and deal")
 }
 
-fn listed(tab: BrowserTab) -> List<Text> { tab.texts(css("td.reference")) }
-
 test "a clerk checks the references, registers them and sees them listed"
     with scenarios, test_tabs {
   play(() => {
@@ -178,7 +176,7 @@ test "the clerk's totals and table follow each file" with scenarios, test_tabs {
     office.mark_away(["Zoe", "Ann", "Bo"])
     office.register(1, 3)
     tab = office.cleo.open_tab("/register")
-    expect tab.texts(css(".stats dd")) == ["6", "2", "1", "3"]
+    expect stats(tab) == ["6", "2", "1", "3"]
     expect listed(tab) == ["HA-3", "HA-2", "HA-1", "HA-11", "HA-10", "HA-9"]
     expect tab.texts(css("td .badge"))[2..]
       == ["Waiting", "With an officer", "With an officer", "Finished"]

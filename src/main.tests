@@ -1,4 +1,5 @@
 // Scenes run the real main on a simulated network, disk and clock.
+import test_tabs { BrowserTab, css }
 import server/scenarios { TestClient }
 import ./account { signed_in }
 import ./files
@@ -50,9 +51,9 @@ pub fn Office.make_available(self, names: [Str]) {
   @sara.send(Server.officers.make_available(names.map(name => id_of(@sara, name))))
 }
 
-pub fn Office.mark_away(self, names: [Str]) {
+pub fn Office.mark_away(self, names: [Str], reason: Reason = "On leave") {
   for name in names {
-    @sara.send(Server.officers.mark_away(id_of(@sara, name), "On leave"))
+    @sara.send(Server.officers.mark_away(id_of(@sara, name), reason))
   }
 }
 
@@ -64,8 +65,12 @@ pub fn Office.reopen(self, key: Str, reason: Reason) {
   @sara.send(Server.files.reopen(key, reason))
 }
 
-pub fn Office.retire(self, name: Str) {
-  @sara.send(Server.officers.retire(id_of(@sara, name), "Left the office"))
+pub fn Office.retire(self, name: Str, reason: Reason = "Left the office") {
+  @sara.send(Server.officers.retire(id_of(@sara, name), reason))
+}
+
+pub fn Office.set_disabled(self, name: Str, is_disabled: Bool) {
+  @sara.send(Server.people.set_disabled(id_of(@sara, name), is_disabled))
 }
 
 // Registers HA-`first` to HA-`last`.
@@ -107,3 +112,9 @@ pub fn finish_file(officer: TestClient, key: Str) {
 pub fn open_files(officer: TestClient) -> List<Text> {
   officer.send(Server.desk.mine()).open.map(file => file.reference)
 }
+
+// The references in a screen's table of files, from the top.
+pub fn listed(tab: BrowserTab) -> List<Text> { tab.texts(css("td.reference")) }
+
+// The large numbers at the top of a screen, from the left.
+pub fn stats(tab: BrowserTab) -> List<Text> { tab.texts(css(".stats dd")) }

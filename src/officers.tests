@@ -2,7 +2,7 @@ import test_tabs { BrowserTab, css }
 import server/scenarios { TestClient, becomes_true, wait }
 import ./account { signed_in }
 import ./desk
-import ./main { finish_file, open_files, open_office, play }
+import ./main { finish_file, open_files, open_office, play, stats }
 import ./people { id_of, invited }
 
 fn presences(supervisor: TestClient) -> List<Text> {
@@ -59,7 +59,7 @@ test "a retired officer's open files are dealt again, oldest first, and finished
     office = open_office()
     office.register(4, 13)
     finish_file(office.zoe, "HA-4")
-    office.sara.send(Server.officers.retire(id_of(office.sara, "Zoe"), "Moved to planning"))
+    office.retire("Zoe", reason: "Moved to planning")
     expect open_files(office.ann) == ["HA-5", "HA-8", "HA-11", "HA-7", "HA-13"]
     expect open_files(office.bo) == ["HA-6", "HA-9", "HA-12", "HA-10"]
 
@@ -106,7 +106,7 @@ test "the turn shows each count, who is behind and who comes next" with scenario
     office.ann.send(Server.desk.step_aside("HA-2", "My aunt"))
 
     tab = office.sara.open_tab("/")
-    expect tab.texts(css(".stats dd")) == ["10", "9", "1", "0"]
+    expect stats(tab) == ["10", "9", "1", "0"]
     expect tab.texts(css(".who strong")) == ["Zoe", "Ann", "Bo"]
     expect tab.texts(css(".tally strong")) == ["5", "3", "2"]
     expect tab.texts(css(".still-open")) == ["4", "3", "2"]
@@ -160,7 +160,7 @@ test "a supervisor sees each credit before giving it, and then the mark and the 
     expect tab.texts(css(".tally strong")) == ["6", "5", "1", "0"]
     expect tab.texts(css(".credit")) == ["0", "0", "4", "0"]
     expect tab.texts(css(".total strong")) == ["6", "5", "5", "0"]
-    expect office.bo.open_tab("/desk").texts(css(".stats dd")) == ["1", "0", "1", "4"]
+    expect stats(office.bo.open_tab("/desk")) == ["1", "0", "1", "4"]
   })
 }
 

@@ -1,4 +1,5 @@
 // test/saved_before_credit.py opens data that the earlier program really saved.
+import ./state { first_broken }
 
 fn sara_at(time: Duration) -> Tx {
   saved_state.fake_tx("sara", Moment.epoch() + time, Role.supervisor.rank)
@@ -55,7 +56,6 @@ test "the mark is started once, with nothing else changed" {
     }
   }
 
-  saved_state.run_rules(before, after, edit tx)
-  expect tx.broken_rule.map(rule => "{rule.text()}")
-    == if slip is :no_slip { none } else { some("saved data opens as it stood") }
+  expect first_broken(before, after, edit tx)
+    == if slip is :no_slip { "" } else { "saved data opens as it stood" }
 }

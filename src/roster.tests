@@ -91,10 +91,9 @@ test "disabling an account begins an absence, unless one is under way" with scen
     office = open_office()
     office.mark_away(["Bo"])
     office.register(1, 4)
-    ids = [id_of(office.sara, "Ann"), id_of(office.sara, "Bo")]
-    for id in ids { office.sara.send(Server.people.set_disabled(id, true)) }
+    for name in ["Ann", "Bo"] { office.set_disabled(name, true) }
     office.register(5, 7)
-    for id in ids { office.sara.send(Server.people.set_disabled(id, false)) }
+    for name in ["Ann", "Bo"] { office.set_disabled(name, false) }
     office.make_available(["Ann", "Bo"])
     expect office.figures("Ann") == (2, 3, 5) and office.figures("Bo") == (0, 5, 5)
   })
@@ -107,7 +106,7 @@ test "the mark stays when the officer who set it steps aside or is retired" with
     office.register(1, 3)
     office.zoe.send(Server.desk.step_aside("HA-1", "My aunt"))
     expect office.mark() == 3
-    office.sara.send(Server.officers.retire(id_of(office.sara, "Zoe"), "Left the office"))
+    office.retire("Zoe")
     expect office.mark() == 3
     office.make_available(["Ann", "Bo"])
     expect office.figures("Ann") == (2, 3, 5) and office.figures("Bo") == (1, 3, 4)
@@ -198,7 +197,7 @@ test "nothing is handed over from someone who is available, retired or no office
     office.mark_away(["Ann", "Bo"])
     move_clock(200h)
     office.make_available(["Ann"])
-    office.sara.send(Server.officers.retire(id_of(office.sara, "Bo"), "Left the office"))
+    office.retire("Bo")
     refusals = [
       ("Ann", "Ann is available, so there's nothing to hand over."),
       ("Bo", "Bo is retired, so there's nothing to hand over."),

@@ -3,6 +3,7 @@
 
 import sim
 import tasks
+import ./state { first_broken }
 
 // Ann and Bo are available, Cy is away, and Di has retired. Ann has finished file 0 and has file 1
 // open. Bo has file 2 open, from which Cy stepped aside. So Bo is next.
@@ -40,8 +41,7 @@ fn broken_in(
     _ = after.entries.update(number, entry => if entry.by == "" { entry.by = user_id })
   }
 
-  saved_state.run_rules(before, after, edit tx)
-  if tx.broken_rule is some(rule) { "{rule.text()}" } else { "" }
+  first_broken(before, after, edit tx)
 }
 
 fn State.force_presence(edit self, id: Str, presence: Presence) {
@@ -110,11 +110,10 @@ test "no two people go by one name" {
   before.names.insert(if has_account { id } else { "withdrawn" }, "Ed Ng")
   var after = copy before
   after.names.insert("newcomer", name)
-  saved_state.run_rules(before, after, edit tx)
 
   is_allowed = name == "Ed Ngo" or not has_account
-  expect tx.broken_rule.map(rule => "{rule.text()}")
-    == if is_allowed { none } else { some("no two people go by one name") }
+  expect first_broken(before, after, edit tx)
+    == if is_allowed { "" } else { "no two people go by one name" }
 }
 
 test "no new name sets the direction of text, though a saved one may" {
@@ -170,11 +169,10 @@ test "everyone in the turn has an account that suits it" {
   id = members.add_account(edit tx, "ed@example.com", members.no_password(), database).id
   members.set_role(edit tx, id, role.rank, members.allowed_by_app(), database)
   db.officers.insert(id, Officer { place: 1, presence })
-  saved_state.run_rules(db, db, edit tx)
 
   is_allowed = presence == :retired or (presence == :away and role == :officer)
-  expect tx.broken_rule.map(rule => "{rule.text()}")
-    == if is_allowed { none } else { some("everyone in the turn has an account that suits it") }
+  expect first_broken(db, db, edit tx)
+    == if is_allowed { "" } else { "everyone in the turn has an account that suits it" }
 }
 
 test "an account that can sign in is only available if it's an officer's" {
