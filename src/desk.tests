@@ -239,6 +239,31 @@ test "an officer's past files are just theirs, newest first, with their own reas
   })
 }
 
+test "past files can be sorted oldest first, and searched and filtered together"
+    with scenarios, test_tabs {
+  play(() => {
+    office = open_office()
+    office.register(1, 7)
+    finish_file(office.zoe, "HA-4")
+    office.zoe.send(Server.desk.step_aside("HA-1", "My cousin"))
+    finish_file(office.zoe, "HA-7")
+    office.reopen("HA-4", "New payslips")
+    finish_file(office.zoe, "HA-4")
+    expect office.zoe.send(Server.desk.mine()).count == 2
+
+    tab = office.zoe.open_tab("/past")
+    tab.click("When")
+    expect listed(tab) == ["HA-4", "HA-1", "HA-7", "HA-4"]
+    expect tab.texts(css("td .badge")) == ["Finished", "Stepped aside", "Finished", "Finished"]
+
+    tab.type("Search", "4")
+    wait(1s)
+    tab.click("Filter by Outcome")
+    tab.click("Finished")
+    expect listed(tab) == ["HA-4", "HA-4"] and tab.is_checked("Finished")
+  })
+}
+
 test "an officer sees a file that was handed over, with the reason, each time that it left them"
     with scenarios, test_tabs {
   play(() => {

@@ -37,3 +37,24 @@ test "the second page of files starts where the first one ends" with scenarios, 
     expect listed(tab) == ["HA-2", "HA-1"]
   })
 }
+
+test "the filter by officer offers someone who has retired, while a file is in their count"
+    with scenarios, test_tabs {
+  play(() => {
+    office = open_office()
+    office.register(1, 3)
+    finish_file(office.zoe, "HA-1")
+    office.retire("Zoe")
+    tab = office.sara.open_tab("/files")
+    tab.click("Filter by Officer")
+    expect tab.texts(css("[popover] label")) == ["Zoe", "Ann", "Bo"]
+    tab.click("Zoe")
+    expect listed(tab) == ["HA-1"]
+
+    office.reopen("HA-1", "New payslips")
+    expect office.holders(1, 1) == "Ann"
+    tab.visit("/files")
+    tab.click("Filter by Officer")
+    expect tab.texts(css("[popover] label")) == ["Ann", "Bo"]
+  })
+}

@@ -1,7 +1,7 @@
 import test_tabs { css }
 import server/scenarios { wait }
-import ./desk
-import ./main { finish_file, open_office, play }
+import ./desk { Reason }
+import ./main { Office, finish_file, open_office, play }
 import ./people { id_of, invited }
 
 test "a file's story explains each deal by how things stood then" with scenarios, test_tabs {
@@ -80,67 +80,6 @@ test "a story and the record say who handed a file over, when and why" with scen
   })
 }
 
-const left_out = "Reasons are left out of this printout."
-
-test "a printed story has no reason, says so, and keeps the steps and the figures"
-    with scenarios, test_tabs {
-  play(() => {
-    office = open_office()
-    office.mark_away(["Bo"], reason: "In hospital for chemotherapy")
-    office.register(1, 1)
-    office.zoe.send(Server.desk.step_aside("HA-1", "My sister's application"))
-    finish_file(office.ann, "HA-1")
-    office.reopen("HA-1", "Income was misread")
-    reasons = ["In hospital for chemotherapy", "My sister's application", "Income was misread"]
-
-    tab = office.sara.open_tab("/files/HA-1")
-    on_screen = tab.screen()
-    expect reasons.all(it => on_screen.contains(it)) and not tab.is_visible(left_out)
-
-    tab.set_printing(true)
-    expect reasons.filter(it => tab.screen().contains(it)).is_empty()
-    expect tab.is_visible(left_out)
-    expect tab.texts(css(".headline")) == [
-      "Registered by Cleo",
-      "Dealt to Zoe",
-      "Zoe stepped aside",
-      "Dealt to Ann",
-      "Finished by Ann",
-      "Reopened by Sara Lindqvist",
-    ]
-    expect tab.texts(css(".why")) == [
-      "Zoe tied with Ann for the lowest total, 0, and is earlier in the fixed order. Bo was away.",
-      "Ann was the only officer who could take it. Bo was away. Zoe had stepped aside from it.",
-    ]
-    expect tab.texts(css(".standings td:nth-child(n+2):nth-child(-n+4)")) == List.filled(18, "0")
-    expect tab.texts(css(".verdict")) == [
-      "Dealt the file", "Tied, but later in the order", "Away",
-      "Had stepped aside", "Dealt the file", "Away",
-    ]
-
-    expect tab.texts(css(".absence")) == List.filled(2, "Marked away by Sara Lindqvist")
-
-    tab.set_printing(false)
-    expect tab.screen() == on_screen
-  })
-}
-
-// A browser prints an open dialog in place of the page.
-test "a reason that's still being typed isn't printed either" with scenarios, test_tabs {
-  play(() => {
-    office = open_office()
-    office.register(1, 1)
-    finish_file(office.zoe, "HA-1")
-    tab = office.sara.open_tab("/files/HA-1")
-    tab.click("Reopen")
-    tab.type("Reason", "Income was misread")
-    tab.set_printing(true)
-    expect not tab.screen().contains("Income was misread") and tab.is_visible(left_out)
-    tab.set_printing(false)
-    expect tab.value("Reason") == "Income was misread"
-  })
-}
-
 test "only a supervisor can read a story, and only of a file that exists"
     with scenarios, test_tabs {
   play(() => {
@@ -189,5 +128,94 @@ test "the record's older page starts where the newest one ends" with scenarios, 
       and tab.texts(css(".happening a"))[29] == "HA-2"
     tab.click("Older")
     expect tab.texts(css(".happening a")) == ["HA-1", "HA-1"] and not tab.is_visible("Older")
+  })
+}
+
+// ## On paper
+
+const left_out = "Reasons are left out of this printout."
+
+const reasons: List<Reason> = [
+  "In hospital for chemotherapy",
+  "My sister's application",
+  "Income was misread",
+]
+
+// Bo is away, Zoe stepped aside from HA-1, and it was reopened for Ann, for those three reasons.
+fn office_with_reasons() -> Office {
+  office = open_office()
+  office.mark_away(["Bo"], reason: reasons[0])
+  office.register(1, 1)
+  office.zoe.send(Server.desk.step_aside("HA-1", reasons[1]))
+  finish_file(office.ann, "HA-1")
+  office.reopen("HA-1", reasons[2])
+  office
+}
+
+test "a printed story has no reason, says so, and keeps the steps and the figures"
+    with scenarios, test_tabs {
+  play(() => {
+    tab = office_with_reasons().sara.open_tab("/files/HA-1")
+    on_screen = tab.screen()
+    expect reasons.all(it => on_screen.contains(it)) and not tab.is_visible(left_out)
+
+    tab.set_printing(true)
+    expect reasons.filter(it => tab.screen().contains(it)).is_empty()
+    expect tab.is_visible(left_out)
+    expect tab.texts(css(".headline")) == [
+      "Registered by Cleo",
+      "Dealt to Zoe",
+      "Zoe stepped aside",
+      "Dealt to Ann",
+      "Finished by Ann",
+      "Reopened by Sara Lindqvist",
+    ]
+    expect tab.texts(css(".why")) == [
+      "Zoe tied with Ann for the lowest total, 0, and is earlier in the fixed order. Bo was away.",
+      "Ann was the only officer who could take it. Bo was away. Zoe had stepped aside from it.",
+    ]
+    expect tab.texts(css(".standings td:nth-child(n+2):nth-child(-n+4)")) == List.filled(18, "0")
+    expect tab.texts(css(".verdict")) == [
+      "Dealt the file", "Tied, but later in the order", "Away",
+      "Had stepped aside", "Dealt the file", "Away",
+    ]
+
+    expect tab.texts(css(".absence")) == List.filled(2, "Marked away by Sara Lindqvist")
+
+    tab.set_printing(false)
+    expect tab.screen() == on_screen
+  })
+}
+
+// A browser prints an open dialog in place of the page.
+test "a reason that's still being typed isn't printed either" with scenarios, test_tabs {
+  play(() => {
+    office = open_office()
+    office.register(1, 1)
+    finish_file(office.zoe, "HA-1")
+    tab = office.sara.open_tab("/files/HA-1")
+    tab.click("Reopen")
+    tab.type("Reason", "Income was misread")
+    tab.set_printing(true)
+    expect not tab.screen().contains("Income was misread") and tab.is_visible(left_out)
+    tab.set_printing(false)
+    expect tab.value("Reason") == "Income was misread"
+  })
+}
+
+test "the record and an officer's own screens print with their reasons" with scenarios, test_tabs {
+  play(() => {
+    office = office_with_reasons()
+    screens = [
+      (office.sara.open_tab("/record"), reasons[..]),
+      (office.ann.open_tab("/desk"), reasons[2..]),
+      (office.zoe.open_tab("/past"), reasons[1..2]),
+    ]
+
+    for (tab, printed) in screens {
+      tab.set_printing(true)
+      paper = tab.screen()
+      expect reasons.filter(it => paper.contains(it)) == printed and not paper.contains("left out")
+    }
   })
 }

@@ -21,6 +21,10 @@ pub fn id_of(supervisor: TestClient, name: Str) -> Text {
   found?.id else panic("not listed")
 }
 
+fn role_of(supervisor: TestClient, name: Str) -> Role? {
+  supervisor.send(Server.people.list()).first_where(it => it.name == name)?.role
+}
+
 fn fixed_order(supervisor: TestClient) -> List<Text> {
   supervisor.send(Server.officers.board()).officers.map(it => "{it.place} {it.name}")
 }
@@ -93,6 +97,21 @@ test "an invitation is sent again under a name that differs in case, spacing or 
 
     anonymous().send(Server.reset.set_password(codes[3], "a-password"))
     expect signed_in("Di").send(Server.account.me()).name == "Di Berg "
+  })
+}
+
+test "inviting again gives another role, unless they already have a place in the turn"
+    with scenarios {
+  play(() => {
+    supervisor = open_office().sara
+    supervisor.send(Server.people.invite("Eve", "eve@example.com", :clerk))
+    supervisor.send(Server.people.invite("Eve", "eve@example.com", :officer))
+    expect role_of(supervisor, "Eve") == :officer and fixed_order(supervisor)[3..] == ["4 Eve"]
+    expect not supervisor.send(Server.officers.board()).officers[3].is_available
+
+    expect supervisor.send(Server.people.invite("Eve", "eve@example.com", :clerk)) fails e
+      and e.message == "Eve has a place in the turn. Retire them from it first."
+    expect role_of(supervisor, "Eve") == :officer and fixed_order(supervisor)[3..] == ["4 Eve"]
   })
 }
 

@@ -113,6 +113,26 @@ test "the mark stays when the officer who set it steps aside or is retired" with
   })
 }
 
+test "someone who left far behind the mark earns no credit while it stands, and makes that up"
+    with scenarios {
+  play(() => {
+    office = open_office()
+    office.register(1, 3)
+    office.ann.send(Server.desk.step_aside("HA-2", "My aunt"))
+    office.bo.send(Server.desk.step_aside("HA-3", "My neighbor"))
+    office.ann.send(Server.desk.step_aside("HA-3", "My tenant"))
+    expect office.holders(1, 3) == "Zoe Zoe Zoe" and office.mark() == 3
+
+    office.mark_away(["Ann"])
+    office.register(4, 5)
+    expect office.holders(4, 5) == "Bo Bo"
+    office.make_available(["Ann"])
+    expect office.figures("Ann") == (0, 0, 0)
+    office.register(6, 10)
+    expect office.holders(6, 10) == "Ann Ann Ann Bo Zoe"
+  })
+}
+
 // ## Handing over
 
 const too_soon = "Bo hasn't yet been away for seven full days."
