@@ -144,32 +144,67 @@ fn new_day() -> Day {
   Day { office, desks, model: Model { officers: List.filled(3, ModelOfficer {}) } }
 }
 
+type Action =
+  | register
+  | finish
+  | step_aside
+  | retire
+  | hire
+  | disable_or_enable
+  | pass_days
+  | be_away_about_a_week
+  | hand_over
+  | change_availability
+  | reopen_any
+  | reopen_finished
+
+// How many lots each action has in the draw. Any edit here gives each seed another day, which may
+// reach fewer of the rare steps, and that's the only reason for :finish to have two rows.
+const odds: List<(Action, Size)> = [
+  (:register, 15),
+  (:finish, 9),
+  (:step_aside, 17),
+  (:retire, 1),
+  (:hire, 3),
+  (:disable_or_enable, 6),
+  (:pass_days, 6),
+  (:be_away_about_a_week, 6),
+  (:hand_over, 8),
+  (:change_availability, 19),
+  (:finish, 6),
+  (:reopen_any, 2),
+  (:reopen_finished, 6),
+]
+
+const lots = odds.flat_map(((action, count)) => List.filled(count, action))
+
 // Does one thing at random, both at the office and in the model.
 fn Day.take_step(edit self, edit rng: random.Rng) {
   who = rng.below(@desks.size)
   ModelOfficer { is_retired, is_disabled, .. } = @model.officers[who]
   open = if is_disabled { [] } else { @model.open(who) }
   finished = @model.finished()
-  match rng.below(104) {
-    0..=14 => {
+  match lots[rng.below(lots.size)] {
+    :register => {
       batch = 1 + rng.below(3)
       @office.register(@model.files.size, @model.files.size + batch - 1)
       @model.files.grow_by(batch, ModelFile {})
     }
-    15..=23 | 90..=95 if not open.is_empty() => @finish(who, open[rng.below(open.size)])
-    24..=40 if not open.is_empty() => @step_aside(who, open[rng.below(open.size)])
-    41 if not is_retired => @retire(who)
-    42..=44 if @desks.size < officer_names.size => @hire()
-    45..=50 => if is_disabled { @enable(who) } else { @disable(who) }
-    51..=56 => @pass_days(3 + rng.below(5))
-    57..=62 if not is_retired => {
+    :finish if not open.is_empty() => @finish(who, open[rng.below(open.size)])
+    :step_aside if not open.is_empty() => @step_aside(who, open[rng.below(open.size)])
+    :retire if not is_retired => @retire(who)
+    :hire if @desks.size < officer_names.size => @hire()
+    :disable_or_enable => if is_disabled { @enable(who) } else { @disable(who) }
+    :pass_days => @pass_days(3 + rng.below(5))
+    :be_away_about_a_week if not is_retired => {
       if @model.officers[who].absence is none { @change_availability(who, is_alone: true) }
       @pass_days(6 + rng.below(3))
       @try_hand_over(who)
     }
-    63..=70 => @try_hand_over(who)
-    96..=97 => @try_reopen(rng.below(@model.files.size + 1))
-    98..=103 if not finished.is_empty() => @try_reopen(finished[rng.below(finished.size)])
+    :hand_over => @try_hand_over(who)
+    :reopen_any => @try_reopen(rng.below(@model.files.size + 1))
+    :reopen_finished if not finished.is_empty() => @try_reopen(finished[rng.below(finished.size)])
+    // This is :change_availability, which also stands in for an action that can't be taken now.
     else => if not is_retired { @change_availability(who, is_alone: rng.below(2) == 0) }
   }
 

@@ -319,12 +319,21 @@ test "a deal's entry has to name the officer who got the file" {
   }) == untrue
 }
 
-type Slip = count | credit | place | away | eligible | stepped_aside | left_out | twice | retired
+type StandingSlip =
+  | count
+  | credit
+  | place
+  | away
+  | eligible
+  | stepped_aside
+  | left_out
+  | twice
+  | retired
 
 test "a deal's entry has to give everyone's standing as it was" {
   var standings = office().standings([])
   expect standings.map(it => it.officer_id) == ["ann", "bo", "cy"]
-  match each(Slip.all) {
+  match each(StandingSlip.all) {
     :count => standings[0].count += 1
     :credit => standings[0].credit += 1
     :place => standings[2].place = 9
@@ -474,22 +483,22 @@ test "nobody picks which of an officer's files are taken" {
   ) == "nobody picks which of an officer's files are taken"
 }
 
+type HandoverSlip = wrong_size | nothing_taken | wrong_credit | no_entry_of_its_own
+
 test "a handover's entries have to say what it did" {
   saved = office_without_ann(168h)
-  slip = each(0..5)
+  slip = each(HandoverSlip.all)
   expect broken_in(saved, "sara", :supervisor, db => match slip {
-    0 => db.force_handover(["1", "3"], told: each(1, 3))
-    1 => db.force_handover([], told: each(0, 2))
-    2 => {
+    :wrong_size => db.force_handover(["1", "3"], told: each(1, 3))
+    :nothing_taken => db.force_handover([], told: each(0, 2))
+    :wrong_credit => {
       db.force_handover(["1", "3"], told: 2)
       db.add_to_credit("ann", each(-1, 1))
     }
-    else => {
-      // Entry 1 has Cy's reason, and entry 2 has none.
-      for key in ["1", "3"] {
-        db.hand_over_file(unsigned(), key, "ann", handover: slip - 2)
-      }
-
+    :no_entry_of_its_own => {
+      // Its files point at an older entry. The first has Cy's reason, and the second has none.
+      older = each(1, 2)
+      for key in ["1", "3"] { db.hand_over_file(unsigned(), key, "ann", handover: older) }
       db.deal_again(unsigned(), ["1", "3"])
     }
   }) == untrue
