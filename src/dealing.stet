@@ -31,20 +31,6 @@ fn State.deal(edit self, tx: Tx, key: Str) -> Bool {
   true
 }
 
-spec fn State.could_take(self, id: Str, key: Str) -> Bool {
-  @officers.row(id)?.presence == :available
-    and @files.row(key) is some(file)
-    and not file.stepped_aside.has(id)
-}
-
-spec fn State.comes_before(self, id: Str, other_id: Str) -> Bool {
-  @officers.row(id) is some(officer)
-    and @officers.row(other_id) is some(other)
-    and (officer.count + officer.credit < other.count + other.credit
-      or (officer.count + officer.credit == other.count + other.credit
-        and officer.place < other.place))
-}
-
 // Deals a file that has just become free, or else records why it has to wait.
 fn State.deal_or_wait(edit self, tx: Tx, key: Str) {
   claim @is_step_from(old self, tx)

@@ -45,17 +45,17 @@ pub proof fn nobody_is_ruled_out_unseen(
   require has_steps(before, after, by, at)
   require not before.is_ruled_out(key, id), after.is_ruled_out(key, id)
   decreases after.entries.size()
-  claim id == by and after.has_reason_since(before, key, id)
+  claim id == by and after.has_stepping_aside_since(before, key, id)
 
   prove every last: State {
     if is_last_stop(before, last, after, by, at) {
-      id == by and after.has_reason_since(before, key, id)
+      id == by and after.has_stepping_aside_since(before, key, id)
     }
   } by {
     if last.is_ruled_out(key, id) {
       nobody_is_ruled_out_unseen(before, last, by, at, key, id)
     } else {
-      prove after.is_reason(last.entries.size() + 1, key, id)
+      prove after.is_stepping_aside_with_reason(last.entries.size() + 1, key, id)
     }
   }
 }
@@ -112,11 +112,13 @@ spec fn State.is_deal(self, number: Int, key: Str, id: Str) -> Bool {
     and to == id
 }
 
-spec fn State.has_reason_since(self, before: State, key: Str, id: Str) -> Bool {
-  any number in before.entries.size() + 1..=@entries.size() { @is_reason(number, key, id) }
+spec fn State.has_stepping_aside_since(self, before: State, key: Str, id: Str) -> Bool {
+  any number in before.entries.size() + 1..=@entries.size() {
+    @is_stepping_aside_with_reason(number, key, id)
+  }
 }
 
-spec fn State.is_reason(self, number: Int, key: Str, id: Str) -> Bool {
+spec fn State.is_stepping_aside_with_reason(self, number: Int, key: Str, id: Str) -> Bool {
   @entries.row(number)?.event is some(:file(file_key, :stepped_aside(who)))
     and file_key == key
     and who == id
@@ -227,57 +229,5 @@ spec fn State.has_only_risen_from(self, before: State) -> Bool {
   @mark >= before.mark and every id: Text { @credit_of(id) >= before.credit_of(id) }
 }
 
-spec fn State.credit_of(self, id: Str) -> Int { @officers.row(id)?.credit else 0 }
-
-// ## Counts
-
-// The prover can work this out for a simple mutation, but one that deals in a loop has to cite it.
-proof fn steps_pass_the_counts_rule(before: State, after: State, by: Str, at: Moment) {
-  require has_steps(before, after, by, at)
-  claim counts_add_up(before, after)
-
-  steps_keep_counts(before, after, by, at)
-  sums_are_enough(before, after)
-}
-
-// The sum has to be written out here, in just the form that `totals_match` gives it.
-proof fn sums_are_enough(before: State, after: State) {
-  require after.officers.has_same_origin(before.officers), after.files.has_same_origin(before.files)
-  require every id: Text {
-    after.files.sum_change(before.files, file => if (file.holder() else "") == id {
-      if file.holder() is none { 0 } else { 1 }
-    } else {
-      0
-    }) == after.count_of(id) - before.count_of(id)
-  }
-
-  claim counts_add_up(before, after)
-}
-
-proof fn steps_keep_counts(before: State, after: State, by: Str, at: Moment) {
-  require has_steps(before, after, by, at)
-  decreases after.entries.size()
-  claim counts_follow_files(before, after)
-
-  prove every last: State {
-    if is_last_stop(before, last, after, by, at) { counts_follow_files(before, after) }
-  } by {
-    steps_keep_counts(before, last, by, at)
-    prove counts_follow_files(last, after)
-  }
-}
-
-// Each officer's count has moved by as much as the number of files that are theirs.
-spec fn counts_follow_files(before: State, after: State) -> Bool {
-  after.officers.has_same_origin(before.officers)
-    and after.files.has_same_origin(before.files)
-    and every id: Text {
-      after.files.sum_change(before.files, file => if (file.holder() else "") == id {
-        if file.holder() is none { 0 } else { 1 }
-      } else {
-        0
-      }) == after.count_of(id) - before.count_of(id)
-    }
-}
-
 spec fn State.count_of(self, id: Str) -> Int { @officers.row(id)?.count else 0 }
+spec fn State.credit_of(self, id: Str) -> Int { @officers.row(id)?.credit else 0 }

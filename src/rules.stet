@@ -189,8 +189,6 @@ fn has_own_places(after: State) -> Bool {
   })
 }
 
-fn State.is_retired(self, id: Str) -> Bool { @officers.get(id)?.presence == :retired }
-
 fn is_supervisor(tx: Tx) -> Bool { tx.role >= Role.supervisor.rank }
 
 // The record shows only names. One whose invitation was withdrawn never acted, so it's free again.

@@ -3,6 +3,7 @@
 part access
 part audit
 part casework
+part counts
 part dealing
 part fairness
 part opening
@@ -133,6 +134,8 @@ pub const store_options: saved_state.Options = saved_state.Options {
 
 pub fn State.name_of(self, id: Str) -> Text { @names.get(id) else "" }
 pub fn State.reference_of(self, key: Str) -> Text { @file(key).reference }
+
+fn State.is_retired(self, id: Str) -> Bool { @officers.get(id)?.presence == :retired }
 
 // Returns the name of another account that a reader would take for this one, if there is any.
 pub fn State.namesake(self, tx: Tx, id: Str, name: Str) -> Text? {

@@ -218,6 +218,20 @@ spec fn State.is_turn_of(self, id: Str, key: Str) -> Bool {
     and every other: Text { not (@could_take(other, key) and @comes_before(other, id)) }
 }
 
+spec fn State.could_take(self, id: Str, key: Str) -> Bool {
+  @officers.row(id)?.presence == :available
+    and @files.row(key) is some(file)
+    and not file.stepped_aside.has(id)
+}
+
+spec fn State.comes_before(self, id: Str, other_id: Str) -> Bool {
+  @officers.row(id) is some(officer)
+    and @officers.row(other_id) is some(other)
+    and (officer.count + officer.credit < other.count + other.credit
+      or (officer.count + officer.credit == other.count + other.credit
+        and officer.place < other.place))
+}
+
 // Everyone who hasn't retired is listed once, as they stand, and nobody else is.
 spec fn State.stands_as(self, standings: [Standing], stepped_aside: [Text]) -> Bool {
   (every line in standings { @is_standing(line, stepped_aside.has(line.officer_id)) })
