@@ -1,5 +1,5 @@
 // These tests break each rule on purpose. The mutations never do, so nothing else would notice if
-// one were weakened.
+// one were weakened. Each expects the first rule that's broken, so it depends on their order.
 
 import sim
 import tasks
@@ -92,6 +92,8 @@ fn State.force_aside(edit self, key: Str, ids: List<Text>) {
   _ = @files.update(key, file => { file.stepped_aside = ids })
 }
 
+// ## Names
+
 test "only a supervisor can set someone else's name" {
   expect broken_by("sara", :supervisor, db => db.give_name("ann", "Ann")) == ""
   expect broken_by("bo", each(:officer, :clerk), db => db.give_name("ann", "Ann"))
@@ -128,6 +130,8 @@ test "no new name sets the direction of text, though a saved one may" {
   expect broken_in(saved, "sara", :supervisor, db => db.give_name("ann", "Ann")) == ""
 }
 
+// ## Officers
+
 test "the fixed order never changes" {
   rule = "the fixed order never changes"
   expect broken_by("sara", :supervisor, db => db.give_place(tx_of("sara", :supervisor), "ed")) == ""
@@ -156,12 +160,6 @@ test "only a supervisor decides who is in the turn" {
   expect broken_by("ed", role, db => db.give_place(tx_of("sara", :supervisor), "ed")) == rule
 }
 
-test "the record is never changed" {
-  rule = "the record is never changed"
-  expect broken_by("sara", :supervisor, db => db.entries.remove(1)) == rule
-  expect broken_by("sara", :supervisor, db => db.reasons.put(1, Private("cy", "Well"))) == rule
-}
-
 // Ed has no password, so he's only invited.
 test "everyone in the turn has an account that suits it" {
   (presence, role) = (each(Presence.all), each(Role.all))
@@ -180,6 +178,13 @@ test "an account that can sign in is only available if it's an officer's" {
   account = members.Member { id: "ed", name: "ed@example.com", role: role.rank, disabled }
   expect suits(:available, account) == (role == :officer and not disabled)
 }
+
+test "an officer's count is their open and finished files" {
+  expect broken_by("sara", :supervisor, db => db.add_to_count("ann", each(-1, 1)))
+    == "an officer's count is their open and finished files"
+}
+
+// ## Files
 
 test "only a clerk registers a file" {
   expect broken_by("cleo", :clerk, db => db.force_new("3", :open("bo"))) == ""
@@ -260,9 +265,12 @@ test "no file is left with someone who has retired" {
     == "no file is left with someone who has retired"
 }
 
-test "an officer's count is their open and finished files" {
-  expect broken_by("sara", :supervisor, db => db.add_to_count("ann", each(-1, 1)))
-    == "an officer's count is their open and finished files"
+// ## The record
+
+test "the record is never changed" {
+  rule = "the record is never changed"
+  expect broken_by("sara", :supervisor, db => db.entries.remove(1)) == rule
+  expect broken_by("sara", :supervisor, db => db.reasons.put(1, Private("cy", "Well"))) == rule
 }
 
 test "a reason belongs to the officer that it's about" {

@@ -11,6 +11,10 @@ part record
 part replay
 part roster
 part rules
+part rules/files
+part rules/names
+part rules/officers
+part rules/record
 part steps
 
 import calls
