@@ -1,6 +1,6 @@
 // The rules that every change has to follow, including any that's added later. A change that breaks
-// one saves nothing. Those with `proved require` are also proved for every mutation. The
-// folder rules/ has them by subject.
+// one saves nothing. Those with `proved require` are also proved for every mutation. The folder
+// rules/ has them by subject.
 //
 // Only the first rule that a change breaks is reported, and rules.tests expects that one by name.
 // So the order matters, both here and within each subject. A narrow rule has to come before a wider
@@ -20,14 +20,17 @@ pub State is saved_state.Stored {
     check_officers(before, after, edit tx)
     check_files(before, after, edit tx)
     check_record(before, after, edit tx)
-    is_opening = has_mark != before.has_mark
-    tx.guard_rule("the record says what happened", is_opening or records_truly(before, after, tx))
-    tx.guard_rule("saved data opens as it stood", not is_opening or only_starts_mark(before, after))
+
+    // Opening older data is the one change that isn't made of recorded steps.
+    if has_mark != before.has_mark { return check_opening(before, after, edit tx) }
+
+    tx.guard_rule("the record says what happened", records_truly(before, after, tx))
 
     // Every deal is in turn, every entry is true, and nothing happens without one (steps.stet).
-    // That only leaves out the opening, since main makes it first, and no step undoes it.
+    // Keep this line here. Only a function with a `proved require` of its own passes its helpers'
+    // on to the mutations.
     if not tx.skips_proof {
-      proved require if before.has_mark { after.follows(before, tx) }
+      proved require after.follows(before, tx)
     }
   }
 
@@ -48,18 +51,3 @@ pub proof fn new_office_is_sound() {
 }
 
 fn is_supervisor(tx: Tx) -> Bool { tx.role >= Role.supervisor.rank }
-
-// With no new entry, no file can have changed either.
-fn only_starts_mark(before: State, after: State) -> Bool {
-  highest = before.officers.all().values().map(it => it.count).max() else 0
-  only_absences = after.officers.all_changes(before.officers, (_, old_officer, new_officer) => {
-    officer = new_officer else return false
-    old_officer == Officer { ..officer, presence: :away, absence: none }
-      and officer.absence?.mark == highest
-  })
-
-  after.has_mark
-    and after.mark == highest
-    and only_absences
-    and after.entries.size() == before.entries.size()
-}

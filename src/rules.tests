@@ -213,7 +213,6 @@ test "a file stays with its officer until they finish it, step aside, retire or 
   expect broken_by("bo", :officer, db => db.force_stage("1", :finished(each("ann", "bo")))) == rule
   expect broken_by("ann", :officer, db => db.force_stage("1", :open("bo"))) == rule
   expect broken_by("sara", :supervisor, db => db.force_stage("1", :open("bo"))) == rule
-  expect broken_by("ann", :officer, db => db.force_stage("0", :open("ann"))) == rule
   expect broken_by("cleo", :clerk, db => db.force_new("3", :finished("bo"))) == rule
 }
 
@@ -514,6 +513,8 @@ test "a handover's entries have to say what it did" {
 
 // ## Reopening
 
+const stays_finished = "only a supervisor reopens a file, and only for the officer who finished it"
+
 // Opens a file with none of the usual checks, and records that `told` had finished it.
 fn State.force_reopen(edit self, key: Str, id: Str, told: Str, owner: Str) {
   file = @file(key)
@@ -526,7 +527,9 @@ fn State.force_reopen(edit self, key: Str, id: Str, told: Str, owner: Str) {
 test "only a supervisor reopens a file, and only for the officer who finished it" {
   (role, id) = (each(Role.all), each("ann", "bo"))
   expect broken_by("sara", role, db => db.force_reopen("0", id, told: id, owner: id))
-    == if role == :supervisor and id == "ann" { "" } else { stays_with_officer }
+    == if role == :supervisor and id == "ann" { "" } else { stays_finished }
+  expect broken_by("ann", :officer, db => db.force_stage("0", :open("ann"))) == stays_finished
+  expect broken_by("bo", role, db => db.force_stage("0", :finished("bo"))) == stays_finished
 }
 
 test "no file is reopened for an officer who is away, however briefly" {
@@ -580,6 +583,6 @@ test "a retired officer's file is reopened only by a supervisor, and then dealt 
     (:supervisor, "bo") => ""
     (:supervisor, "ann") => "a file goes to whoever's turn it is"
     (:supervisor, _) => "no file is left with someone who has retired"
-    else => stays_with_officer
+    else => stays_finished
   }
 }

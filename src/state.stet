@@ -14,6 +14,7 @@ part rules
 part rules/files
 part rules/names
 part rules/officers
+part rules/opening
 part rules/record
 part steps
 

@@ -18,9 +18,15 @@ fn check_files(before: State, after: State, edit tx: Tx) {
 
   kept_holders = tx.keeps_rule(
     "a file stays with its officer until they finish it, step aside, retire or are long away",
-    leaves_with_holder(before, after, tx.user_id, is_supervisor(tx), tx.now),
+    stays_with_holder(before, after, tx.user_id, is_supervisor(tx), tx.now),
   )
   proved require kept_holders
+
+  kept_finished = tx.keeps_rule(
+    "only a supervisor reopens a file, and only for the officer who finished it",
+    reopens_for_finisher(before, after, is_supervisor(tx)),
+  )
+  proved require kept_finished
 
   tx.guard_rule(
     "nobody picks which of an officer's files are taken",
@@ -71,7 +77,7 @@ fn keeps_files(before: State, after: State) -> Bool {
   })
 }
 
-fn leaves_with_holder(
+fn stays_with_holder(
   before: State,
   after: State,
   user_id: Str,
@@ -89,10 +95,7 @@ fn leaves_with_holder(
           or after.is_retired(id)
           or (by_supervisor and is_long_away(before.officers.get(id), now))
       }
-      :finished(id) => match file.stage {
-        :finished(finisher) => finisher == id
-        else => by_supervisor and (file.stage == :open(id) or after.is_retired(id))
-      }
+      :finished(_) => true  // `reopens_for_finisher` judges these.
     }
   })
 }
@@ -100,6 +103,18 @@ fn leaves_with_holder(
 fn is_long_away(officer: Officer?, now: Moment) -> Bool {
   some(Officer { presence: :away, absence: some(absence), .. }) = officer else return false
   now - absence.since >= 168h
+}
+
+// If its officer has retired, the rules of the turn say where it goes instead. That they aren't
+// away is checked in replay.stet, and proved from steps.stet.
+fn reopens_for_finisher(before: State, after: State, by_supervisor: Bool) -> Bool {
+  after.files.all_changes(before.files, (_, old_file, new_file) => {
+    (some(:finished(id)), some(file)) = (old_file?.stage, new_file) else return true
+    match file.stage {
+      :finished(finisher) => finisher == id
+      else => by_supervisor and (file.stage == :open(id) or after.is_retired(id))
+    }
+  })
 }
 
 fn takes_all_or_none(before: State, after: State) -> Bool {

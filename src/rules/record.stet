@@ -1,4 +1,4 @@
-// The rules on the record and its reasons. replay.stet has the check that new entries are true.
+// The rules on the record and its reasons. Whether new entries are true is left to replay.stet.
 part of state
 
 fn check_record(before: State, after: State, edit tx: Tx) {
