@@ -69,6 +69,13 @@ fn State.deal_again(edit self, tx: Tx, keys: [Text]) {
   }
 }
 
+// The keys of an officer's open files, oldest first.
+fn State.open_keys(self, id: Str) -> List<Text> {
+  claim @lists_open_files(result, id)
+
+  @files.all_with_key(it => it.open, id).keys().sorted_by(key => @file(key).number)
+}
+
 // Takes an open file off its officer's count, so that it can be dealt again.
 fn State.release(edit self, tx: Tx, key: Str, take stepped_aside: List<Text>) {
   file = @file(key)

@@ -2,14 +2,17 @@
 // server reads them through access.stet, and changes them through the other parts.
 part access
 part audit
+part availability
 part casework
 part counts
 part dealing
 part fairness
+part handover
+part joining
 part opening
 part record
 part replay
-part roster
+part retiring
 part rules
 part rules/files
 part rules/names
