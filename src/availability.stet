@@ -4,7 +4,7 @@ part of state
 pub fn State.mark_away(edit self, _: Staff, tx: Tx, id: Str, reason: Reason) {
   claim if succeeds { @is_step_from(old self, tx) }
 
-  _ = @set_presence(id, :away, absence: Absence { since: tx.now, mark: @mark })
+  @set_presence(id, :away, absence: Absence { since: tx.now, mark: @mark })
   @record_with_reason(tx, :roster(id, :marked_away), id, reason)
 }
 
@@ -29,18 +29,22 @@ pub fn State.make_available(edit self, _: Staff, tx: Tx, ids: [Text]) {
 fn State.bring_back(edit self, tx: Tx, id: Str) {
   claim if succeeds { @is_step_from(old self, tx) }
 
-  credit = @set_presence(id, :available).credit_due(@mark)
+  // The credit depends on the absence, which coming back erases.
+  credit = @find_officer(id).credit_due(@mark)
+  @set_presence(id, :available)
   @add_to_credit(id, credit)
   _ = @record(tx, :roster(id, :made_available_with(credit)))
 }
 
-// Returns the officer as they were before.
-fn State.set_presence(edit self, id: Str, presence: Presence, absence: Absence? = none) -> Officer {
-  officer = @officers.get(id) else fail calls.not_found("There's no such officer.")
+fn State.set_presence(edit self, id: Str, presence: Presence, absence: Absence? = none) {
+  officer = @find_officer(id)
   if officer.presence == presence or officer.presence == :retired {
     fail calls.invalid("{@name_of(id)} is already {officer.presence.name}.")
   }
 
   @officers.put(id, Officer { ..officer, presence, absence })
-  officer
+}
+
+fn State.find_officer(self, id: Str) -> Officer {
+  @officers.get(id) else fail calls.not_found("There's no such officer.")
 }

@@ -87,8 +87,8 @@ pub fn State.step_aside(edit self, tx: Tx, key: Str, reason: Reason) {
 
   claim if succeeds { @follows(old self, tx) }
 
-  file = @own_open_file(tx.user_id, key)
-  @release(tx, key, file.stepped_aside + [copy tx.user_id])
+  _ = @own_open_file(tx.user_id, key)
+  @release(tx, key, tx.user_id, is_stepping_aside: true)
   @record_with_reason(tx, :file(key, :stepped_aside(tx.user_id)), tx.user_id, reason)
   prove @is_step_from(old self, tx)
   @deal_or_wait(tx, key)

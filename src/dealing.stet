@@ -77,9 +77,14 @@ fn State.open_keys(self, id: Str) -> List<Text> {
 }
 
 // Takes an open file off its officer's count, so that it can be dealt again.
-fn State.release(edit self, tx: Tx, key: Str, take stepped_aside: List<Text>) {
+fn State.release(edit self, tx: Tx, key: Str, id: Str, is_stepping_aside: Bool = false) {
   file = @file(key)
-  id = file.holder() else panic("only an open file is released")
+  if file.stage != :open(id) {
+    panic("a file is only released by the officer who has it open")
+  }
+
+  var stepped_aside = copy file.stepped_aside
+  if is_stepping_aside { stepped_aside.push(id) }
   @add_to_count(id, -1)
   @files.put(key, File { ..file, stage: :waiting, stepped_aside, changed_at: tx.now })
 }

@@ -1,6 +1,14 @@
 // Handing over the open files of an officer who has long been away.
 part of state
 
+const long_absence = 168h
+
+// From when a supervisor may hand over the officer's open files, if they stay away.
+pub fn Absence.handover_from(self) -> Moment { @since + long_absence }
+
+// Both the button and the action ask this, so that they agree.
+pub fn Absence.allows_handover(self, now: Moment) -> Bool { now - @since >= long_absence }
+
 // The officer stays away, and is credited for each file, so their total stays as it was.
 pub fn State.hand_over(edit self, _: Staff, tx: Tx, id: Str, reason: Reason) {
   claim succeeds
@@ -54,7 +62,7 @@ pub fn State.hand_over(edit self, _: Staff, tx: Tx, id: Str, reason: Reason) {
 fn State.check_is_long_away(self, id: Str, now: Moment) {
   claim succeeds == @has_been_away_a_week(id, now)
 
-  officer = @officers.get(id) else fail calls.not_found("There's no such officer.")
+  officer = @find_officer(id)
   if officer.presence != :away {
     fail calls.invalid(
       "{@name_of(id)} is {officer.presence.name}, so there's nothing to hand over."
@@ -62,7 +70,7 @@ fn State.check_is_long_away(self, id: Str, now: Moment) {
   }
 
   absence = officer.absence else fail calls.invalid("{@name_of(id)} hasn't started yet.")
-  if now - absence.since < long_absence {
+  if not absence.allows_handover(now) {
     fail calls.invalid("{@name_of(id)} hasn't yet been away for seven full days.")
   }
 }
@@ -73,9 +81,7 @@ fn State.hand_over_file(edit self, tx: Tx, key: Str, id: Str, handover: Int) {
     @is_step_from(old self, tx)
   }
 
-  file = @file(key)
-  if file.stage != :open(id) { panic("the index has only their open files") }
-  @release(tx, key, file.stepped_aside)
+  @release(tx, key, id)
   @add_to_credit(id, 1)
   _ = @record(tx, :file(key, :handed_over(id, handover)))
 }

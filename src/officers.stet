@@ -59,7 +59,10 @@ export query board(staff: Staff, db: State, now: Now) -> Board {
 fn line_for(staff: Staff, db: State, id: Str, officer: Officer, now: Moment) -> OfficerLine {
   (number, entry) = db.last_roster_change(staff, id)
   open = db.open_count(staff, id)
-  handover = officer.handover_from().map(from => Handover { from, is_allowed: from <= now })
+  handover = officer.absence.map(absence => {
+    Handover { from: absence.handover_from(), is_allowed: absence.allows_handover(now) }
+  })
+
   OfficerLine {
     id,
     name: db.name_of(id),

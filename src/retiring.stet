@@ -26,7 +26,7 @@ pub fn State.retire(edit self, _: Staff, tx: Tx, id: Str, reason: Reason) {
 fn State.close_place(edit self, tx: Tx, id: Str, reason: Reason) {
   claim if succeeds { @is_step_from(old self, tx) }
 
-  _ = @set_presence(id, :retired)
+  @set_presence(id, :retired)
   @record_with_reason(tx, :roster(id, :retired), id, reason)
 }
 
@@ -34,8 +34,6 @@ fn State.take_back(edit self, tx: Tx, key: Str, id: Str) {
   proved require @officers.row(id)?.presence == :retired
   claim @is_step_from(old self, tx)
 
-  file = @file(key)
-  if file.stage != :open(id) { panic("the index has only their open files") }
-  @release(tx, key, file.stepped_aside)
+  @release(tx, key, id)
   _ = @record(tx, :file(key, :taken_back(id)))
 }

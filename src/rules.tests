@@ -428,7 +428,7 @@ test "a credit has to be the one that's due, and the one that's recorded" {
 test "an absence has to begin now, and at the mark" {
   (since, mark) = (Moment.epoch() - each(0h, 168h), each(1, 2, 3))
   broken = broken_by("sara", :supervisor, db => {
-    _ = db.set_presence("bo", :away, absence: Absence { since, mark })
+    db.set_presence("bo", :away, absence: Absence { since, mark })
     db.record_with_reason(unsigned(), :roster("bo", :marked_away), "bo", "Ill")
   })
 
@@ -446,7 +446,7 @@ test "neither a credit nor the mark moves by itself" {
 fn office_without_ann(away_for: Duration) -> State {
   var db = office()
   db.force_new("3", :open("ann"))
-  _ = db.set_presence("ann", :away, absence: Absence {
+  db.set_presence("ann", :away, absence: Absence {
     since: Moment.epoch() - away_for,
     mark: 3,
   }) catch _ {

@@ -66,11 +66,6 @@ pub fn Officer.credit_due(self, mark: Int) -> Int {
   if @absence is some(absence) { mark - absence.mark } else { mark }
 }
 
-const long_absence = 168h
-
-// From when a supervisor may hand over their open files, if they stay away.
-pub fn Officer.handover_from(self) -> Moment? { @absence.map(it => it.since + long_absence) }
-
 pub type Stage = waiting | open(officer_id: Text) | finished(officer_id: Text)
 
 // The officer whose count a file is in.
