@@ -33,6 +33,7 @@ main > .alert { max-width: none; margin-bottom: 1.5rem }
 .reference { font-family: ui-monospace, "SF Mono", "DejaVu Sans Mono", monospace; font-weight: 600 }
 textarea.reference { min-height: 8rem; font-weight: 400 }
 .when { color: var(--muted-foreground); font-variant-numeric: tabular-nums; white-space: nowrap }
+/* A typed reason may be one long word. Only `no-print` keeps it off paper. */
 .reason { overflow-wrap: anywhere }
 
 /* An officer's open files are drawn as manila folders. */
@@ -106,5 +107,5 @@ textarea.reference { min-height: 8rem; font-weight: 400 }
 .absence { display: block }
 
 /* On paper */
-@media print { .no-print, .story .reason { display: none } }
+@media print { .no-print { display: none } }
 @media not print { .print-only { display: none } }

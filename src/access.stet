@@ -206,8 +206,10 @@ pub fn State.file_entries(self, _: Staff, key: Str) -> List<(Int, Entry)> {
   @entries.all_with_key(it => it.file, key).to_list()
 }
 
-pub fn State.is_reopening(self, _: Staff, number: Int) -> Bool {
-  @entries.get(number)?.event is some(:file(_, :reopened(_)))
+// A `taken_back` entry doesn't say whether a retirement or a reopening led to it. But a reopening
+// takes its file back in the very next entry, and a retirement records itself before its first.
+pub fn State.is_taken_back_on_reopening(self, _: Staff, number: Int) -> Bool {
+  @entries.get(number - 1)?.event is some(:file(_, :reopened(_)))
 }
 
 pub fn State.newest_entries(self, _: Staff) -> store.Iter<Int, Entry> {

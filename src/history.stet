@@ -124,7 +124,7 @@ fn summarize(staff: Staff, db: State, number: Int, entry: Entry) -> (Kind, Text)
     :file(_, :dealt(id, _)) => (:dealt, "Dealt to {db.name_of(id)}")
     :file(_, :left_waiting(_)) => (:left_waiting, "Left waiting")
     :file(_, :stepped_aside(id)) => (:stepped_aside, "{db.name_of(id)} stepped aside")
-    :file(_, :taken_back(id)) if db.is_reopening(staff, number - 1) =>
+    :file(_, :taken_back(id)) if db.is_taken_back_on_reopening(staff, number) =>
       (:taken_back, "Taken back, since {db.name_of(id)} had retired")
     :file(_, :taken_back(id)) => (:taken_back, "Taken back when {by} retired {db.name_of(id)}")
     :file(_, :handed_over(id, _)) =>
@@ -172,7 +172,7 @@ fn standing_lines(staff: Staff, db: State, number: Int, entry: Entry) -> List<St
   officers.map(officer => {
     id = officer.standing.officer_id
     verdict = explain.verdict(officer.standing, chosen?.standing)
-    away = if verdict is :away { absence(staff, db, id, before: number) } else { none }
+    away = if verdict is :away { why_away(staff, db, id, before: number) } else { none }
     StandingLine {
       id,
       name: officer.name,
@@ -180,14 +180,16 @@ fn standing_lines(staff: Staff, db: State, number: Int, entry: Entry) -> List<St
       credit: officer.standing.credit,
       total: officer.standing.total(),
       verdict,
-      marked_away_by: away?.0,
-      reason: away?.1,
+      marked_away_by: away?.marked_by,
+      reason: away?.reason,
     }
   })
 }
 
-// Who marked them away, and why.
-fn absence(staff: Staff, db: State, id: Str, before: Int) -> (Text, Text)? {
+data WhyAway { marked_by: Text, reason: Text }
+
+// Gives none for someone who hadn't started yet, since joining has no reason.
+fn why_away(staff: Staff, db: State, id: Str, before: Int) -> WhyAway? {
   (number, entry) = db.last_roster_change(staff, id, before: before)
-  (db.name_of(entry.by), try db.reason(User.of_staff(staff), number))
+  WhyAway { marked_by: db.name_of(entry.by), reason: try db.reason(User.of_staff(staff), number) }
 }

@@ -3,7 +3,13 @@ import icons { Icon }
 import ../../src/history { FileLink, Happening, Kind }
 import ./parts { When }
 
-pub view HappeningItem(happening: Happening, file: FileLink? = none, children: view()) {
+// Its reason stays off paper, unless the screen asks for it.
+pub view HappeningItem(
+  happening: Happening,
+  file: FileLink? = none,
+  prints_reason: Bool = false,
+  children: view(),
+) {
   <li class="happening {happening.kind.name}">
     <span class="mark"><KindIcon kind={happening.kind}/></span>
     <div>
@@ -14,7 +20,9 @@ pub view HappeningItem(happening: Happening, file: FileLink? = none, children: v
         <strong class="headline">{happening.headline}</strong><When at={happening.at}/>
       </p>
       if happening.why is some(why) { <p class="why">{why}</p> }
-      if happening.reason is some(reason) { <p><q class="reason">{reason}</q></p> }
+      if happening.reason is some(reason) {
+        <p><q class="reason" class.no-print={not prints_reason}>{reason}</q></p>
+      }
       children()
     </div>
   </li>

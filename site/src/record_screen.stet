@@ -28,7 +28,7 @@ view RecordScreen(topic: Topic = :everything, before: Text = "") at "/record" in
     if @page.lines.is_empty() { <p class="empty">"There's nothing here yet."</p> }
     <ol class="timeline">
       for line in @page.lines key line.happening.number {
-        <HappeningItem happening={line.happening} file={line.file}/>
+        <HappeningItem happening={line.happening} file={line.file} prints_reason={true}/>
       }
     </ol>
     <nav class="row" aria-label="Pages">

@@ -1,19 +1,36 @@
 // One file's story, which shows the supervisor why it went where it did. A printout may reach the
-// applicant, so style.css leaves out whatever in the story has the class `reason`.
+// applicant, so every reason here has the class `no-print`.
 import icons { Icon }
 import extra/data_table
 import ../../share/status
 import ../../src/explain { Verdict }
 import ../../src/files
-import ../../src/history { Presence, StandingLine, Story }
+import ../../src/history { StandingLine, Story }
 import ./happening { HappeningItem }
 import ./parts { StatusBadge }
 import ./reason_dialog { ReasonDialog }
 import ./shell { Shell }
 
+// What reopening the file would do. `finisher` is the name of the officer who finished it.
+type Reopening =
+  | not_finished
+  | goes_back(finisher: Text)
+  | dealt_again(finisher: Text)
+  | has_to_wait(finisher: Text)
+
+fn reopening_of(story: Story) -> Reopening {
+  match (story.status, story.officer, story.presence) {
+    (:finished, some(name), some(:available)) => :goes_back(name)
+    (:finished, some(name), some(:retired)) => :dealt_again(name)
+    (:finished, some(name), some(:away)) => :has_to_wait(name)
+    else => :not_finished
+  }
+}
+
 view StoryScreen(key: Text) at "/files/{key}" in Shell {
   live story = await Server.history.story(key)
-  var is_reopening = false
+  live reopening = reopening_of(@story)
+  var is_asking = false
 
   <title>{@story.reference}</title>
   <header>
@@ -25,19 +42,19 @@ view StoryScreen(key: Text) at "/files/{key}" in Shell {
       </p>
     </hgroup>
     <div class="row buttons no-print">
-      if @story.status is :finished and @story.presence != :away {
-        <button on.click={@is_reopening = true}><Icon name={icons.folder_open}/>"Reopen"</button>
+      if @reopening is :goes_back(_) | :dealt_again(_) {
+        <button on.click={@is_asking = true}><Icon name={icons.folder_open}/>"Reopen"</button>
       }
       <button class="wide-only" on.click={Window.print()}>
         <Icon name={icons.printer}/>"Print"
       </button>
     </div>
   </header>
-  if (@story.status, @story.officer, @story.presence) is (:finished, some(name), some(:away)) {
+  if @reopening is :has_to_wait(name) {
     <p class="alert no-print" role="status">{status.reopening_waits_for(name)}</p>
   }
   <ReasonsLeftOut/>
-  <ol class="timeline story">
+  <ol class="timeline">
     for chapter in @story.chapters key chapter.happening.number {
       <HappeningItem happening={chapter.happening}>
         if not chapter.standings.is_empty() { <Standings lines={chapter.standings}/> }
@@ -45,8 +62,13 @@ view StoryScreen(key: Text) at "/files/{key}" in Shell {
     }
   </ol>
 
-  if @is_reopening {
-    <ReopenDialog file_key={key} story={@story} on.close={@is_reopening = false}/>
+  if @is_asking {
+    <ReopenDialog
+      file_key={key}
+      reference={@story.reference}
+      reopening={@reopening}
+      on.close={@is_asking = false}
+    />
   }
 }
 
@@ -55,29 +77,26 @@ view ReasonsLeftOut() {
 }
 
 // While this is open, a browser prints it in place of the story.
-view ReopenDialog(file_key: Str, story: Story, on.close) {
+view ReopenDialog(file_key: Str, reference: Str, reopening: Reopening, on.close) {
   <ReasonDialog
-    title="Reopen {story.reference}?"
+    title="Reopen {reference}?"
     hint="This goes on the record. Besides the supervisors, only the officer who finished it may be shown it."
     accept="Reopen file"
     on.confirm={await Server.files.reopen(file_key, value)}
     on.close={on.close()}
   >
-    <p>
-      match (story.status, story.officer, story.presence) {
-        (:finished, some(name), some(presence)) => "{what_follows(name, presence)}"
-        else => "It has already been reopened."
-      }
-    </p>
+    <p>{what_follows(reopening)}</p>
     <ReasonsLeftOut/>
   </ReasonDialog>
 }
 
-fn what_follows(name: Str, presence: Presence) -> Text {
-  match presence {
-    :available => "It goes back to {name}, who finished it. It's already in their count, so it doesn't use up a turn."
-    :away => status.reopening_waits_for(name)
-    :retired => "{name}, who finished it, has retired. It comes off their count and is dealt again, to someone who won't be shown your reason."
+// The last two are for a file or an officer that changes while the dialog is open.
+fn what_follows(reopening: Reopening) -> Text {
+  match reopening {
+    :goes_back(name) => "It goes back to {name}, who finished it. It's already in their count, so it doesn't use up a turn."
+    :dealt_again(name) => "{name}, who finished it, has retired. It comes off their count and is dealt again, to someone who won't be shown your reason."
+    :has_to_wait(name) => status.reopening_waits_for(name)
+    :not_finished => "It has already been reopened."
   }
 }
 
@@ -107,7 +126,7 @@ view Standings(lines: List<StandingLine>) {
 view Absence(line: StandingLine) {
   <small class="muted absence">
     if (line.marked_away_by, line.reason) is (some(name), some(reason)) {
-      <span class="reason">"{name}: “{reason}”"</span>
+      <span class="reason no-print">"{name}: “{reason}”"</span>
       <span class="print-only">"Marked away by {name}"</span>
     } else {
       "Not started yet"
