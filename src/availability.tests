@@ -1,10 +1,10 @@
 // Absences and their credit, through the real server.
 import tasks
 import test_tabs { css }
-import server/scenarios { move_clock }
+import server/scenarios
 import ./desk
-import ./main { finish_file, open_files, open_office, play }
-import ./people { id_of, invited }
+import ./main { open_office, play }
+import ./people { invited }
 
 test "someone back from leave is credited, and takes their turn with the others"
     with scenarios, test_tabs {

@@ -2,7 +2,7 @@ import test_tabs { css }
 import server/scenarios { wait }
 import ./desk { Reason }
 import ./main { Office, finish_file, open_office, play }
-import ./people { id_of, invited }
+import ./people { invited }
 
 test "a file's story explains each deal by how things stood then" with scenarios, test_tabs {
   play(() => {

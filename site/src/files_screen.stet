@@ -1,7 +1,8 @@
 // The supervisor's table of every file. Each row leads to that file's story.
-import extra/data_table { FilterOption, Query }
+import extra/data_table { FilterOption }
 import ../../src/files
 import ./parts { StatusBadge, When }
+import ./server_table { query_of, server_table }
 import ./shell { Shell }
 
 view FilesScreen(
@@ -12,22 +13,7 @@ view FilesScreen(
   edit page_size: Int = 25,
 ) at "/files" in Shell {
   live holders = await Server.files.holders()
-  live found = await Server.files.list(Query {
-    search: @search,
-    filter: @filter,
-    sort: @sort,
-    page: @page,
-    page_size: @page_size,
-  })
-
-  live query = Query {
-    search: @search,
-    filter: @filter,
-    sort: @sort,
-    page: @page,
-    page_size: @page_size,
-  }
-
+  live found = await Server.files.list(query_of(@search, @filter, @sort, @page, @page_size))
   live officers = @holders.map(it => FilterOption { value: it.id, label: it.name })
   live columns = [
     data_table.column("reference", "Reference", cell_class: "reference"),
@@ -36,14 +22,12 @@ view FilesScreen(
     data_table.column("stepped_aside", "Stepped aside", sortable: false, cell_class: "wrap"),
     data_table.column("registered_at", "Registered"),
   ]
-  live table = data_table.table(
-    @found.rows,
+  live shown = server_table(
+    @found,
     row => row.key,
     @columns,
-    @query,
+    query_of(@search, @filter, @sort, @page, @page_size),
     default_sort: "-registered_at",
-    server_total: @found.total,
-    is_loading: @found.query != @query,
     on.query: (@search, @filter, @sort, @page, @page_size) = value.parts(),
   )
 
@@ -51,13 +35,17 @@ view FilesScreen(
   <header>
     <hgroup><h1>"Files"</h1><p>"Open a file to see why it went where it did."</p></hgroup>
   </header>
-  <data_table.DataTable table={@table} label="Files" empty="No files have been registered yet.">
+  <data_table.DataTable
+    table={@shown.table}
+    label="Files"
+    empty="No files have been registered yet."
+  >
     view cell(row, field) {
       match field {
         "reference" => <a class="row-link" href="/files/{row.key}">{row.reference}</a>
         "status" => <StatusBadge status={row.status}/>
         "registered_at" => <When at={row.registered_at}/>
-        else => <span class="names">{@table.cell_text(row, field)}</span>
+        else => <span class="names">{@shown.table.cell_text(row, field)}</span>
       }
     }
   </data_table.DataTable>

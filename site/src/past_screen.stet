@@ -1,8 +1,9 @@
 // The files that have left an officer's desk.
-import extra/data_table { FilterOption, Query }
+import extra/data_table { FilterOption }
 import ../../share/status { Outcome }
 import ../../src/desk
 import ./parts { When }
+import ./server_table { query_of, server_table }
 import ./shell { Shell }
 
 view PastScreen(
@@ -12,22 +13,7 @@ view PastScreen(
   edit page: Int = 1,
   edit page_size: Int = 25,
 ) at "/past" in Shell {
-  live found = await Server.desk.past(Query {
-    search: @search,
-    filter: @filter,
-    sort: @sort,
-    page: @page,
-    page_size: @page_size,
-  })
-
-  live query = Query {
-    search: @search,
-    filter: @filter,
-    sort: @sort,
-    page: @page,
-    page_size: @page_size,
-  }
-
+  live found = await Server.desk.past(query_of(@search, @filter, @sort, @page, @page_size))
   live outcomes = Outcome.all.map(it => FilterOption { value: it.name, label: it.label })
   live columns = [
     data_table.column("reference", "Reference", sortable: false, cell_class: "reference"),
@@ -41,14 +27,12 @@ view PastScreen(
     data_table.column("at", "When"),
     data_table.column("reason", "Reason", sortable: false, cell_class: "wrap"),
   ]
-  live table = data_table.table(
-    @found.rows,
+  live shown = server_table(
+    @found,
     row => "{row.position}",
     @columns,
-    @query,
+    query_of(@search, @filter, @sort, @page, @page_size),
     default_sort: "-at",
-    server_total: @found.total,
-    is_loading: @found.query != @query,
     on.query: (@search, @filter, @sort, @page, @page_size) = value.parts(),
   )
 
@@ -61,7 +45,11 @@ view PastScreen(
       </p>
     </hgroup>
   </header>
-  <data_table.DataTable table={@table} label="Past files" empty="No file has left your desk yet.">
+  <data_table.DataTable
+    table={@shown.table}
+    label="Past files"
+    empty="No file has left your desk yet."
+  >
     view cell(row, field) {
       match field {
         "outcome" => <span class="badge {row.outcome.tone}">{row.outcome.label}</span>

@@ -2,12 +2,13 @@
 import calls
 import icons { Icon }
 import locale
-import extra/data_table { Query }
+import extra/data_table
 import widgets/dialog
 import widgets/toasts
 import ../../share/references { Reference }
 import ../../src/intake
 import ./parts { FileTotals, StatusBadge, When }
+import ./server_table { query_of, server_table }
 import ./shell { Shell }
 
 view RegisterScreen(
@@ -18,35 +19,18 @@ view RegisterScreen(
   edit page_size: Int = 10,
 ) at "/register" in Shell {
   live totals = await Server.intake.totals()
-  live found = await Server.intake.list(Query {
-    search: @search,
-    filter: @filter,
-    sort: @sort,
-    page: @page,
-    page_size: @page_size,
-  })
-
-  live query = Query {
-    search: @search,
-    filter: @filter,
-    sort: @sort,
-    page: @page,
-    page_size: @page_size,
-  }
-
+  live found = await Server.intake.list(query_of(@search, @filter, @sort, @page, @page_size))
   live columns = [
     data_table.column("reference", "Reference", cell_class: "reference"),
     data_table.column("registered_at", "Registered"),
     parts.status_column(),
   ]
-  live table = data_table.table(
-    @found.rows,
+  live shown = server_table(
+    @found,
     row => row.reference,
     @columns,
-    @query,
+    query_of(@search, @filter, @sort, @page, @page_size),
     default_sort: "-registered_at",
-    server_total: @found.total,
-    is_loading: @found.query != @query,
     on.query: (@search, @filter, @sort, @page, @page_size) = value.parts(),
   )
 
@@ -62,7 +46,7 @@ view RegisterScreen(
     <RegisterForm/>
     <div class="wide stack">
       <data_table.DataTable
-        table={@table}
+        table={@shown.table}
         label="Registered files"
         empty="No files have been registered yet."
       >
