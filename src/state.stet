@@ -11,6 +11,7 @@ part handover
 part joining
 part opening
 part record
+part reopening
 part replay
 part retiring
 part rules
