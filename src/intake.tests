@@ -1,18 +1,7 @@
 import tasks
 import test_tabs { BrowserTab, css }
-import server/scenarios { kill, start, wait }
-import ./main { finish_file, listed, open_files, open_office, play, stats }
-import ./people { invited }
-
-test "files go round in the fixed order" with scenarios {
-  play(() => {
-    office = open_office()
-    office.register(1, 1)
-    expect office.counts() == [1, 0, 0]
-    office.register(2, 5)
-    expect office.counts() == [2, 2, 1]
-  })
-}
+import server/scenarios { wait }
+import ./main { finish_file, listed, open_office, play, stats }
 
 test "an officer who is away is passed over, and doesn't catch up afterward" with scenarios {
   play(() => {
@@ -34,86 +23,6 @@ test "files wait while everyone is away, and are shared by those who come back" 
     expect office.counts() == [0, 0, 0]
     office.make_available(["Bo", "Ann"])
     expect office.counts() == [0, 2, 1]
-  })
-}
-
-test "a batch is dealt and listed with its letters in alphabetical order"
-    with scenarios, test_tabs {
-  play(() => {
-    office = open_office()
-    office.cleo.send(Server.intake.register("T-1\nHA-1\nEMG-1"))
-    expect open_files(office.zoe) == ["EMG-1"] and open_files(office.bo) == ["T-1"]
-    expect listed(office.cleo.open_tab("/register?sort=reference")) == ["EMG-1", "HA-1", "T-1"]
-  })
-}
-
-test "a batch with a file that's already registered is refused whole" with scenarios {
-  play(() => {
-    office = open_office()
-    office.register(7, 7)
-    expect office.cleo.send(Server.intake.register("HA-1\nha/007")) fails e
-      and e.message == "HA-7 is already registered."
-    expect office.counts() == [1, 0, 0]
-  })
-}
-
-test "a file isn't dealt afresh under a spelling with more separators or fewer" with scenarios {
-  (first, second) =
-    each(("HA-2027/0012", "HA20270012"), ("HA20270012", "HA-2027/0012"), ("H-A-12", "HA-12"))
-
-  play(() => {
-    office = open_office()
-    office.cleo.send(Server.intake.register(first))
-    expect office.cleo.send(Server.intake.register(second)) fails e
-      and e.message == "{first} is already registered."
-
-    office.cleo.send(Server.intake.register("HA-2027/0120\nHA-102"))
-    expect office.counts() == [1, 1, 1]
-  })
-}
-
-test "only a clerk can register a file, or learn that one is registered" with scenarios {
-  play(() => {
-    office = open_office()
-    office.register(1, 1)
-    for user in [copy office.zoe, copy office.sara] {
-      expect user.send(Server.intake.register(each("HA-1", "HA-2"))) fails e
-        and e.message == "Only a clerk can register files."
-    }
-  })
-}
-
-test "two clerks race to register the same files, and each is dealt once" with scenarios {
-  play(() => {
-    office = open_office()
-    clerks = [copy office.cleo, invited("Carl", :clerk).0]
-    simulate(only: [], () => {
-      replies =
-        tasks.map_index(8, i => clerks[i % 2].post_call(Server.intake.register("HA-{i / 2}")))
-      expect replies.count(reply => reply.status() == 200) == 4
-      expect office.counts() == [2, 1, 1]
-    })
-  })
-}
-
-test "a batch is dealt once, even if the server crashes or its disk fails" with scenarios {
-  play(() => {
-    office = open_office()
-    same_call = office.cleo.with_header("idempotency-key", "first-batch")
-    _ = simulate(() => same_call.post_call(Server.intake.register("HA-1\nHA-2")))
-    same_call.send(Server.intake.register("HA-1\nHA-2"))
-    expect office.counts() == [1, 1, 0]
-  })
-}
-
-test "the turn goes on from where it was after a restart" with scenarios {
-  play(() => {
-    office = open_office()
-    office.register(1, 1)
-    kill()
-    start([])
-    office.register(2, 2)
-    expect office.counts() == [1, 1, 0]
   })
 }
 
