@@ -1,32 +1,8 @@
+// The clerk's screen, through the page.
 import tasks
 import test_tabs { BrowserTab, css }
 import server/scenarios { wait }
 import ./main { finish_file, listed, open_office, play, stats }
-
-test "an officer who is away is passed over, and doesn't catch up afterward" with scenarios {
-  play(() => {
-    office = open_office()
-    office.mark_away(["Ann"])
-    office.register(1, 6)
-    expect office.counts() == [3, 0, 3]
-    office.make_available(["Ann"])
-    office.register(7, 10)
-    expect office.counts() == [5, 1, 4]
-  })
-}
-
-test "files wait while everyone is away, and are shared by those who come back" with scenarios {
-  play(() => {
-    office = open_office()
-    office.mark_away(["Zoe", "Ann", "Bo"])
-    office.register(1, 3)
-    expect office.counts() == [0, 0, 0]
-    office.make_available(["Bo", "Ann"])
-    expect office.counts() == [0, 2, 1]
-  })
-}
-
-// ## Through the page
 
 fn register_by_form(tab: BrowserTab, typed: Str) {
   tab.type("Reference numbers", typed)

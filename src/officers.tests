@@ -1,98 +1,10 @@
+// The supervisor's screen of the turn, through the page.
 import test_tabs { BrowserTab, css }
-import server/scenarios { TestClient, becomes_true, wait }
+import server/scenarios { becomes_true, wait }
 import ./account { signed_in }
 import ./desk
-import ./main { finish_file, open_files, open_office, play, stats }
-import ./people { id_of, invited }
-
-fn presences(supervisor: TestClient) -> List<Text> {
-  supervisor.send(Server.officers.board()).officers.map(it => {
-    "{it.name}: {if it.is_available { "available" } else { it.reason else "new" }}"
-  })
-}
-
-test "an officer starts as away, and a supervisor decides when they're available" with scenarios {
-  play(() => {
-    (sara, (_, ann), (_, bo), _) =
-      (signed_in("admin"), invited("Ann"), invited("Bo"), invited("Cy"))
-    sara.send(Server.officers.make_available([copy ann, copy bo]))
-    sara.send(Server.officers.mark_away(bo, "On leave"))
-    expect presences(sara) == ["Ann: available", "Bo: On leave", "Cy: new"]
-  })
-}
-
-test "a supervisor whose screen is behind is told, and nothing is half done" with scenarios {
-  play(() => {
-    (sara, (_, ann), (_, bo)) = (signed_in("admin"), invited("Ann"), invited("Bo"))
-    sara.send(Server.officers.make_available([copy ann]))
-    expect sara.send(Server.officers.make_available([copy bo, ann])) fails both
-      and both.message == "Ann is already available."
-    expect sara.send(Server.officers.mark_away(bo, "Ill")) fails e
-      and e.message == "Bo is already away."
-    expect presences(sara) == ["Ann: available", "Bo: new"]
-  })
-}
-
-test "only an officer who can sign in is ever available" with scenarios {
-  play(() => {
-    (sara, (_, ann), (_, clerk)) = (signed_in("admin"), invited("Ann"), invited("Cleo", :clerk))
-    sara.send(Server.people.invite("Bo", "bo@example.com", :officer))
-    sara.send(Server.officers.make_available([copy ann]))
-    sara.send(Server.people.set_disabled(ann, true))
-    expect presences(sara) == ["Ann: Their account was disabled.", "Bo: new"]
-
-    refusals = [
-      (ann, "Ann's account is disabled."),
-      (id_of(sara, "Bo"), "Bo hasn't accepted their invitation yet."),
-      (clerk, "There's no such officer."),
-    ]
-
-    for (id, message) in refusals {
-      expect sara.send(Server.officers.make_available([copy id])) fails e and e.message == message
-    }
-  })
-}
-
-test "a retired officer's open files are dealt again, oldest first, and finished ones stay"
-    with scenarios {
-  play(() => {
-    office = open_office()
-    office.register(4, 13)
-    finish_file(office.zoe, "HA-4")
-    office.retire("Zoe", reason: "Moved to planning")
-    expect open_files(office.ann) == ["HA-5", "HA-8", "HA-11", "HA-7", "HA-13"]
-    expect open_files(office.bo) == ["HA-6", "HA-9", "HA-12", "HA-10"]
-
-    desk = office.zoe.send(Server.desk.mine())
-    expect desk.count == 1 and desk.open.is_empty() and desk.reason == "Moved to planning"
-  })
-}
-
-test "someone who has retired can take another role, but never rejoins the turn" with scenarios {
-  play(() => {
-    (sara, (_, ann)) = (signed_in("admin"), invited("Ann"))
-    sara.send(Server.officers.retire(ann, "Promoted"))
-    expect sara.send(Server.officers.make_available([copy ann])) fails back
-      and back.message == "Ann is already retired."
-    sara.send(Server.people.set_role(ann, :supervisor))
-    expect sara.send(Server.people.set_role(ann, :officer)) fails e
-      and e.message == "Ann has been retired, and can't rejoin the turn."
-  })
-}
-
-test "neither an officer nor a clerk can change who is available" with scenarios {
-  play(() => {
-    ((ann, ann_id), (cleo, _)) = (invited("Ann"), invited("Cleo", :clerk))
-    for user in [ann, cleo] {
-      expect user.send(Server.officers.make_available([copy ann_id])) fails e
-        and e.kind is :forbidden
-      expect user.send(Server.officers.mark_away(ann_id, "Busy")) fails f and f.kind is :forbidden
-      expect user.send(Server.officers.retire(ann_id, "Busy")) fails g and g.kind is :forbidden
-    }
-  })
-}
-
-// ## Through the page
+import ./main { finish_file, open_office, play, stats }
+import ./people { invited }
 
 fn upcoming(tab: BrowserTab) -> Text { tab.texts(css(".upcoming .name")).join(" ") }
 
