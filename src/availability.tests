@@ -1,7 +1,6 @@
 // Absences and their credit, through the real server.
-import tasks
 import test_tabs { css }
-import server/scenarios { TestClient, wait }
+import server/scenarios { TestClient }
 import ./account { signed_in }
 import ./desk
 import ./main { open_office, play }

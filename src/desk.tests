@@ -1,5 +1,4 @@
 // An officer's screens, through the page.
-import tasks
 import test_tabs { BrowserTab, css }
 import server/scenarios { becomes_true, move_clock, wait }
 import ./main { finish_file, listed, open_office, play, stats }

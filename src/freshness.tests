@@ -1,5 +1,4 @@
 // Acting from a screen that's behind, through the page.
-import tasks
 import test_tabs { BrowserTab, css }
 import server/scenarios { becomes_true, move_clock, wait }
 import ./desk { Reason, folders }

@@ -1,5 +1,4 @@
 // The clerk's screen, through the page.
-import tasks
 import test_tabs { BrowserTab, css }
 import server/scenarios { wait }
 import ./main { finish_file, listed, open_office, play, stats }

@@ -1,5 +1,4 @@
 // Taking a place in the turn, through the real server.
-import tasks
 import server/scenarios { TestClient }
 import ./account { email_of, signed_in }
 import ./main { open_office, play }

@@ -1,5 +1,4 @@
 // Retiring an officer, through the real server.
-import tasks
 import server/scenarios
 import ./account { signed_in }
 import ./desk
