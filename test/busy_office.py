@@ -1,8 +1,6 @@
 #!/usr/bin/env python3
 """Deals 20,000 files among 20 officers through the built server, kills it, and checks the counts."""
-import tempfile
-
-from office import PASSWORD, Person, Server, signed_in
+from office import PASSWORD, Person, running_server, signed_in
 
 OFFICERS, FILES, BATCH = 20, 20_000, 100
 LONGEST_REASON = "𐐷" * 500
@@ -50,10 +48,7 @@ def check_what_was_saved():
     assert (story["officer"], story["chapters"][3]["happening"]["reason"]) == ("officer12", LONGEST_REASON)
 
 
-with tempfile.TemporaryDirectory() as folder:
-    with Server(folder) as server:
-        server.wait_for_log("ready")
-        deal_everything(server)
-    with Server(folder) as server:
-        server.wait_for_log("ready")
-        check_what_was_saved()
+with running_server() as server:
+    deal_everything(server)
+    server.restart()
+    check_what_was_saved()

@@ -5,11 +5,8 @@ There Zoe, Ann and Bo were made available, and Di never was. HA-1 to HA-3 were r
 marked away, and HA-4 to HA-13 were registered.
 """
 import datetime
-import pathlib
-import tarfile
-import tempfile
 
-from office import Server, signed_in
+from office import running_server, signed_in
 
 
 def figures(supervisor):
@@ -38,11 +35,7 @@ def bring_back():
     assert [(it["count"], it["credit"], it["total"]) for it in deal["standings"]] == [(6, 0, 6), (5, 0, 5), (1, 0, 1), (0, 0, 0)]
 
 
-with tempfile.TemporaryDirectory() as folder:
-    with tarfile.open(pathlib.Path(__file__).with_suffix(".tgz")) as saved:
-        saved.extractall(folder)
-    # The restart between them mustn't begin Bo's credit afresh.
-    for part in [open_and_register, bring_back]:
-        with Server(folder) as server:
-            server.wait_for_log("ready")
-            part()
+with running_server(saved="saved_before_credit.tgz") as server:
+    open_and_register()
+    server.restart()  # This mustn't begin Bo's credit afresh.
+    bring_back()

@@ -3,11 +3,7 @@
 
 There Zoe, Ann and Bo were made available, HA-1 to HA-3 were registered, and Ann finished HA-2.
 """
-import pathlib
-import tarfile
-import tempfile
-
-from office import Server, signed_in
+from office import running_server, signed_in
 
 
 def anns_open_files():
@@ -17,7 +13,6 @@ def anns_open_files():
 def reopen():
     assert anns_open_files() == []
     signed_in("sara@example.com").call("files/reopen", key="HA-2", reason="New payslips")
-    check_it_is_open()
 
 
 def check_it_is_open():
@@ -26,10 +21,8 @@ def check_it_is_open():
     assert [it["count"] for it in board["officers"]] == [1, 1, 1]
 
 
-with tempfile.TemporaryDirectory() as folder:
-    with tarfile.open(pathlib.Path(__file__).with_suffix(".tgz")) as saved:
-        saved.extractall(folder)
-    for part in [reopen, check_it_is_open]:
-        with Server(folder) as server:
-            server.wait_for_log("ready")
-            part()
+with running_server(saved="saved_before_reopening.tgz") as server:
+    reopen()
+    check_it_is_open()
+    server.restart()
+    check_it_is_open()

@@ -4,13 +4,7 @@
 There Zoe, Ann and Bo were made available, and HA-1 to HA-3 were registered. Zoe finished HA-1 and
 was marked away, HA-1 was reopened, and a supervisor was invited under a name that reads backward.
 """
-import json
-import pathlib
-import tarfile
-import tempfile
-import urllib.error
-
-from office import Server, signed_in
+from office import running_server, signed_in
 
 BACKWARD = "\u202etsivqdniL araS\u202c"
 
@@ -23,23 +17,18 @@ def finish_what_was_reopened():
 
     signed_in("cleo@example.com").call("intake/register", typed="HA-4")
     zoe.call("desk/finish", key=file["key"], times_left=file["times_left"])
-    check_it_stays_finished()
 
 
 def check_it_stays_finished():
     supervisor = signed_in("sara@example.com")
-    try:
-        supervisor.call("files/reopen", key="HA-1", reason="New address")
-    except urllib.error.HTTPError as refusal:
-        assert json.load(refusal)["message"].startswith("Zoe, who finished it, is away.")
+    refusal = supervisor.refusal_of("files/reopen", key="HA-1", reason="New address")
+    assert refusal.startswith("Zoe, who finished it, is away.")
     assert supervisor.call("history/story", key="HA-1")["status"] == "finished"
     assert [it["count"] for it in supervisor.call("officers/board")["officers"]] == [1, 2, 1]
 
 
-with tempfile.TemporaryDirectory() as folder:
-    with tarfile.open(pathlib.Path(__file__).with_suffix(".tgz")) as saved:
-        saved.extractall(folder)
-    for part in [finish_what_was_reopened, check_it_stays_finished]:
-        with Server(folder) as server:
-            server.wait_for_log("ready")
-            part()
+with running_server(saved="saved_while_away.tgz") as server:
+    finish_what_was_reopened()
+    check_it_stays_finished()
+    server.restart()
+    check_it_stays_finished()
