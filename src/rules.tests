@@ -204,11 +204,11 @@ test "no file is lost or renamed" {
     == rule
 }
 
-const stays_with_officer =
-  "a file stays with its officer until they finish it, step aside, retire or are long away"
+const wrongly_moved =
+  "a file stays with its officer, and stays finished until a supervisor reopens it"
 
 test "a file stays with its officer until they finish it, step aside, retire or are long away" {
-  rule = stays_with_officer
+  rule = wrongly_moved
   expect broken_by("ann", :officer, db => db.force_stage("1", :finished("ann"))) == ""
   expect broken_by("bo", :officer, db => db.force_stage("1", :finished(each("ann", "bo")))) == rule
   expect broken_by("ann", :officer, db => db.force_stage("1", :open("bo"))) == rule
@@ -468,7 +468,7 @@ test "only a supervisor takes files from someone who is away, and only after sev
   (away_for, role) = (each(168h - 1ms, 168h), each(Role.all))
   saved = office_without_ann(away_for)
   expect broken_in(saved, "sara", role, db => db.force_handover(["1", "3"], told: 2))
-    == if away_for == 168h and role == :supervisor { "" } else { stays_with_officer }
+    == if away_for == 168h and role == :supervisor { "" } else { wrongly_moved }
 
   is_accepted = {
     saved.check_is_long_away("ann", Moment.epoch())
@@ -513,8 +513,6 @@ test "a handover's entries have to say what it did" {
 
 // ## Reopening
 
-const stays_finished = "only a supervisor reopens a file, and only for the officer who finished it"
-
 // Opens a file with none of the usual checks, and records that `told` had finished it.
 fn State.force_reopen(edit self, key: Str, id: Str, told: Str, owner: Str) {
   file = @file(key)
@@ -527,9 +525,9 @@ fn State.force_reopen(edit self, key: Str, id: Str, told: Str, owner: Str) {
 test "only a supervisor reopens a file, and only for the officer who finished it" {
   (role, id) = (each(Role.all), each("ann", "bo"))
   expect broken_by("sara", role, db => db.force_reopen("0", id, told: id, owner: id))
-    == if role == :supervisor and id == "ann" { "" } else { stays_finished }
-  expect broken_by("ann", :officer, db => db.force_stage("0", :open("ann"))) == stays_finished
-  expect broken_by("bo", role, db => db.force_stage("0", :finished("bo"))) == stays_finished
+    == if role == :supervisor and id == "ann" { "" } else { wrongly_moved }
+  expect broken_by("ann", :officer, db => db.force_stage("0", :open("ann"))) == wrongly_moved
+  expect broken_by("bo", role, db => db.force_stage("0", :finished("bo"))) == wrongly_moved
 }
 
 test "no file is reopened for an officer who is away, however briefly" {
@@ -583,6 +581,6 @@ test "a retired officer's file is reopened only by a supervisor, and then dealt 
     (:supervisor, "bo") => ""
     (:supervisor, "ann") => "a file goes to whoever's turn it is"
     (:supervisor, _) => "no file is left with someone who has retired"
-    else => stays_finished
+    else => wrongly_moved
   }
 }

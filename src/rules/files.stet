@@ -16,17 +16,11 @@ fn check_files(before: State, after: State, edit tx: Tx) {
   kept_files = tx.keeps_rule("no file is lost or renamed", keeps_files(before, after))
   proved require kept_files
 
-  kept_holders = tx.keeps_rule(
-    "a file stays with its officer until they finish it, step aside, retire or are long away",
-    stays_with_holder(before, after, tx.user_id, is_supervisor(tx), tx.now),
+  kept_stages = tx.keeps_rule(
+    "a file stays with its officer, and stays finished until a supervisor reopens it",
+    leaves_or_reopens_rightly(before, after, tx.user_id, is_supervisor(tx), tx.now),
   )
-  proved require kept_holders
-
-  kept_finished = tx.keeps_rule(
-    "only a supervisor reopens a file, and only for the officer who finished it",
-    reopens_for_finisher(before, after, is_supervisor(tx)),
-  )
-  proved require kept_finished
+  proved require kept_stages
 
   tx.guard_rule(
     "nobody picks which of an officer's files are taken",
@@ -77,7 +71,9 @@ fn keeps_files(before: State, after: State) -> Bool {
   })
 }
 
-fn stays_with_holder(
+// An open file stays with its officer until they finish it, step aside, retire or are long away,
+// and a finished one until it's reopened. One pass judges both, since a change may move thousands.
+fn leaves_or_reopens_rightly(
   before: State,
   after: State,
   user_id: Str,
@@ -95,26 +91,22 @@ fn stays_with_holder(
           or after.is_retired(id)
           or (by_supervisor and is_long_away(before.officers.get(id), now))
       }
-      :finished(_) => true  // `reopens_for_finisher` judges these.
+      :finished(id) => file.stage == :finished(id) or may_reopen(after, file, id, by_supervisor)
     }
   })
+}
+
+// Only a supervisor reopens a file that officer `id` finished, and it goes back to them unless
+// they've retired. That they aren't away is checked in replay.stet, and proved from steps.stet.
+fn may_reopen(after: State, file: File, id: Str, by_supervisor: Bool) -> Bool {
+  by_supervisor
+    and file.stage is not :finished(_)
+    and (file.stage == :open(id) or after.is_retired(id))
 }
 
 fn is_long_away(officer: Officer?, now: Moment) -> Bool {
   some(Officer { presence: :away, absence: some(absence), .. }) = officer else return false
   now - absence.since >= 168h
-}
-
-// If its officer has retired, the rules of the turn say where it goes instead. That they aren't
-// away is checked in replay.stet, and proved from steps.stet.
-fn reopens_for_finisher(before: State, after: State, by_supervisor: Bool) -> Bool {
-  after.files.all_changes(before.files, (_, old_file, new_file) => {
-    (some(:finished(id)), some(file)) = (old_file?.stage, new_file) else return true
-    match file.stage {
-      :finished(finisher) => finisher == id
-      else => by_supervisor and (file.stage == :open(id) or after.is_retired(id))
-    }
-  })
 }
 
 fn takes_all_or_none(before: State, after: State) -> Bool {
