@@ -1,85 +1,87 @@
 # Files Dealt in Turn
 
-A housing office's case dealer. The **clerk** registers applications by reference number, and each goes to the available **officer** with the lowest total, which is the files that they've been dealt and a credit for time away. An officer finishes it, or steps aside with a reason and is dealt another in its place. The **supervisor** says who is available, hands over the files of anyone who has been away for a week, reopens finished files, and can look at any file to see why it went where it did, or print that without anyone's reasons.
+This web app deals a housing office's application files to its officers in turn, so that nobody can choose who handles which. A **clerk** registers each file by its reference number. The **officer** who is dealt it either finishes it or, if they know the applicant, steps aside with a reason and is later dealt another in its place. A **supervisor** says who is available, hands over the files of anyone who has been away for a week, and reopens finished files. They can look at any file to see why it went where it did, and print that without anyone's reasons.
 
-[NOTES.md](NOTES.md) has the rules.
+Each file goes to the available officer with the lowest *total*, and a tie goes to the one with the earliest *place* in a fixed order. An officer's total is their *count*, which is their open and finished files, plus their *credit* for time away. The *mark* is the highest total that any officer has ever had, and someone who comes back is credited as much as it rose while they were away. [NOTES.md](NOTES.md) has the rules in full.
 
-## Starting it
-It needs Stet, and Node 22.15 or later.
+## Dealing a first file
+You need Stet, and Node 22.15 or later. This starts an empty office, which is saved in the folder data/.
 
     ADMIN_NAME="Sara Lindqvist" ADMIN_EMAIL=sara@example.com ADMIN_PASSWORD=a-long-password stet run
 
-1. Open http://127.0.0.1:8080 and sign in as that supervisor.
-2. Under People, invite a clerk and some officers. `stet run` prints each invitation's link, which you can open in a private window.
-3. Under The turn, make the officers available. The clerk can then register files.
+1. Open http://127.0.0.1:8080, and sign in as the supervisor with that address and password.
+2. Under **People**, invite Zoe (zoe@example.com) and then Ann (ann@example.com) as officers, and Cleo (cleo@example.com) as a clerk. No mail is sent, but `stet run` prints a link for each.
+3. In a private window, open each of the three links and set a password, such as `a-long-password`.
+4. As Sara, go to **The turn** and press **Make available** beside Zoe. Tick Ann too, and confirm.
+5. In the private window, press **Sign in with it** and sign in as Cleo. Type `HA-1`, and press **Register** and then **Register and deal**.
+6. As Sara, go to **Files** and open HA-1. Its page gives this explanation, with a table of how each officer stood.
 
-To check it, run `stet prove --thorough` and `stet test --thorough --scripts`, which needs Chromium and Python 3.
+       Registered by Cleo
+       Dealt to Zoe
+       Zoe tied with Ann for the lowest total, 0, and is earlier in the fixed order.
+
+Zoe can now sign in to finish the file or step aside from it.
+
+To check the program, run `stet prove --thorough` and then `stet test --thorough --scripts`, which needs Chromium and Python 3.
 
 ## What's proved
-An officer's *count* is their open and finished files, and their *total* is that plus their *credit* for time away. The *mark* is the highest total that any officer has ever had. Their *place* is where they come in the fixed order.
+### Of every change
+These hold for any change that a user can make, including one that's added later (src/rules.stet, src/steps.stet and src/fairness.stet).
 
-The proofs are about accounts, so they can't tell if one person has two, or if two names look alike. Nor do they stop someone from steering a file by picking their moment (see "Limits"). They take Stet's store on trust, and say nothing of a call that panics, which saves nothing.
+**The turn.** A file only joins an officer's count by being dealt. It goes to the available officer with the lowest total who hasn't stepped aside from it, and a tie goes to the earliest place. No two officers share a place, and nobody's place changes. Only a supervisor changes who is available. No file is left waiting while someone could take it, or open with someone who has retired.
 
-**Of every change that a user can make,** including any that's added later (src/rules.stet, src/steps.stet, src/fairness.stet):
-- A file only joins an officer's count by being dealt. It goes to the available officer with the lowest total who hasn't stepped aside from it, and a tie goes to the earliest place.
-- No two officers share a place, and nobody's place changes.
-- An officer's count is exactly their open and finished files.
-- A credit changes in just two ways. Making someone available adds what the mark has risen by since they were marked away, or the whole mark the first time. Handing over a file of theirs adds one.
-- The mark only moves when a deal takes someone's total past it. Nobody is ever ahead of it, and neither it nor a credit ever falls.
-- An officer comes back exactly as far behind the mark as they left, plus one for each file that they stepped aside from meanwhile.
-- An open file stays with its officer until they finish it, step aside or are retired, or a supervisor takes it once they've been away for seven full days without a break, by the server's clock.
-- Only a supervisor reopens a finished file, and that always saves a reason. It goes back to the officer who finished it. If they've retired, it's dealt again or waits.
-- No file is reopened for an officer who is away, and nothing else adds to their open files.
-- Only a file's own officer can step aside from it, and that always saves a reason. The file never returns to them.
-- No file is left waiting while someone could take it, or open with someone who has retired.
-- Only a clerk adds a file, and no file is lost or renamed.
-- Only a supervisor changes who is available.
-- Whatever happens to a file, or to an officer's availability or credit, is recorded truly: which account did it, when, who got the file, how every officer stood, how much was credited, and how many open files a handover found. Other changes to accounts aren't recorded.
-- Each reason belongs to the officer that it's about. For a reopening, that's the one who had finished the file.
-- No entry or reason in the record is ever changed or removed, and nor is anyone's name.
-- No new name has an unseen character that sets the direction of text. That those are the ones in Unicode's list is tested, for every character.
+**Counts and credits.** An officer's count is exactly their open and finished files. Their credit changes in just two ways. Making them available adds what the mark has risen by since they were marked away, or the whole mark the first time, and handing over a file of theirs adds one. So they come back exactly as far behind the mark as they left, plus one for each file that they stepped aside from meanwhile. The mark only moves when a deal takes someone's total past it. Nobody is ever ahead of it, and neither it nor a credit ever falls.
 
-Those have two gaps. "Only a supervisor" is proved by comparing the office before and after a change, so it misses one that undoes itself, such as by reopening a file and finishing it again. And they assume that the data was sound to begin with, which is proved only of a new office. In data from an earlier release, a start checks just the counts and the places. Giving that data its first mark is checked and tested, but not proved.
+**Files.** Only a clerk adds a file, and no file is lost or renamed. An open file stays with its officer until they finish it, step aside or are retired, or a supervisor takes it once they've been away for seven full days without a break, by the server's clock. Only a file's own officer can step aside from it, which always saves a reason, and the file never returns to them.
 
-**Of what each action does** (src/dealing.stet, src/casework.stet, src/roster.stet). These are about the function behind each action. A change that it accepts must still pass the checks in the next section and the size limit under "Limits", so it's only tested that the action then goes through.
-- A file is dealt whenever someone is available who hasn't stepped aside from it.
-- An officer can step aside from any open file of theirs, which lowers their count by one.
-- They can finish one exactly when it passes the check for a missed reopening, and that changes nobody's count. Given a file's steps, that check refuses exactly the screens that are older than its latest reopening (src/freshness.stet). Reading those steps from the record is only tested, and so is that the page says truly what it showed.
-- A supervisor can reopen any finished file whose officer isn't away, and no other. That changes only that file, and moves no count, credit or mark unless its officer has retired.
-- A supervisor can hand over an officer's files exactly when the officer has been away for seven full days and has an open file. That takes all of their open files, and changes no other file.
-- A reopening or a handover that's refused changes nothing.
-- A reference passes the check for registering exactly when it's new and a clerk brings it. Which spellings count as the same is only tested, and so is saving a whole batch in order of reference.
+**Reopening.** Only a supervisor reopens a finished file, which always saves a reason. The file goes back to the officer who finished it, or if they've retired, it's dealt again or waits. No file is reopened for an officer who is away, and nothing else adds to their open files.
 
-**Of who sees what** (src/access.stet). These are about the functions that fetch data for the screens. What a screen is then sent is only tested.
-- Only one function can open a saved reason, and it answers only a supervisor or the officer that the reason belongs to. That it gives the right text is only tested.
-- An officer is given their own count, all of their open files and no others, and only past files that were theirs.
-- Someone who tries to finish or step aside from a file is refused as if it didn't exist, unless it's in their count or they've stepped aside from it.
-- The clerk's row for a file says whether it's waiting, with an officer or finished, and nothing of who has it or who has stepped aside.
+**The record.** Whatever happens to a file, or to an officer's availability or credit, is recorded truly: which account did it, when, who got the file, how every officer stood, how much was credited, and how many open files a handover found. Other changes to accounts aren't recorded. Each reason belongs to the officer that it's about, who for a reopening is the one who had finished the file. No entry, reason or name is ever changed or removed, and no new name has an unseen character that sets the direction of text.
+
+### Of each action
+These are about the function behind each action.
+
+**Registering and dealing.** A reference passes the check for registering exactly when it's new and a clerk brings it. A file is dealt whenever someone is available who hasn't stepped aside from it (src/casework.stet and src/dealing.stet).
+
+**Stepping aside and finishing.** An officer can step aside from any open file of theirs, which lowers their count by one. They can finish one exactly when it passes the check for a missed reopening, and that changes nobody's count. Given a file's steps, that check refuses exactly the screens that are older than its latest reopening (src/casework.stet and src/freshness.stet).
+
+**Reopening and handing over.** A supervisor can reopen any finished file whose officer isn't away, and no other. That changes only that file, and moves no count, credit or mark unless its officer has retired. They can hand over an officer's files exactly when the officer has been away for seven full days and has an open file. That takes all of their open files, and changes no other file. If either is refused, nothing changes (src/reopening.stet and src/handover.stet).
+
+### Of who sees what
+These are about the functions that fetch data for the screens (src/access.stet).
+
+Only one function can open a saved reason, and it answers only a supervisor or the officer that the reason belongs to. An officer is given their own count, all of their open files and no others, and only past files that were theirs. Someone who tries to finish or step aside from a file is refused as if it didn't exist, unless it's in their count or they've stepped aside from it. The clerk's row for a file says whether it's waiting, with an officer or finished, and nothing of who has it or who has stepped aside.
+
+### Gaps in the proofs
+- They're about accounts, so they can't tell if one person has two, or if two names look alike. Nor do they stop someone from steering a file by picking their moment (see "Limits").
+- They take Stet's store on trust, and say nothing of a call that panics, which saves nothing.
+- "Only a supervisor" is proved by comparing the office before and after a change, so it misses one that undoes itself, such as by reopening a file and finishing it again.
+- They assume that the data was sound to begin with, which is proved only of a new office. In data from an earlier release, a start checks just the counts and the places. Giving that data its first mark is checked and tested, but not proved.
+- A change that an action's function accepts must still pass the checks in the next section, and the size limit under "Limits". So it's only tested that the action then goes through.
+- Nothing about the page is proved, and nor is what a screen is sent once its data has been fetched.
 
 ## What's checked on every change
 These aren't proved, but a change that breaks one saves nothing.
-- When one change deals several files, they go in turn from the oldest to the youngest (src/audit.stet).
+- When one change deals several files, they go in turn from the oldest to the youngest.
 - A change that takes one open file from an officer, without their stepping aside, takes all of their open ones.
 - Only a supervisor's change records a reopening, even if it goes on to finish the file again.
-- Opening data from before credits happens once, sets the mark to the highest count, and changes no count, credit, file or entry.
 - No new file is another spelling of an earlier one.
 - Nobody with a place in the turn has another role, and nobody is available whose account is disabled or only invited.
-- Only a supervisor gives someone else their name, and nobody is given one that another account has. One that only looks the same isn't noticed (see "Limits").
+- Only a supervisor gives someone else their name, and nobody is given one that another account has. One that only looks the same isn't noticed.
+- Opening data from before credits happens once, sets the mark to the highest count, and changes no count, credit, file or entry.
 
 The rules that are proved of every change are checked too. src/audit.stet and src/replay.stet work out the turn and the record again, with code of their own.
 
 ## What's only tested
-- That the clerk isn't told who has a file, and that an officer isn't told another's files, figures or reasons, or the mark. Scenes are played twice with different secrets, and the replies compared. The turn is predictable, though, so either can often work out who is next.
-- That marking an officer away, making them available or retiring them takes effect.
-- That an absence in data from before credits is dated from the record, and earns credit only from the opening. A script opens data that the earlier program saved.
-- That a file which was finished before there was reopening can be reopened. Another script does that to data that was saved then, and a third opens data with a reopening and a name that would now be refused.
-- That a file's printout has no reason on it, and keeps its steps and figures. Chromium shows every file of two random days with its print styles.
-- That Finish is refused from a tablet that missed a reopening, whatever else happened to the file meanwhile.
-- That inviting again sends a new link under any spelling of the same name.
-- That a saved reason is the one that was typed, that it has a letter or a digit, how the record is put into words, and the figures and lists on each screen. Nothing about the page is proved.
-- Random days at the office against a plain model, with newcomers, disabled accounts, credits, handovers, reopenings and every file's explanation.
-- Lost replies, crashes, and people acting at once.
-- 20,000 files among 20 officers, through the built server. Measured by hand, that takes about 70 MB of memory.
+**Secrets.** Scenes are played twice with different secrets, and the replies are compared. That tests that the clerk isn't told who has a file, and that an officer isn't told another's files, figures or reasons, or the mark. The turn is predictable, though, so either can often work out who is next. Chromium shows every file of two random days with its print styles, to test that a printout has no reason on it, and keeps its steps and figures.
+
+**Actions.** It's only tested that marking an officer away, making them available or retiring them takes effect, and that a whole batch is saved in order of reference. So is refusing Finish from a tablet that missed a reopening, whatever else happened to the file meanwhile, since that rests on reading the file's steps from the record, and on the page saying truly what it showed.
+
+**Words and screens.** The tests cover which spellings of a reference count as the same, and that inviting again sends a new link under any spelling of the same name. They compare the direction characters with Unicode's whole list. They show that a reason has a letter or a digit, and is saved and read back as it was typed. They also read how the record is put into words, the figures and lists on each screen, and the example above.
+
+**Older data.** Three scripts open data that earlier releases saved. One tests that an absence from before credits is dated from the record, and earns credit only from the opening. Another reopens a file that was finished before there was reopening, and the third opens data with a reopening and a name that would now be refused.
+
+**The whole office.** Random days are compared with a plain model, with newcomers, disabled accounts, credits, handovers, reopenings and every file's explanation. Other scenes have lost replies, crashes, and people acting at once. A script deals 20,000 files among 20 officers through the built server, which took about 70 MB of memory when it was measured by hand.
 
 ## Limits
 The office has chosen to live with these, and wants to go on being told of them. Nobody can name a file's officer, but the first four are ways to steer a file.
@@ -105,20 +107,21 @@ The office has chosen to live with these, and wants to go on being told of them.
 | Where | What |
 |-|-|
 | src/turn.stet | Whose turn it is. Start here |
-| src/state.stet and its parts | The data, who may see it (access), how it changes (dealing, casework, roster, record, and opening for older data), the rules (rules, audit, replay), and what's proved of every change (steps, fairness) |
+| src/state.stet | The saved data. The files in the next four rows are its parts |
+| src/dealing, casework, reopening, joining, availability, handover, retiring, record and opening.stet | How the data changes |
+| src/access.stet | Who may see it |
+| src/rules.stet, src/rules/, src/audit.stet and src/replay.stet | The rules that every change has to pass |
+| src/steps, fairness and counts.stet | What's proved of every change |
 | src/intake, desk, officers, files, history and people.stet | What the screens call |
 | src/freshness.stet | Whether a screen has missed a reopening |
 | site/src/ | The screens, starting from app.stet |
 | share/ | Roles, statuses, reference numbers and the checks on names and reasons, which both sides may use |
+| test/ | Scripts that run the built server. The other tests are in the .tests files beside the code |
 
 The page uses Stet's look, data tables, dialogs, toasts, tabs and tooltips. It leaves out sortable, since nobody may reorder the officers, and MultiSelect, since "Who is back?" should show everyone who is away without any typing. No row has enough buttons for a menu, and no screen has enough commands for shortcuts.
 
 ## Putting it online
 Stet's pages are experimental, and `stet doc KNOWN.pages` lists their known bugs.
-
-Back up the data before the first start of a release that has credits, since an earlier release refuses it from then on. A release from before reopening likewise refuses data in which a file has been reopened.
-
-A name that was saved with unseen direction characters stays as it is, so look under People for two that read the same. A tab that was left open on an earlier release has to be reloaded before it can finish a reopened file.
 
 For a hosting service, run `stet release --verify --target x86_64-linux-gnu` and then `stet deploy docker`, which adds a Dockerfile and out/backup. Ship everything in out/, and give it these settings. `stet doc DEPLOY BACKUPS` has the rest.
 - HOST=0.0.0.0 serves other machines, and PORT is 8080 by default. HOSTS lists the names that people call it by, separated by commas, such as files.example.com. The server refuses any other, apart from an address or a local name such as localhost.
@@ -126,3 +129,8 @@ For a hosting service, run `stet release --verify --target x86_64-linux-gnu` and
 - DATA is the folder that it saves in, which has to be on a disk that lasts. After the first start, set DATA_THERE=1, so that it won't start empty if that disk is missing. Back it up with `out/backup --from FOLDER --to NEW_FOLDER`, and never with cp.
 - ADMIN_EMAIL and ADMIN_PASSWORD add a supervisor, who is called ADMIN_NAME. Use an address that's theirs, since its mail can reset the password. If no supervisor can sign in, a new address adds another.
 - SMTP is the mail relay's HOST:PORT, and SMTP_LOGIN is user:password@HOST if it needs a login. MAIL_FROM is the sender's address, and SITE_URL is where a mail's links lead. Nobody can be invited without these. To print the mail instead, on your own machine, set just SMTP=log.
+
+## Upgrading
+- **Back up the data first.** Once a release that has credits has started on it, an earlier release refuses it. A release from before reopening likewise refuses data in which a file has been reopened. NOTES.md says how data from before credits is opened.
+- **Have everyone reload their tabs.** One that was left open on an earlier release may be unable to finish a reopened file, and may still print a file's reasons.
+- **Look under People for two names that read the same.** One that was saved with unseen direction characters stays as it is.
