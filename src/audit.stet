@@ -1,5 +1,5 @@
-// Checks of a whole change against the rules of the turn, for rules.stet. They share no code with
-// dealing.stet or turn.stet on purpose, so that one slip can't be in both.
+// Checks of a whole change against the rules of the turn, for rules/files.stet. They share no code
+// with dealing.stet or turn.stet on purpose, so that one slip can't be in both.
 part of state
 
 // One change may deal many files, each of which moves the counts. So this takes them back, from the

@@ -22,7 +22,7 @@ pub fn State.retire(edit self, _: Staff, tx: Tx, id: Str, reason: Reason) {
   proof steps_pass_the_counts_rule(old self, self, tx.user_id, tx.now)
 }
 
-// Takes an officer out of the turn for good. Their place isn't given to anyone else.
+// Their place isn't given to anyone else.
 fn State.close_place(edit self, tx: Tx, id: Str, reason: Reason) {
   claim if succeeds { @is_step_from(old self, tx) }
 
